@@ -1,0 +1,72 @@
+// The life of one phone, as the rack sees it.
+import ./lab { JobId, Outcome }
+
+// A phone is a suspect from when a test fails on it until it has had the known good test.
+pub type State =
+  | ready
+  | in_use(JobId)
+  | resetting(is_suspect: Bool)
+  | checking
+  | away(is_suspect: Bool)
+  | withdrawn
+
+pub type Change =
+  | leased(JobId)
+  | finished(Outcome)
+  | interrupted
+  | reset_done
+  | checked(Outcome)
+  | unplugged
+  | plugged_in
+
+// A change that makes no sense in a state leaves it as it is.
+pub fn State.after(self, change: Change) -> State {
+  match (self, change) {
+    (:ready, :leased(job)) => :in_use(job)
+    (:in_use(_), :finished(:passed)) => :ready
+
+    // The reset comes first, so that what a bad build left behind can't fail the known good test.
+    (:in_use(_), :finished(:failed)) => :resetting(is_suspect: true)
+    (:in_use(_), :interrupted) => :resetting(is_suspect: false)
+    (:resetting(is_suspect), :reset_done) => if is_suspect { :checking } else { :ready }
+    (:checking, :checked(:passed)) => :ready
+    (:checking, :checked(:failed)) => :withdrawn
+    (:ready | :in_use(_), :unplugged) => :away(is_suspect: false)
+    (:resetting(is_suspect), :unplugged) => :away(is_suspect)
+    (:checking, :unplugged) => :away(is_suspect: true)
+    (:away(is_suspect), :plugged_in) => :resetting(is_suspect)
+    else => self
+  }
+}
+
+// Whether it's worth waiting for the phone.
+pub fn State.is_in_service(self) -> Bool { self is not :away(_) | :withdrawn }
+
+spec fn state_after(history: [Change]) -> State {
+  last = history.last() else return :ready
+  state_after(history[..history.size - 1]).after(last)
+}
+
+// Whether the phone was cut off in the middle of something, and hasn't been reset since.
+spec fn is_dirty(history: [Change]) -> Bool {
+  last = history.last() else return false
+  earlier = history[..history.size - 1]
+  match last {
+    :reset_done => is_dirty(earlier) and state_after(earlier) is not :resetting(_)
+    :interrupted => is_dirty(earlier) or state_after(earlier) is :in_use(_)
+    :unplugged => true
+    else => is_dirty(earlier)
+  }
+}
+
+// Whatever has happened to a phone, it's never offered, used or checked while it's dirty.
+pub proof fn interrupted_phones_are_reset(history: [Change]) {
+  claim if is_dirty(history) { state_after(history) is not :ready | :in_use(_) | :checking }
+
+  if not history.is_empty() { interrupted_phones_are_reset(history[..history.size - 1]) }
+}
+
+pub proof fn only_the_known_good_test_withdraws(state: State, change: Change) {
+  claim (state.after(change) is :withdrawn)
+    == (state is :withdrawn or (state is :checking and change is :checked(:failed)))
+}

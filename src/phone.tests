@@ -1,0 +1,25 @@
+fn live_through(changes: [Change]) -> State {
+  var state = State.ready
+  for change in changes { state = state.after(change) }
+  state
+}
+
+test "a phone is reused at once after a pass, and after a reset if it was interrupted" {
+  expect live_through([:leased(1), :finished(:passed), :leased(2)]) == :in_use(2)
+  expect live_through([:leased(1), :interrupted, :leased(2)]) == :resetting(is_suspect: false)
+  expect live_through([:leased(1), :interrupted, :reset_done, :leased(2)]) == :in_use(2)
+  expect live_through([:unplugged, :plugged_in]) == :resetting(is_suspect: false)
+}
+
+test "a failure leads to a reset and then the known good test, which decides" {
+  suspect = live_through([:leased(1), :finished(:failed), :reset_done])
+  expect suspect == :checking
+  expect suspect.after(:checked(:passed)) == :ready
+  expect suspect.after(:checked(:failed)) == :withdrawn
+}
+
+test "unplugging a phone neither clears its name nor brings it back from withdrawal" {
+  state = each(State.checking, State.resetting(is_suspect: true))
+  expect state.after(:unplugged).after(:plugged_in).after(:reset_done) == :checking
+  expect State.withdrawn.after(:unplugged).after(:plugged_in).after(:reset_done) == :withdrawn
+}
