@@ -1,0 +1,103 @@
+// Who is next in line for each phone. The rack keeps the real board, and hosts plan on copies.
+import ./lab { HostId, JobId, Lab, PhoneId }
+import ./phone { State }
+
+// The phones that may fill one of a job's needs on its next run. A retry narrows them.
+pub data Slot { models: List<Text>, avoid: List<PhoneId> = [] }
+
+// A waiting job's place in line, on one phone for each slot. It carries its slots so that any host
+// can find it substitutes.
+pub data Booking { job: JobId, host: HostId, slots: List<Slot>, phones: List<PhoneId> }
+
+pub data Shift { job: JobId, from: List<PhoneId>, to: List<PhoneId> }
+
+// A change to the board, which is made whole or not at all.
+pub data Plan { newcomer: Booking? = none, shifts: List<Shift> = [] }
+
+pub type Board { pub readonly bookings: Map<JobId, Booking> = Map() }
+  claim every job, booking in @bookings { booking.job == job }
+
+  // Only one job is next in line for a phone.
+  claim every job, booking in @bookings {
+    every other_job, other in @bookings { job == other_job or not booking.overlaps(other) }
+  }
+
+pub fn Slot.accepts(self, lab: Lab, states: [State], phone: PhoneId) -> Bool {
+  states[phone].is_in_service() and @models.has(lab.phones[phone].model) and not @avoid.has(phone)
+}
+
+fn Booking.overlaps(self, other: Booking) -> Bool { @phones.any(phone => other.phones.has(phone)) }
+
+fn Booking.is_valid(self, lab: Lab, states: [State]) -> Bool {
+  lab.is_full_set(@job, @phones)
+    and @slots.size == @phones.size
+    and every at in 0..@slots.size { @slots[at].accepts(lab, states, @phones[at]) }
+}
+
+pub fn Board.new() -> Board { Board {} }
+
+// Whether every job on the board has all of its phones.
+pub spec fn Board.is_whole(self, lab: Lab) -> Bool {
+  every job, booking in @bookings { lab.is_full_set(job, booking.phones) }
+}
+
+// Returns false if the plan is invalid, as when it was made from a copy that's out of date.
+pub fn Board.apply(edit self, lab: Lab, states: [State], plan: Plan) -> Bool {
+  claim if not result { identical(self, old self) }
+  claim if (old self).is_whole(lab) { @is_whole(lab) }
+
+  // Nobody loses their place to a plan.
+  claim every job, _ in old @bookings { @bookings.has(job) }
+
+  changed = @bookings_changed_by(plan) else return false
+  if changed.any((_, booking) => not booking.is_valid(lab, states)) { return false }
+  if changed.any((job, booking) => @clashes(job, booking, changed)) { return false }
+
+  for job, booking in changed {
+    invariant every id: JobId {
+      @bookings.get(id)
+        == if changed.has(id) and not _rest.has(id) {
+          changed.get(id)
+        } else {
+          (old @bookings).get(id)
+        }
+    }
+
+    @bookings[job] = booking
+  }
+
+  true
+}
+
+// The bookings as the plan would leave them, or none if it expects a different board.
+fn Board.bookings_changed_by(self, plan: Plan) -> Map<JobId, Booking>? {
+  claim if result is some(changed) {
+    every job, booking in changed { booking.job == job }
+  }
+
+  var changed = Map<JobId, Booking>()
+  if plan.newcomer is some(newcomer) {
+    if @bookings.has(newcomer.job) { return none }
+    changed[newcomer.job] = newcomer
+  }
+
+  for shift in plan.shifts {
+    booking = try @bookings.get(shift.job)
+    if booking.phones != shift.from { return none }
+    changed[shift.job] = Booking { ..booking, phones: shift.to }
+  }
+
+  changed
+}
+
+// Whether another job would be booked on one of these phones, once the changes are made.
+fn Board.clashes(self, job: JobId, booking: Booking, changed: Map<JobId, Booking>) -> Bool {
+  changed.any((other_job, other) => other_job != job and booking.overlaps(other))
+    or @bookings.any((other_job, other) => booking.overlaps(other) and not changed.has(other_job))
+}
+
+pub fn Board.remove(edit self, job: JobId) {
+  claim every other, booking in @bookings { (old @bookings).get(other) == booking }
+
+  _ = @bookings.swap_remove(job)
+}
