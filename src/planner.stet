@@ -1,0 +1,158 @@
+// Finds phones for a job, by shifting waiting jobs along a chain of substitutes where it has to.
+// It only proposes, and the board decides.
+import ./board { Board, Booking, Plan, Shift, Slot }
+import ./lab { HostId, JobId, Lab, PhoneId }
+import ./phone { State }
+
+// One slot of one job.
+data Seat { job: JobId, slot: Size }
+
+// A seat that would have to move. Unless it starts the chain, it leaves its phone to an earlier
+// link.
+data Link { seat: Seat, leaves: Handover? }
+data Handover { phone: PhoneId, to_link: Size }
+
+// A copy of the board, which includes the plans that were made on it so far.
+pub type Planner {
+  states: List<State>,
+  pub readonly board: Board,
+  preferred: List<PhoneId>,  // The phones in service: idle ones first, and then common models.
+}
+
+pub fn Planner.new(lab: Lab, take states: List<State>, take board: Board) -> Planner {
+  var preferred = List<PhoneId>(), model_counts = Map<Text, Int>()
+  for phone, state in states {
+    if not state.is_in_service() { continue }
+    preferred.push(phone)
+    model_counts.increment(lab.phones[phone].model)
+  }
+
+  preferred.sort_by(phone => (states[phone] is not :ready, -model_counts[lab.phones[phone].model]))
+  Planner { states, board, preferred }
+}
+
+// Whether any phone has nobody in line, which every chain needs at its end.
+pub fn Planner.has_room(self) -> Bool {
+  var taken = 0
+  for _, booking in @board.bookings { taken += booking.phones.size }
+  taken < @preferred.size
+}
+
+// Whether the phones in service could fill these slots if nobody else wanted them.
+pub fn Planner.can_fill(self, lab: Lab, slots: [Slot]) -> Bool {
+  @fill_from(lab, @preferred, slots) is not none
+}
+
+// Books a job that isn't on the board, if any arrangement of the waiting jobs has room for it.
+pub fn Planner.book(edit self, lab: Lab, job: JobId, host: HostId, slots: [Slot]) -> Plan? {
+  var seats = @seats()
+  for slot in 0..slots.size {
+    is_seated = make_room(edit seats, @preferred, Seat { job, slot }, (seat, phone) => {
+      own_slots = if seat.job == job { slots } else { @board.bookings[seat.job].slots[..] }
+      own_slots[seat.slot].accepts(lab, @states, phone)
+    })
+
+    if not is_seated { return none }
+  }
+
+  newcomer = Booking { job, host, slots, phones: phones_of(seats, job, slots.size) }
+  @adopt(lab, Plan { newcomer, shifts: @shifts_to(seats, job) })
+}
+
+// Moves a waiting job to idle phones that nobody else has booked, if that lets it start at once.
+pub fn Planner.hurry(edit self, lab: Lab, job: JobId) -> Plan? {
+  booking = @board.bookings[job]
+  if booking.phones.all(phone => @states[phone] is :ready) { return none }
+  seats = @seats()
+  idle = @preferred.filter(phone => {
+    @states[phone] is :ready and (seats[phone] is none or booking.phones.has(phone))
+  })
+
+  to = try @fill_from(lab, idle, booking.slots)
+  @adopt(lab, Plan { shifts: [Shift { job, from: booking.phones, to }] })
+}
+
+fn Planner.adopt(edit self, lab: Lab, take plan: Plan) -> Plan {
+  if not @board.apply(lab, @states, plan) { panic("a plan fits the board that it was made on") }
+  plan
+}
+
+// For each phone, who is next in line.
+fn Planner.seats(self) -> List<Seat?> {
+  var seats = List<Seat?>.filled(@states.size, none)
+  for job, booking in @board.bookings {
+    for slot, phone in booking.phones { seats[phone] = Seat { job, slot } }
+  }
+
+  seats
+}
+
+// Fills the slots from just these phones, with no regard for the board.
+fn Planner.fill_from(self, lab: Lab, phones: [PhoneId], slots: [Slot]) -> List<PhoneId>? {
+  var seats = List<Seat?>.filled(@states.size, none)
+  for slot in 0..slots.size {
+    is_seated = make_room(edit seats, phones, Seat { job: 0, slot }, (seat, phone) => {
+      slots[seat.slot].accepts(lab, @states, phone)
+    })
+
+    if not is_seated { return none }
+  }
+
+  phones_of(seats, 0, slots.size)
+}
+
+fn Planner.shifts_to(self, seats: [Seat?], newcomer: JobId) -> List<Shift> {
+  var shifts = List<Shift>()
+  for job, booking in @board.bookings {
+    if job == newcomer or booking.phones.all(phone => seats[phone]?.job == job) { continue }
+    shifts.push(Shift { job, from: booking.phones, to: phones_of(seats, job, booking.slots.size) })
+  }
+
+  shifts
+}
+
+fn phones_of(seats: [Seat?], job: JobId, count: Size) -> List<PhoneId> {
+  List<PhoneId>.filled_by(count, slot => {
+    seats.find(Seat { job, slot }) else panic("every slot of the job is seated")
+  })
+}
+
+// Seats the newcomer by the shortest chain that ends at a free phone, which is an augmenting path
+// of bipartite matching. Returns false if there's none.
+fn make_room(
+  edit seats: [Seat?],
+  phones: [PhoneId],
+  newcomer: Seat,
+  accepts: fn(Seat, PhoneId) -> Bool,
+) -> Bool {
+  var links: List<Link> = [Link { seat: newcomer, leaves: none }]
+  var unreached = copy phones, next = 0
+  while next < links.size {
+    seat = links[next].seat
+    var still_unreached = List<PhoneId>()
+    for phone in unreached {
+      if not accepts(seat, phone) {
+        still_unreached.push(phone)
+      } else if seats[phone] is some(occupant) {
+        links.push(Link { seat: occupant, leaves: Handover { phone, to_link: next } })
+      } else {
+        shift_along(edit seats, links, Handover { phone, to_link: next })
+        return true
+      }
+    }
+
+    unreached = still_unreached
+    next += 1
+  }
+
+  false
+}
+
+fn shift_along(edit seats: [Seat?], links: [Link], last: Handover) {
+  var handover = last
+  loop {
+    link = links[handover.to_link]
+    seats[handover.phone] = link.seat
+    handover = link.leaves else return
+  }
+}

@@ -1,0 +1,85 @@
+import ./samples { lab_of }
+
+fn idle_planner(lab: Lab) -> Planner { Planner(lab, lab.phones.map(_ => State.ready), Board.new()) }
+
+fn Planner.book_job(edit self, lab: Lab, job: JobId) -> Plan? {
+  @book(lab, job, 0, lab.jobs[job].needs.map(models => Slot { models }))
+}
+
+test "a job that could use either leaves the rare model alone, unless only that is idle" {
+  lab = lab_of("fold pixel pixel", ["fold|pixel"])
+  var idle = idle_planner(lab)
+  expect idle.book_job(lab, 0)?.newcomer?.phones == [1]
+
+  var busy = Planner(lab, [:ready, :checking, :checking], Board.new())
+  expect busy.book_job(lab, 0)?.newcomer?.phones == [0]
+}
+
+test "two waiting jobs shift along a chain to free the rare phone" {
+  lab = lab_of("fold pixel moto", ["fold|pixel", "pixel|moto", "fold"])
+  var planner = idle_planner(lab)
+  expect planner.book_job(lab, 0) is not none and planner.book_job(lab, 1) is not none
+  expect planner.has_room()
+  expect planner.book_job(lab, 2)?.shifts
+    == [Shift { job: 0, from: [0], to: [1] }, Shift { job: 1, from: [1], to: [2] }]
+  expect not planner.has_room()
+}
+
+test "a pair that can get only one phone gets none, and shifts nobody" {
+  lab = lab_of("fold pixel", ["fold|pixel", "fold pixel"])
+  var planner = idle_planner(lab)
+  expect planner.book_job(lab, 0) is not none
+  before = copy planner.board
+  expect planner.book_job(lab, 1) is none and planner.board == before
+}
+
+test "a waiting pair moves only if it can then start" {
+  lab = lab_of("fold pixel pixel", ["fold pixel"])
+  var planner = idle_planner(lab)
+  expect planner.book_job(lab, 0)?.newcomer?.phones == [0, 1]
+  expect planner.hurry(lab, 0) is none
+
+  var fold_is_busy = Planner(lab, [:checking, :checking, :ready], planner.board)
+  expect fold_is_busy.hurry(lab, 0) is none
+
+  var pixel_is_busy = Planner(lab, [:ready, :checking, :ready], planner.board)
+  expect pixel_is_busy.hurry(lab, 0)?.shifts == [Shift { job: 0, from: [0, 1], to: [0, 2] }]
+}
+
+table Need | text: Str {
+  a        | "a"
+  b        | "b"
+  c        | "c"
+  a_or_b   | "a|b"
+  b_or_c   | "b|c"
+  c_or_d   | "c|d"
+  pair     | "a|d b|c"
+  twins    | "a|b a|b"
+}
+
+type Model = a | b | c | d
+type Models = List<Model> where it.size <= 6
+
+// Tries every way to give each need a phone of its own.
+fn can_seat_all(needs: [List<Text>], free: [Text]) -> Bool {
+  need = needs.first() else return true
+  for at, model in free {
+    if need.has(model) and can_seat_all(needs[1..], free[..at] + free[at + 1..]) { return true }
+  }
+
+  false
+}
+
+test "a job is booked exactly when some arrangement has room" (models: Models, needs: List<Need>) {
+  lab = lab_of(models.map(model => model.name).join(" "), needs.map(need => need.text))
+  free = lab.phones.map(phone => phone.model)
+  var planner = idle_planner(lab), seated = List<List<Text>>()
+  for id, job in lab.jobs {
+    slots = job.needs.map(need => Slot { models: need })
+    expect planner.can_fill(lab, slots) == can_seat_all(job.needs, free)
+
+    fits = can_seat_all(seated + job.needs, free)
+    expect (planner.book(lab, id, 0, slots) is not none) == fits
+    if fits { seated.extend(job.needs) }
+  }
+}
