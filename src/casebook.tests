@@ -1,0 +1,48 @@
+import ./samples { lab_of }
+
+fn verdict_after(facts: [Fact]) -> Verdict {
+  var book = Casebook(lab_of("a a a a", ["a"]))
+  book.catch_up(0, facts)
+  verdict_on(book.runs[0])
+}
+
+fn passes(phones: [PhoneId]) -> Fact { :ran(job: 0, phones: phones, outcome: :passed) }
+fn fails_on(phones: [PhoneId]) -> Fact { :ran(job: 0, phones: phones, outcome: :failed) }
+fn good(phone: PhoneId) -> Fact { :checked(phone, :passed) }
+fn bad(phone: PhoneId) -> Fact { :checked(phone, :failed) }
+
+test "a job that never ran on good phones is untested" {
+  expect verdict_after([]) == :untested
+  expect verdict_after([fails_on([0]), bad(0), fails_on([1]), bad(1)]) == :untested
+}
+
+test "a pass stands if bad phones explain every failure" {
+  expect verdict_after([passes([0])]) == :passed
+  expect verdict_after([fails_on([0]), passes([1]), bad(0)]) == :passed
+  expect verdict_after([fails_on([0, 1]), good(0), bad(1), passes([0, 2])]) == :passed
+  expect verdict_after([fails_on([0]), passes([1])]) == :inconclusive
+  expect verdict_after([fails_on([0]), good(0), passes([1])]) == :inconclusive
+}
+
+test "the app is blamed once every phone of two failures has been cleared" {
+  expect verdict_after([fails_on([0]), good(0), fails_on([1])]) == :inconclusive
+  expect verdict_after([fails_on([0]), good(0), fails_on([1]), good(1)]) == :app_failure
+  expect verdict_after([fails_on([0]), good(0), passes([1]), fails_on([0]), good(0)])
+    == :app_failure
+  expect verdict_after([fails_on([0, 1]), fails_on([2, 3]), good(0), good(1), good(2)])
+    == :inconclusive
+}
+
+test "a known good test speaks only for the failure just before it" {
+  expect verdict_after([fails_on([0]), good(0), fails_on([0])]) == :inconclusive
+  expect verdict_after([fails_on([0]), good(0), fails_on([0]), bad(0), passes([1])])
+    == :inconclusive
+}
+
+test "facts that arrive twice count once" {
+  var book = Casebook(lab_of("a a", ["a"]))
+  book.catch_up(0, [fails_on([0]), good(0)])
+  book.catch_up(0, [fails_on([0])])
+  book.catch_up(1, [good(0), passes([1])])
+  expect book.fact_count == 3 and book.runs[0].map(run => run.outcome) == [:failed, :passed]
+}
