@@ -14,7 +14,7 @@ data Handover { phone: PhoneId, to_link: Size }
 
 // A copy of the board, which includes the plans that were made on it so far.
 pub type Planner {
-  states: List<State>,
+  pub readonly states: List<State>,
   pub readonly board: Board,
   preferred: List<PhoneId>,  // The phones in service: idle ones first, and then common models.
 }

@@ -1,0 +1,51 @@
+import ./board { Board }
+import ./lab { Outcome, PhoneId }
+import ./samples { lab_of }
+
+// The phones that each slot of the next run accepts, or none if there's to be no next run.
+fn next_phones(models: Str, needs: Str, runs: [Run], away: [PhoneId] = []) -> List<List<PhoneId>>? {
+  lab = lab_of(models, [needs])
+  ids = List<PhoneId>.filled_by(lab.phones.size, id => id)
+  states = ids.map(id => if away.has(id) { State.away(is_suspect: true) } else { State.ready })
+  slots = try next_slots(lab, Planner(lab, states, Board.new()), 0, runs)
+  slots.map(slot => ids.filter(id => slot.accepts(lab, states, id)))
+}
+
+fn pass(phones: [PhoneId]) -> Run { Run { phones, outcome: :passed } }
+
+fn failure(phones: [PhoneId], check: Outcome? = none) -> Run {
+  var run = Run { phones, outcome: :failed }
+  for phone in phones { run.checks[phone] = check else break }
+  run
+}
+
+test "a job runs on any phone that fits, until it passes" {
+  expect next_phones("a b c", "a|b", []) == [[0, 1]]
+  expect next_phones("a b c", "a|b", [pass([1])]) is none
+  expect next_phones("a b c", "a|b", [failure([0], :failed)], away: [0]) == [[1]]
+  expect next_phones("a b c", "a|b", [failure([0], :failed), pass([1])], away: [0]) is none
+}
+
+test "a retry goes to the same model, or else a substitute, or else the same phone" {
+  expect next_phones("a b a", "a|b", [failure([0])]) == [[2]]
+  expect next_phones("a b a", "a|b", [failure([0])], away: [2]) == [[1]]
+  expect next_phones("a b a", "a|b", [failure([0])], away: [1, 2]) == [[0]]
+}
+
+test "a pair is retried on as many other phones as there are" {
+  expect next_phones("a a a a", "a a", [failure([0, 1])]) == [[2, 3], [2, 3]]
+  expect next_phones("a a a", "a a", [failure([0, 1])]) == [[2], [0, 1, 2]]
+  expect next_phones("a b b", "a b", [failure([0, 1])]) == [[0], [2]]
+}
+
+test "after a pass on a substitute, the model that failed is tried again" {
+  expect next_phones("a b", "a|b", [failure([0], :passed), pass([1])]) == [[0]]
+  expect next_phones("a b", "a|b", [failure([0], :passed), pass([1]), pass([0])]) is none
+  expect next_phones("a a", "a", [failure([0], :passed), pass([1])]) is none
+}
+
+test "two failures are enough, unless one of the phones left before its known good test" {
+  expect next_phones("a a a", "a", [failure([0]), failure([1])]) is none
+  expect next_phones("a a a", "a", [failure([0], :passed), failure([1])], away: [0]) is none
+  expect next_phones("a a a", "a", [failure([0]), failure([1])], away: [0]) == [[2]]
+}
