@@ -1,0 +1,168 @@
+// The rack's record of its phones: who is using each, and what has come of it.
+import ./casebook { Fact }
+import ./lab { HostId, JobId, Lab, Outcome, PhoneId, Tick }
+import ./phone { Change, State }
+
+// A host's right to run a job once. No job is granted twice in one tick, so a lease is unique.
+pub data Lease { job: JobId, host: HostId, phones: List<PhoneId>, granted_at: Tick }
+
+pub type Ending = finished(Outcome) | interrupted
+
+// What the rack's wiring tells it about a phone.
+pub type Signal = unplugged | plugged_in | reset_done | checked(Outcome)
+
+// What the rack tells its wiring to do. A host can reach phones only while they're connected, so
+// one that hasn't heard that its lease is over can do no harm.
+pub type Order =
+  | connect(Lease)
+  | disconnect(Lease, Ending)
+  | reset(PhoneId)
+  | check(PhoneId)
+  | withdraw(PhoneId)
+
+pub type Pool {
+  pub readonly lab: Lab,
+  pub readonly states: List<State>,
+  pub readonly leases: Map<JobId, Lease> = Map(),
+  pub readonly journal: List<Fact> = [],
+}
+  claim @states.size == @lab.phones.size
+
+  // A job with a lease has all of its phones, and has them to itself.
+  claim every job, lease in @leases {
+    lease.job == job
+      and @lab.is_full_set(job, lease.phones)
+      and every phone in lease.phones { phone < @states.size and @states[phone] == :in_use(job) }
+  }
+
+  // A job without one has none.
+  claim every phone, state in @states {
+    if state is :in_use(job) { @leases.get(job) is some(lease) and lease.phones.has(phone) }
+  }
+
+  // Only the wiring's word brings a phone back from a reset or a check, or withdraws it.
+  claim every method except [sense] {
+    every phone, was in old @states {
+      if was is :ready | :in_use(_) {
+        @states[phone] is :ready | :in_use(_) | :resetting(_)
+      } else {
+        @states[phone] == was
+      }
+    }
+  }
+
+pub fn Pool.new(take lab: Lab) -> Pool {
+  Pool { states: List.filled(lab.phones.size, State.ready), lab }
+}
+
+// Returns false unless every phone that the job needs is ready.
+pub fn Pool.grant(edit self, lease: Lease, edit orders: List<Order>) -> Bool {
+  claim result
+    == (not (old @leases).has(lease.job)
+      and @lab.is_full_set(lease.job, lease.phones)
+      and every phone in lease.phones { (old @states)[phone] is :ready })
+  claim if result { @leases.get(lease.job) == lease } else { identical(self, old self) }
+  claim @journal == old @journal
+
+  if @leases.has(lease.job) or not @lab.is_full_set(lease.job, lease.phones) { return false }
+  if lease.phones.any(phone => @states[phone] is not :ready) { return false }
+  orders.push(:connect(lease))
+  change_all(edit @states, lease.phones, :leased(lease.job), edit orders)
+  @leases[lease.job] = lease
+  true
+}
+
+// Takes all of a lease's phones back. Returns false if the lease was over already.
+pub fn Pool.end(edit self, lease: Lease, ending: Ending, edit orders: List<Order>) -> Bool {
+  claim result == ((old @leases).get(lease.job) == lease)
+  claim if result { not @leases.has(lease.job) } else { identical(self, old self) }
+
+  // Only a pass lets the phones go without a reset.
+  claim if result and ending is not :finished(:passed) {
+    every phone in lease.phones { @states[phone] is :resetting(_) }
+  }
+
+  // Only a run that finished under its lease is recorded.
+  claim if result and ending is :finished(outcome) {
+    @journal == old @journal + [Fact.ran(lease.job, lease.phones, outcome)]
+  } else {
+    @journal == old @journal
+  }
+
+  if @leases.get(lease.job) != lease { return false }
+  orders.push(:disconnect(lease, ending))
+  change: Change = match ending {
+    :finished(outcome) => :finished(outcome)
+    :interrupted => :interrupted
+  }
+
+  change_all(edit @states, lease.phones, change, edit orders)
+  _ = @leases.swap_remove(lease.job)
+  if ending is :finished(outcome) { @journal.push(:ran(lease.job, lease.phones, outcome)) }
+  true
+}
+
+pub fn Pool.sense(edit self, phone: PhoneId, signal: Signal, edit orders: List<Order>) {
+  require phone < @states.size
+
+  // A phone is withdrawn when it fails the known good test, and at no other time.
+  claim every other, was in old @states {
+    (@states[other] is :withdrawn)
+      == (was is :withdrawn
+        or (other == phone and was is :checking and signal is :checked(:failed)))
+  }
+
+  // A phone that vanishes stops its job, and the job's other phones are reset.
+  claim if signal is :unplugged and (old @states)[phone] is :in_use(job) {
+    not @leases.has(job)
+      and every other in (old @leases)[job].phones { @states[other] is :resetting(_) | :away(_) }
+  }
+
+  // A phone that's waiting for a reset is good for nothing until it has had one.
+  claim every other, was in old @states {
+    if was is :resetting(_) | :away(_)
+        and not (other == phone and was is :resetting(_) and signal is :reset_done) {
+      @states[other] is :resetting(_) | :away(_)
+    }
+  }
+
+  if signal is :unplugged and @states[phone] is :in_use(job) {
+    _ = @end(@leases[job], :interrupted, edit orders)
+  }
+
+  if signal is :checked(outcome) and @states[phone] is :checking {
+    @journal.push(:checked(phone, outcome))
+  }
+
+  change: Change = match signal {
+    :unplugged => :unplugged
+    :plugged_in => :plugged_in
+    :reset_done => :reset_done
+    :checked(outcome) => :checked(outcome)
+  }
+
+  change_one(edit @states, phone, change, edit orders)
+}
+
+fn change_all(edit states: [State], phones: [PhoneId], change: Change, edit orders: List<Order>) {
+  for at, phone in phones {
+    invariant every other, was in old states {
+      states[other] == if phones[..at].has(other) { was.after(change) } else { was }
+    }
+
+    change_one(edit states, phone, change, edit orders)
+  }
+}
+
+// Changes a phone's state, and orders the work that the new state calls for.
+fn change_one(edit states: [State], phone: PhoneId, change: Change, edit orders: List<Order>) {
+  next = states[phone].after(change)
+  if next == states[phone] { return }
+  states[phone] = next
+  match next {
+    :resetting(_) => orders.push(:reset(phone))
+    :checking => orders.push(:check(phone))
+    :withdrawn => orders.push(:withdraw(phone))
+    :ready | :in_use(_) | :away(_) => {}
+  }
+}
