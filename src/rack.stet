@@ -1,0 +1,122 @@
+// The rules that the rack's node follows. It makes no plans of its own. It settles races between
+// the hosts' plans, starts each job whose phones are ready, and clears up after lost hosts.
+import ./board { Board, Booking, Plan, Shift }
+import ./lab { HostId, JobId, Lab, PhoneId, Tick }
+import ./messages { Request, Snapshot, Update }
+import ./pool { Lease, Order, Pool, Signal }
+
+// A change to the board or to the hosts, for the record.
+pub type Note = booked(Booking) | shifted(Shift) | unbooked(JobId) | lost_host(HostId)
+
+pub data Output { orders: List<Order> = [], notes: List<Note> = [], updates: List<Update> = [] }
+
+// The rack's memory of a host's latest request.
+data Contact { booted_at: Tick, sent_at: Tick, heard_at: Tick, facts_known: Size, is_live: Bool }
+
+pub type Rack {
+  pub readonly pool: Pool,
+  pub readonly board: Board,
+  contacts: Map<HostId, Contact> = Map(),
+}
+  // A waiting job is in line for all of its phones, or for none.
+  claim @board.is_whole(@pool.lab)
+
+pub fn Rack.new(take lab: Lab) -> Rack { Rack { pool: Pool(lab), board: Board.new() } }
+
+pub fn Rack.receive(edit self, request: Request, now: Tick, edit output: Output) {
+  Request { host, booted_at, sent_at, facts_known, .. } = request
+  if @contacts.get(host) is some(earlier) {
+    if sent_at <= earlier.sent_at { return }
+
+    // A host that has rebooted doesn't know what it left half done on its phones.
+    if earlier.is_live and booted_at != earlier.booted_at { @give_up_on(host, edit output) }
+  }
+
+  @contacts[host] = Contact { booted_at, sent_at, heard_at: now, facts_known, is_live: true }
+  for run in request.results {
+    _ = @pool.end(run.lease, :finished(run.outcome), edit output.orders)
+  }
+
+  for plan in request.plans { @consider(plan, facts_known, edit output) }
+}
+
+fn Rack.consider(edit self, plan: Plan, facts_known: Size, edit output: Output) {
+  // A job may have started, or even finished, since the host planned its run.
+  if plan.newcomer is some(Booking { job, .. }) {
+    if @pool.leases.has(job) { return }
+    if @pool.journal[facts_known..].any(fact => fact is :ran(ran, _, _) and ran == job) { return }
+  }
+
+  if not @board.apply(@pool.lab, @pool.states, plan) { return }
+  for shift in plan.shifts { output.notes.push(:shifted(shift)) }
+  if plan.newcomer is some(booking) { output.notes.push(:booked(booking)) }
+}
+
+pub fn Rack.sense(edit self, phone: PhoneId, signal: Signal, edit output: Output) {
+  @pool.sense(phone, signal, edit output.orders)
+
+  // The job that was waiting for a lost phone gives up its other places too, and is planned anew.
+  if not @pool.states[phone].is_in_service() {
+    @unbook(edit output, booking => booking.phones.has(phone))
+  }
+}
+
+pub fn Rack.tick(edit self, now: Tick, edit output: Output) {
+  for host in @live_hosts() {
+    if now - @contacts[host].heard_at > @pool.lab.timing.silence { @give_up_on(host, edit output) }
+  }
+
+  for Booking { job, host, phones, .. } in @board.bookings.values() {
+    if @pool.grant(Lease { job, host, phones, granted_at: now }, edit output.orders) {
+      @board.remove(job)
+    }
+  }
+
+  output.updates.append(@updates(now))
+}
+
+fn Rack.live_hosts(self) -> List<HostId> {
+  @contacts.keys().filter(host => @contacts[host].is_live).sorted()
+}
+
+fn Rack.updates(self, now: Tick) -> List<Update> {
+  live_hosts = @live_hosts()
+  snapshot = Frozen.of(Snapshot {
+    taken_at: now,
+    live_hosts,
+    states: @pool.states,
+    board: @board,
+    leases: @pool.leases,
+  })
+
+  live_hosts.map(host => {
+    Contact { booted_at, facts_known, .. } = @contacts[host]
+    Update {
+      host,
+      booted_at,
+      snapshot,
+      first_fact: facts_known,
+      facts: @pool.journal[facts_known..],
+    }
+  })
+}
+
+fn Rack.give_up_on(edit self, host: HostId, edit output: Output) {
+  @contacts[host].is_live = false
+  output.notes.push(:lost_host(host))
+  @unbook(edit output, booking => booking.host == host)
+  for lease in @pool.leases.values() {
+    if lease.host == host { _ = @pool.end(lease, :interrupted, edit output.orders) }
+  }
+}
+
+fn Rack.unbook(edit self, edit output: Output, should_go: fn(Booking) -> Bool) {
+  for job in @board.bookings.filter_map((job, booking) => if should_go(booking) {
+    job
+  } else {
+    none
+  }) {
+    @board.remove(job)
+    output.notes.push(:unbooked(job))
+  }
+}
