@@ -1,0 +1,72 @@
+import ./board { Board }
+import ./casebook { Fact }
+import ./phone { State }
+import ./samples { lab_of }
+
+const small_lab = lab_of("fold pixel pixel", ["pixel", "fold|pixel", "fold"])
+const lease = Lease { job: 0, host: 0, phones: [1], granted_at: 1 }
+
+fn news(
+  taken_at: Tick,
+  leases: [Lease] = [],
+  facts: [Fact] = [],
+  live_hosts: [HostId] = [0],
+) -> Update {
+  snapshot = Snapshot {
+    taken_at,
+    live_hosts,
+    states: small_lab.phones.map(_ => State.ready),
+    board: Board.new(),
+    leases: Map.of(leases, each_lease => (each_lease.job, each_lease)),
+  }
+
+  Update { host: 0, booted_at: 0, snapshot: Frozen.of(snapshot), first_fact: 0, facts }
+}
+
+fn Host.asks_for(self, lab: Lab, now: Tick) -> Text {
+  bookings = @request(lab, now).plans.filter_map(plan => plan.newcomer)
+  bookings.map(booking => "{booking.job} on {booking.phones}").join(", ")
+}
+
+test "a host plans its share of the jobs, hardest first" {
+  var host = Host(small_lab, 0, 0)
+  expect host.asks_for(small_lab, 0) == ""
+  _ = host.receive(news(1, live_hosts: [0, 1]))
+  expect host.asks_for(small_lab, 1) == "2 on [0], 0 on [1]"
+  _ = host.receive(news(2))
+  expect host.asks_for(small_lab, 2) == "2 on [0], 0 on [1], 1 on [2]"
+}
+
+test "a job isn't planned before it's submitted" {
+  var lab = lab_of("fold pixel pixel", ["fold"])
+  lab.jobs[0].submitted_at = 5
+  var host = Host(lab, 0, 0)
+  _ = host.receive(news(1))
+  expect host.asks_for(lab, 4) == "" and host.asks_for(lab, 5) == "0 on [0]"
+}
+
+test "a host retries a failure on another phone, and leaves a pass alone" {
+  var host = Host(small_lab, 0, 0)
+  _ = host.receive(news(1, facts: [
+    :ran(0, [1], :failed),
+    :ran(1, [2], :passed),
+    :ran(2, [0], :passed),
+  ]))
+  expect host.asks_for(small_lab, 1) == "0 on [2]"
+}
+
+test "a lease is started once, and its result is repeated until the rack has it" {
+  var host = Host(small_lab, 0, 0)
+  expect host.receive(news(1, [lease, Lease { ..lease, job: 1, host: 1 }])) == [lease]
+  host.finish(lease, :failed)
+  expect host.receive(news(2, [lease])).is_empty()
+  expect host.request(small_lab, 2).results == [RunResult { lease, outcome: :failed }]
+  expect host.receive(news(4)).is_empty()
+  expect host.request(small_lab, 4).results.is_empty()
+  expect host.receive(news(3, [lease])).is_empty()
+}
+
+test "a host that has rebooted doesn't start a lease from its last life" {
+  var host = Host(small_lab, 0, 2)
+  expect host.receive(news(3, [lease])).is_empty()
+}
