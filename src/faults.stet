@@ -1,0 +1,40 @@
+// What's really wrong with the phones, the build and the hosts. Only the simulation sees this.
+import ./lab { HostId, PhoneId, Tick }
+import ./network { Percent }
+
+// From one tick until just before another, or for good.
+pub data Spell { from: Tick = 0, until: Tick? = none }
+
+// The phone fails this share of all that runs on it, including the known good test.
+pub data Broken { phone: PhoneId, chance: Percent = 100, from: Tick = 0 }
+
+// The build fails this share of a test's runs: on any phones, or just where one is of this model.
+pub data Bug { name: Text, model: Text? = none, chance: Percent = 100 }
+
+pub data Faults {
+  broken: List<Broken> = [],
+  bugs: List<Bug> = [],
+  unplugged: List<(PhoneId, Spell)> = [],
+  crashed: List<(HostId, Spell)> = [],
+  cut_off: List<(HostId, Spell)> = [],  // The host keeps running, but no message gets in or out.
+}
+
+fn Spell.covers(self, now: Tick) -> Bool {
+  @from <= now and (if @until is some(end) { now < end } else { true })
+}
+
+fn is_affected(spells: [(Size, Spell)], id: Size, now: Tick) -> Bool {
+  spells.any(((victim, spell)) => victim == id and spell.covers(now))
+}
+
+pub fn Faults.is_unplugged(self, phone: PhoneId, now: Tick) -> Bool {
+  is_affected(@unplugged, phone, now)
+}
+
+pub fn Faults.is_crashed(self, host: HostId, now: Tick) -> Bool { is_affected(@crashed, host, now) }
+pub fn Faults.is_cut_off(self, host: HostId, now: Tick) -> Bool { is_affected(@cut_off, host, now) }
+
+// Whether some phone may yet be plugged in again.
+pub fn Faults.is_a_phone_due_back(self, now: Tick) -> Bool {
+  @unplugged.any(((_, spell)) => spell.until is some(end) and end > now)
+}
