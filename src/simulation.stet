@@ -1,0 +1,170 @@
+// Runs the rack and the hosts a tick at a time, on the simulated network and hardware.
+import random
+import ./board { Board }
+import ./casebook { Casebook, verdict_on }
+import ./faults { Faults }
+import ./hardware { Happening, Hardware }
+import ./host { Host }
+import ./lab { HostId, Lab, Tick }
+import ./messages { Request, Update }
+import ./network { Network, Weather }
+import ./phone { State }
+import ./planner { Planner }
+import ./pool { Order }
+import ./rack { Note, Output, Rack }
+import ./retry
+
+pub data Scenario {
+  lab: Lab,
+  faults: Faults = Faults {},
+  weather: Weather = Weather {},
+  deadline: Tick,
+}
+
+pub type Event = happening(Happening) | order(Order) | note(Note) | booted(HostId) | crashed(HostId)
+
+// How a simulation ended. The states and the casebook are the rack's, and owe nothing to the
+// faults.
+pub data History {
+  ended_at: Tick,
+  states: List<State>,
+  casebook: Casebook,
+  timeline: List<(Tick, Event)>,
+  messages_sent: Int,
+  messages_lost: Int,
+}
+
+type World {
+  now: Tick = 0,
+  rack: Rack,
+  hosts: List<Host?>,  // A host that has crashed is none.
+  hardware: Hardware,
+  to_rack: Network<Request>,
+  to_hosts: Network<Update>,
+  casebook: Casebook,
+  timeline: List<(Tick, Event)> = [],
+}
+
+// The same scenario and seed always give the same history.
+pub fn play(scenario: Scenario, seed: Int) -> History {
+  Scenario { lab, faults, weather, deadline } = scenario
+  var world = World {
+    rack: Rack(lab),
+    hosts: List<Host?>.filled_by(lab.hosts.size, _ => none),
+    hardware: Hardware(lab, faults, random.stream(seed, 0)),
+    to_rack: Network<Request>.new(weather, random.stream(seed, 1)),
+    to_hosts: Network<Update>.new(weather, random.stream(seed, 2)),
+    casebook: Casebook(lab),
+  }
+
+  loop {
+    world.step(lab, faults)
+    if world.now == deadline or world.is_settled(lab, faults) { break }
+    world.now += 1
+  }
+
+  History {
+    ended_at: world.now,
+    states: world.rack.pool.states,
+    casebook: world.casebook,
+    timeline: world.timeline,
+    messages_sent: world.to_rack.sent + world.to_hosts.sent,
+    messages_lost: world.to_rack.lost + world.to_hosts.lost,
+  }
+}
+
+fn World.step(edit self, lab: Lab, faults: Faults) {
+  @crash_and_boot_hosts(lab, faults)
+  for happening in @hardware.advance(@now) { @pass_on(happening) }
+  @step_rack(faults)
+  @step_hosts(lab, faults)
+
+  read_so_far = @casebook.fact_count
+  @casebook.catch_up(read_so_far, @rack.pool.journal[read_so_far..])
+}
+
+fn World.crash_and_boot_hosts(edit self, lab: Lab, faults: Faults) {
+  for id in 0..@hosts.size {
+    is_crashed = faults.is_crashed(id, @now)
+    if is_crashed == (@hosts[id] is none) { continue }
+    @hosts[id] = if is_crashed { none } else { Host(lab, id, @now) }
+    @record(if is_crashed { :crashed(id) } else { :booted(id) })
+  }
+}
+
+// The wiring is reliable, so the node that a happening concerns learns of it at once.
+fn World.pass_on(edit self, happening: Happening) {
+  @record(:happening(happening))
+  match happening {
+    :signal(phone, signal) => {
+      var output = Output {}
+      @rack.sense(phone, signal, edit output)
+      @carry_out(output)
+    }
+    :finished(lease, outcome) => {
+      edit host = @hosts[lease.host] else panic("a crash aborts the host's runs")
+      host.finish(lease, outcome)
+    }
+    :started(_) | :aborted(_) => {}
+  }
+}
+
+fn World.step_rack(edit self, faults: Faults) {
+  for request in @to_rack.arrivals(@now) {
+    if faults.is_cut_off(request.host, @now) { continue }
+    var output = Output {}
+    @rack.receive(request, @now, edit output)
+    @carry_out(output)
+  }
+
+  var output = Output {}
+  @rack.tick(@now, edit output)
+  @carry_out(output)
+}
+
+fn World.carry_out(edit self, take output: Output) {
+  for note in output.notes { @record(:note(note)) }
+  for order in output.orders {
+    @record(:order(order))
+    if @hardware.obey(order, @now) is some(happening) { @record(:happening(happening)) }
+  }
+
+  for update in take output.updates { @to_hosts.send(update, @now) }
+}
+
+fn World.step_hosts(edit self, lab: Lab, faults: Faults) {
+  for update in @to_hosts.arrivals(@now) {
+    if faults.is_cut_off(update.host, @now) { continue }
+    edit host = @hosts[update.host] else continue
+    for lease in host.receive(update) {
+      if @hardware.start(lease, @now) is some(happening) { @record(:happening(happening)) }
+    }
+  }
+
+  for id in 0..@hosts.size {
+    if @hosts[id] is some(host) and not faults.is_cut_off(id, @now) {
+      @to_rack.send(host.request(lab, @now), @now)
+    }
+  }
+}
+
+fn World.record(edit self, take event: Event) { @timeline.push((@now, event)) }
+
+// Whether nothing is under way, and waiting could bring nothing more.
+fn World.is_settled(self, lab: Lab, faults: Faults) -> Bool {
+  states = @rack.pool.states
+  if not @rack.board.bookings.is_empty() { return false }
+  if states.any(state => state is :in_use(_) | :resetting(_) | :checking) { return false }
+
+  is_worth_waiting = faults.is_a_phone_due_back(@now)
+  planner = Planner(lab, states, Board.new())
+  for job, runs in @casebook.runs {
+    if verdict_on(runs) is :passed | :app_failure { continue }
+    if is_worth_waiting { return false }
+    if retry.next_slots(lab, planner, job, runs) is some(slots) and planner.can_fill(lab, slots) {
+      return false
+    }
+  }
+
+  true
+}

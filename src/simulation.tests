@@ -1,0 +1,84 @@
+import ./casebook { Verdict }
+import ./faults { Broken, Bug, Spell }
+import ./lab { PhoneId }
+import ./samples { lab_of }
+
+const storm = Weather { loss: 40, repeats: 30, max_delay: 6 }
+
+// Plays a story in fair weather and in storms, all of which have to end the same way.
+fn story(lab: Lab, faults: Faults = Faults {}) -> History {
+  weather = each(Weather {}, storm)
+  history = play(Scenario { lab, faults, weather, deadline: 2000 }, each(1..=4))
+  expect history.ended_at < 2000
+  history
+}
+
+fn History.verdicts(self) -> List<Verdict> { @casebook.runs.map(runs => verdict_on(runs)) }
+fn History.phones_used(self) -> List<List<PhoneId>> { @casebook.runs[0].map(run => run.phones) }
+
+test "every job runs once, and one that no phone fits is untested" {
+  history = story(lab_of("fold pixel pixel", [
+    "fold", "fold|pixel", "pixel pixel", "fold pixel", "fold fold", "moto",
+  ]))
+  expect history.verdicts() == [:passed, :passed, :passed, :passed, :untested, :untested]
+  expect history.casebook.fact_count == 4
+}
+
+test "a broken phone is withdrawn, and the job passes on another" {
+  history = story(lab_of("pixel pixel", ["pixel"]), Faults { broken: [Broken { phone: 0 }] })
+  expect history.verdicts() == [:passed] and history.states == [:withdrawn, :ready]
+}
+
+test "a job is untested if its only phone is broken" {
+  history = story(lab_of("fold pixel", ["fold pixel"]), Faults { broken: [Broken { phone: 0 }] })
+  expect history.verdicts() == [:untested] and history.states == [:withdrawn, :ready]
+}
+
+test "a bad build fails on two phones, and costs the rack neither" {
+  history = story(lab_of("pixel pixel", ["pixel"]), Faults { bugs: [Bug { name: "t0" }] })
+  expect history.verdicts() == [:app_failure] and history.phones_used() == [[0], [1]]
+  expect history.states == [:ready, :ready]
+}
+
+test "a bug on the rare model isn't hidden by a pass on its substitute" {
+  faults = Faults { bugs: [Bug { name: "t0", model: "fold" }] }
+  history = story(lab_of("fold pixel", ["fold|pixel"]), faults)
+  expect history.verdicts() == [:app_failure] and history.phones_used() == [[0], [1], [0]]
+}
+
+test "a job waits for a phone that comes back" {
+  faults = Faults { unplugged: [(0, Spell { from: 10, until: 300 })] }
+  history = story(lab_of("fold pixel", ["fold pixel"]), faults)
+  expect history.verdicts() == [:passed] and history.ended_at > 300
+}
+
+test "another host takes over from one that's lost" {
+  lost = [(Size(0), Spell { from: 15 })]
+  faults = each(Faults { crashed: lost }, Faults { cut_off: lost })
+  history = story(lab_of("pixel pixel", ["pixel", "pixel", "pixel", "pixel"]), faults)
+  expect history.verdicts().all(verdict => verdict is :passed)
+}
+
+test "when a phone vanishes, waiting jobs are reshuffled around the one that lost its place" {
+  // The first three jobs keep all the phones busy. Job 3 waits for b, and job 4 for a.
+  var lab = lab_of("a b c", ["a", "b", "c", "b|c", "a|b"])
+  for job in 0..3 { lab.jobs[job].ticks = 100 }
+  lab.jobs[3].submitted_at = 10
+  lab.jobs[4].submitted_at = 20
+  history = play(
+    Scenario { lab, faults: Faults { unplugged: [(0, Spell { from: 50 })] }, deadline: 500 },
+    1,
+  )
+  shifts = history.timeline.filter_map(((at, event)) => {
+    if event is :note(:shifted(shift)) { (at, shift.job, shift.to) } else { none }
+  })
+
+  expect shifts == [(52, 3, [2])]
+  expect history.verdicts() == [:untested, :passed, :passed, :passed, :passed]
+}
+
+test "if no message gets through, all is untested at the deadline" {
+  history =
+    play(Scenario { lab: lab_of("a", ["a"]), weather: Weather { loss: 100 }, deadline: 99 }, 1)
+  expect history.verdicts() == [:untested] and history.ended_at == 99
+}
