@@ -1,0 +1,221 @@
+// Plays random scenarios, and holds each to the rules in NOTES.md. The audit goes by what happened
+// on the hardware and by the hidden faults, and not by what the nodes believe.
+import random
+import ./casebook { verdict_on }
+import ./faults { Broken, Bug, Faults, Spell }
+import ./lab { Job, JobId, Lab, Phone, PhoneId, Timing }
+import ./network { Weather }
+import ./pool { Lease }
+import ./simulation { Event, History, Scenario, play }
+
+const models: List<Text> = ["pixel", "pixel", "pixel", "moto", "moto", "fold"]
+
+fn any_model(edit rng: random.Rng) -> Text { models[rng.below(models.size)] }
+
+fn any_spell(edit rng: random.Rng, may_be_for_good: Bool) -> Spell {
+  from = rng.below(80)
+  is_for_good = may_be_for_good and rng.below(3) == 0
+  Spell { from, until: if is_for_good { none } else { from + 1 + rng.below(1 + rng.below(40)) } }
+}
+
+fn any_lab(edit rng: random.Rng) -> Lab {
+  hosts = List<Text>.filled_by(rng.between(1, 4), at => "h{at}")
+  phones = List<Phone>.filled_by(rng.between(1, 7), at => Phone {
+    name: "p{at}",
+    model: any_model(edit rng),
+  })
+
+  jobs = List<Job>.filled_by(rng.between(1, 12), at => {
+    needs = List<List<Text>>.filled_by(rng.between(1, rng.between(1, 3)), _ => {
+      List<Text>.filled_by(rng.between(1, 3), _ => any_model(edit rng))
+    })
+
+    Job { name: "t{at}", needs, ticks: rng.between(1, 15), submitted_at: rng.below(30) }
+  })
+
+  timing = Timing {
+    reset: rng.between(1, 4),
+    check: rng.between(1, 4),
+    silence: rng.between(8, 20),
+  }
+
+  Lab { hosts, phones, jobs, timing }
+}
+
+// Host 0 always comes back, so there's somebody to finish the work.
+fn any_scenario(edit rng: random.Rng) -> Scenario {
+  lab = any_lab(edit rng)
+  var faults = Faults {}
+  for _ in 0..rng.below(9) {
+    phone = rng.below(lab.phones.size)
+    host = rng.below(lab.hosts.size)
+    name = lab.jobs[rng.below(lab.jobs.size)].name
+    chance = if rng.below(4) == 0 { 50 } else { 100 }
+    match rng.below(6) {
+      0 => faults.broken.push(Broken { phone, chance, from: rng.below(40) })
+      1 => faults.bugs.push(Bug { name, chance })
+      2 => faults.bugs.push(Bug { name, chance, model: any_model(edit rng) })
+      3 => faults.unplugged.push((phone, any_spell(edit rng, true)))
+      4 => faults.crashed.push((host, any_spell(edit rng, host != 0)))
+      else => faults.cut_off.push((host, any_spell(edit rng, host != 0)))
+    }
+  }
+
+  weather = Weather { loss: rng.below(60), repeats: rng.below(50), max_delay: rng.between(1, 10) }
+  Scenario { lab, faults, weather, deadline: 5000 }
+}
+
+data Watched {
+  is_plugged_in: Bool = true,
+  connected_to: Lease? = none,
+  is_running: Bool = false,
+  is_dirty: Bool = false,
+  is_suspect: Bool = false,
+  has_failed_check: Bool = false,
+}
+
+fn Watched.is_fit_for_use(self) -> Bool {
+  @is_plugged_in and not (@is_running or @is_dirty or @is_suspect or @has_failed_check)
+}
+
+fn expect_all_phones(lab: Lab, job: JobId, phones: [PhoneId]) {
+  needs = lab.jobs[job].needs
+  expect Set.of(phones).size == needs.size and phones.size == needs.size
+  for at, phone in phones { expect needs[at].has(lab.phones[phone].model) }
+}
+
+fn watch_phones(lab: Lab, event: Event, edit phones: [Watched]) {
+  match event {
+    :order(:connect(lease)) => {
+      expect_all_phones(lab, lease.job, lease.phones)
+      for id in lease.phones {
+        expect phones[id].connected_to is none and phones[id].is_fit_for_use()
+        phones[id].connected_to = lease
+      }
+    }
+    :order(:disconnect(lease, ending)) => for id in lease.phones {
+      phones[id].connected_to = none
+      phones[id].is_suspect = ending is :finished(:failed)
+    }
+    :order(:check(id)) => expect phones[id].is_suspect and not phones[id].is_dirty
+    :order(:withdraw(id)) => expect phones[id].has_failed_check
+    :happening(:started(lease)) => for id in lease.phones {
+      expect phones[id].connected_to == lease and phones[id].is_fit_for_use()
+      phones[id].is_running = true
+    }
+    :happening(:finished(lease, _)) => for id in lease.phones { phones[id].is_running = false }
+    :happening(:aborted(lease)) => for id in lease.phones {
+      phones[id].is_running = false
+      phones[id].is_dirty = true
+    }
+    :happening(:signal(id, signal)) => match signal {
+      :unplugged => {
+        phones[id].is_plugged_in = false
+        phones[id].is_dirty = true
+      }
+      :plugged_in => phones[id].is_plugged_in = true
+      :reset_done => phones[id].is_dirty = false
+      :checked(outcome) => {
+        phones[id].is_suspect = false
+        phones[id].has_failed_check = outcome is :failed
+      }
+    }
+    else => {}
+  }
+}
+
+fn audit_phones(scenario: Scenario, history: History) {
+  var phones = scenario.lab.phones.map(_ => Watched {})
+  for (_, event) in history.timeline { watch_phones(scenario.lab, event, edit phones) }
+  for id, phone in phones {
+    expect phone.connected_to is none
+    expect (history.states[id] is :withdrawn) == phone.has_failed_check
+    if phone.has_failed_check {
+      expect scenario.faults.broken.any(fault => fault.phone == id)
+    }
+
+    if phone.is_plugged_in { expect not phone.is_suspect }
+  }
+}
+
+// Tries every way to give each need a phone of its own.
+fn can_seat(needs: [List<Text>], free: [Text]) -> Bool {
+  need = needs.first() else return true
+  for at, model in free {
+    if need.has(model) and can_seat(needs[1..], free[..at] + free[at + 1..]) { return true }
+  }
+
+  false
+}
+
+fn audit_verdict(scenario: Scenario, history: History, id: JobId) {
+  Scenario { lab, faults, .. } = scenario
+  verdict = verdict_on(history.casebook.runs[id])
+  finished = history.timeline.filter_map(((at, event)) => {
+    if event is :happening(:finished(lease, outcome)) and lease.job == id {
+      (at, lease, outcome)
+    } else {
+      none
+    }
+  })
+
+  bugs = faults.bugs.filter(bug => bug.name == lab.jobs[id].name)
+  met_a_flaky_phone = finished.any(((_, lease, _)) => {
+    faults.broken.any(fault => fault.chance < 100 and lease.phones.has(fault.phone))
+  })
+
+  expect finished.all(((at, _, _)) => at > lab.jobs[id].submitted_at)
+  if verdict is :passed { expect finished.any(((_, _, outcome)) => outcome is :passed) }
+  if verdict is :app_failure {
+    expect finished.count(((_, _, outcome)) => outcome is :failed) >= 2
+    expect not bugs.is_empty() or met_a_flaky_phone
+  }
+
+  // Giving up is safe, so also expect an answer wherever sound phones could give one.
+  var sound = List<Text>()
+  for phone, Phone { model, .. } in lab.phones {
+    is_faulty = faults.broken.any(fault => fault.phone == phone) or faults.is_unplugged(phone, 1000)
+    if not is_faulty { sound.push(model) }
+  }
+
+  if not can_seat(lab.jobs[id].needs, sound) { return }
+  expect verdict is not :untested
+  if bugs.any(bug => bug.model is none and bug.chance == 100) { expect verdict is :app_failure }
+
+  is_a_suspect_missing = history.states.has(:away(is_suspect: true))
+  if bugs.is_empty() and not met_a_flaky_phone and not is_a_suspect_missing {
+    expect verdict is :passed
+  }
+}
+
+fn audit(seed: Int) {
+  var rng = random.new(seed)
+  scenario = any_scenario(edit rng)
+  history = play(scenario, seed)
+  expect history.ended_at < scenario.deadline
+  audit_phones(scenario, history)
+  for job in 0..scenario.lab.jobs.size { audit_verdict(scenario, history, job) }
+  for (_, event) in history.timeline {
+    if event is :note(:booked(booking)) {
+      expect_all_phones(scenario.lab, booking.job, booking.phones)
+    }
+
+    if event is :note(:shifted(shift)) { expect_all_phones(scenario.lab, shift.job, shift.to) }
+  }
+}
+
+test "the rules hold in any scenario" (seed: Int) {
+  set_time_limit(120s)
+  audit(seed)
+}
+
+test "the rules hold in the first 300 scenarios" {
+  set_time_limit(120s)
+  audit(each(0..300))
+}
+
+test "a seed repeats its history" {
+  var rng = random.new(7)
+  scenario = any_scenario(edit rng)
+  expect play(scenario, 1) == play(scenario, 1) and play(scenario, 1) != play(scenario, 2)
+}
