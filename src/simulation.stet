@@ -27,6 +27,7 @@ pub type Event = happening(Happening) | order(Order) | note(Note) | booted(HostI
 // faults.
 pub data History {
   ended_at: Tick,
+  is_out_of_time: Bool,
   states: List<State>,
   casebook: Casebook,
   timeline: List<(Tick, Event)>,
@@ -65,6 +66,7 @@ pub fn play(scenario: Scenario, seed: Int) -> History {
 
   History {
     ended_at: world.now,
+    is_out_of_time: not world.is_settled(lab, faults),
     states: world.rack.pool.states,
     casebook: world.casebook,
     timeline: world.timeline,

@@ -1,0 +1,123 @@
+// Words the end of a simulation. It goes by the rack's evidence, and never sees the hidden faults.
+import ./board { Board, Slot }
+import ./casebook { Run, Verdict, verdict_on }
+import ./lab { JobId, Lab, Phone, PhoneId }
+import ./phone { State }
+import ./planner { Planner }
+import ./simulation { History }
+
+pub table Conclusion | exit_code: u8 | words: Str {
+  passed             | 0             | "PASSED"
+  failed             | 1             | "FAILED"
+  incomplete         | 3             | "INCOMPLETE"
+}
+
+// `runs` has a list for each job.
+pub fn conclusion_on(runs: [List<Run>]) -> Conclusion {
+  claim (result is :passed) == every own in runs { verdict_on(own) is :passed }
+
+  // The build passes only if every combination ran and passed.
+  claim if result.exit_code == 0 {
+    every own in runs { own.any(run => run.outcome is :passed) }
+  }
+
+  if runs.all(own => verdict_on(own) is :passed) { return :passed }
+  if runs.any(own => verdict_on(own) is :app_failure) { :failed } else { :incomplete }
+}
+
+pub fn write(lab: Lab, history: History) -> Text {
+  passed = entries_for(lab, history, :passed)
+  app_failures = entries_for(lab, history, :app_failure)
+  inconclusive = entries_for(lab, history, :inconclusive)
+  untested = entries_for(lab, history, :untested)
+  device_faults = device_faults_in(lab, history)
+  ending = if history.is_out_of_time { "Ran out of time" } else { "Finished" }
+  [
+    section("Passed", passed),
+    section("App failures", app_failures),
+    section("Device faults", device_faults),
+    section("Inconclusive", inconclusive),
+    section("Untested", untested),
+    "{ending} at tick {history.ended_at}. The network lost {history.messages_lost} of {history.messages_sent} messages.\n",
+    "{conclusion_on(history.casebook.runs).words}: {passed.size} of {lab.jobs.size} combinations passed.\n",
+  ].join("")
+}
+
+fn section(title: Str, entries: [Text]) -> Text {
+  if entries.is_empty() { return "" }
+  "{title} ({entries.size})\n{entries.join("")}\n"
+}
+
+fn entries_for(lab: Lab, history: History, verdict: Verdict) -> List<Text> {
+  var entries = List<Text>()
+  for job, runs in history.casebook.runs {
+    if verdict_on(runs) != verdict { continue }
+    var lines = runs.map(run => describe_run(lab, run))
+    if verdict is :untested { lines.push(why_untested(lab, history, job)) }
+    entries.push(entry(combination(lab, job), lines))
+  }
+
+  entries
+}
+
+fn entry(heading: Str, lines: [Text]) -> Text {
+  if lines is [only] { return "  {heading}: {only}\n" }
+  "  {heading}:\n" + lines.map(line => "    {line}\n").join("")
+}
+
+// As in "transfer [fold or pixel + iphone]".
+pub fn combination(lab: Lab, job: JobId) -> Text {
+  needs = lab.jobs[job].needs.map(models => models.join(" or "))
+  "{lab.jobs[job].name} [{needs.join(" + ")}]"
+}
+
+fn describe_phone(lab: Lab, phone: PhoneId) -> Text {
+  "{lab.phones[phone].name} ({lab.phones[phone].model})"
+}
+
+fn describe_run(lab: Lab, run: Run) -> Text {
+  what = "{run.outcome.name} on {run.phones.map(phone => describe_phone(lab, phone)).join(" + ")}"
+  if run.outcome is :passed { return what }
+  checks = run.phones.map(phone => {
+    "{lab.phones[phone].name} {run.checks.get(phone)?.name else "not run"}"
+  })
+
+  "{what}; known good test: {checks.join(", ")}"
+}
+
+fn why_untested(lab: Lab, history: History, job: JobId) -> Text {
+  slots = lab.jobs[job].needs.map(models => Slot { models })
+  if could_fill(lab, history.states, slots) { return "time ran out" }
+  if not could_fill(lab, lab.phones.map(_ => State.ready), slots) {
+    return "the rack doesn't have the phones for it"
+  }
+
+  var lost = List<Text>()
+  for phone, state in history.states {
+    Phone { name, model } = lab.phones[phone]
+    if state.is_in_service() or not slots.any(slot => slot.models.has(model)) { continue }
+    lost.push(if state is :withdrawn { "{name} is withdrawn" } else { "{name} is unplugged" })
+  }
+
+  lost.join(", ")
+}
+
+fn could_fill(lab: Lab, states: [State], slots: [Slot]) -> Bool {
+  Planner(lab, states, Board.new()).can_fill(lab, slots)
+}
+
+fn device_faults_in(lab: Lab, history: History) -> List<Text> {
+  var entries = List<Text>()
+  for phone, state in history.states {
+    fault = match state {
+      :withdrawn => "withdrawn, after it failed the known good test"
+      :away(true) => "unplugged, with its known good test still to run"
+      :away(false) => "unplugged"
+      :ready | :in_use(_) | :resetting(_) | :checking => continue
+    }
+
+    entries.push(entry(describe_phone(lab, phone), [fault]))
+  }
+
+  entries
+}

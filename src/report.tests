@@ -1,0 +1,69 @@
+import ./faults { Broken, Bug, Faults, Spell }
+import ./samples { lab_of }
+import ./simulation { Scenario, play }
+
+fn report_on(lab: Lab, faults: Faults, deadline: Size = 1000) -> Text {
+  write(lab, play(Scenario { lab, faults, deadline }, 1))
+}
+
+test "app failures, device faults and untested combinations are kept apart" {
+  lab = lab_of("fold pixel pixel moto flip", ["pixel|nokia", "pixel", "fold moto", "nokia", "flip"])
+  faults = Faults {
+    bugs: [Bug { name: "t1" }],
+    broken: [Broken { phone: 0 }],
+    unplugged: [(4, Spell { from: 10 })],
+  }
+
+  expect report_on(lab, faults) == """
+    Passed (1)
+      t0 [pixel or nokia]: passed on p2 (pixel)
+
+    App failures (1)
+      t1 [pixel]:
+        failed on p1 (pixel); known good test: p1 passed
+        failed on p2 (pixel); known good test: p2 passed
+
+    Device faults (2)
+      p0 (fold): withdrawn, after it failed the known good test
+      p4 (flip): unplugged
+
+    Untested (3)
+      t2 [fold + moto]:
+        failed on p0 (fold) + p3 (moto); known good test: p0 failed, p3 passed
+        p0 is withdrawn
+      t3 [nokia]: the rack doesn't have the phones for it
+      t4 [flip]: p4 is unplugged
+
+    Finished at tick 60. The network lost 0 of 242 messages.
+    FAILED: 1 of 5 combinations passed.
+
+    """
+}
+
+test "a failure on a phone that left before its known good test is inconclusive" {
+  faults = Faults { broken: [Broken { phone: 0 }], unplugged: [(0, Spell { from: 28 })] }
+  expect report_on(lab_of("pixel pixel", ["pixel"]), faults) == """
+    Device faults (1)
+      p0 (pixel): unplugged, with its known good test still to run
+
+    Inconclusive (1)
+      t0 [pixel]:
+        failed on p0 (pixel); known good test: p0 not run
+        passed on p1 (pixel)
+
+    Finished at tick 49. The network lost 0 of 198 messages.
+    INCOMPLETE: 0 of 1 combinations passed.
+
+    """
+}
+
+test "a run that the deadline cuts short isn't a pass" {
+  expect report_on(lab_of("pixel", ["pixel"]), Faults {}, deadline: 20) == """
+    Untested (1)
+      t0 [pixel]: time ran out
+
+    Ran out of time at tick 20. The network lost 0 of 82 messages.
+    INCOMPLETE: 0 of 1 combinations passed.
+
+    """
+}
