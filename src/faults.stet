@@ -16,7 +16,7 @@ pub data Faults {
   bugs: List<Bug> = [],
   unplugged: List<(PhoneId, Spell)> = [],
   crashed: List<(HostId, Spell)> = [],
-  cut_off: List<(HostId, Spell)> = [],  // The host keeps running, but no message gets in or out.
+  cut_off: List<(HostId, Spell)> = [],  // The host keeps running, but its messages are all lost.
 }
 
 fn Spell.covers(self, now: Tick) -> Bool {

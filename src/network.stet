@@ -20,9 +20,9 @@ pub fn Network.new(weather: Weather, take rng: random.Rng) -> Network<T> {
   Network { weather, rng }
 }
 
-pub fn Network.send<T: Copy>(edit self, take message: T, now: Tick) {
+pub fn Network.send<T: Copy>(edit self, take message: T, now: Tick, is_cut_off: Bool = false) {
   @sent += 1
-  if happens(edit @rng, @weather.loss) {
+  if is_cut_off or happens(edit @rng, @weather.loss) {
     @lost += 1
     return
   }

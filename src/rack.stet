@@ -8,7 +8,7 @@ import ./pool { Lease, Order, Pool, Signal }
 // A change to the board or to the hosts, for the record.
 pub type Note = booked(Booking) | shifted(Shift) | unbooked(JobId) | lost_host(HostId)
 
-pub data Output { orders: List<Order> = [], notes: List<Note> = [], updates: List<Update> = [] }
+pub data Output { orders: List<Order> = [], notes: List<Note> = [] }
 
 // The rack's memory of a host's latest request.
 data Contact { booted_at: Tick, sent_at: Tick, heard_at: Tick, facts_known: Size, is_live: Bool }
@@ -61,7 +61,8 @@ pub fn Rack.sense(edit self, phone: PhoneId, signal: Signal, edit output: Output
   }
 }
 
-pub fn Rack.tick(edit self, now: Tick, edit output: Output) {
+// Returns the updates to send.
+pub fn Rack.tick(edit self, now: Tick, edit output: Output) -> List<Update> {
   for host in @live_hosts() {
     if now - @contacts[host].heard_at > @pool.lab.timing.silence { @give_up_on(host, edit output) }
   }
@@ -72,7 +73,7 @@ pub fn Rack.tick(edit self, now: Tick, edit output: Output) {
     }
   }
 
-  output.updates.append(@updates(now))
+  @updates(now)
 }
 
 fn Rack.live_hosts(self) -> List<HostId> {

@@ -15,7 +15,7 @@ fn asking(host: HostId, sent_at: Tick, job: JobId, phones: [PhoneId]) -> Request
 fn Rack.step(edit self, now: Tick, requests: [Request] = []) -> ignorable Output {
   var output = Output {}
   for request in requests { @receive(request, now, edit output) }
-  @tick(now, edit output)
+  _ = @tick(now, edit output)
   output
 }
 
@@ -37,9 +37,9 @@ fn reporting_a_pass(sent_at: Tick) -> Request {
 
 test "of two hosts that ask for a phone at once, the first gets it, and both hear" {
   var rack = Rack(small_lab)
-  output = rack.step(1, [asking(1, 0, 0, [0, 1]), asking(0, 0, 1, [1])])
+  rack.step(1, [asking(1, 0, 0, [0, 1]), asking(0, 0, 1, [1])])
   expect rack.pool.states == [:in_use(0), :in_use(0)] and rack.board.bookings.is_empty()
-  expect output.updates.map(update => update.snapshot.leases[0].host) == [1, 1]
+  expect rack.updates(1).map(update => update.snapshot.leases[0].host) == [1, 1]
 }
 
 test "a pair waits without a lease until both phones are ready" {
@@ -69,7 +69,7 @@ test "a silent host loses its places and its phones, which are reset" {
   expect rack.step(32).orders.is_empty()
 
   output = rack.step(33)
-  expect output.notes == [:lost_host(0), :unbooked(2)] and output.updates.is_empty()
+  expect output.notes == [:lost_host(0), :unbooked(2)] and rack.updates(33).is_empty()
   expect output.orders == [:disconnect(first_lease, :interrupted), :reset(1)]
   rack.step(34, [reporting_a_pass(20)])
   expect rack.pool.journal.is_empty()

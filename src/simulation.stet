@@ -113,30 +113,30 @@ fn World.pass_on(edit self, happening: Happening) {
 
 fn World.step_rack(edit self, faults: Faults) {
   for request in @to_rack.arrivals(@now) {
-    if faults.is_cut_off(request.host, @now) { continue }
     var output = Output {}
     @rack.receive(request, @now, edit output)
     @carry_out(output)
   }
 
   var output = Output {}
-  @rack.tick(@now, edit output)
+  updates = @rack.tick(@now, edit output)
   @carry_out(output)
+  for update in take updates {
+    is_cut_off = faults.is_cut_off(update.host, @now)
+    @to_hosts.send(update, @now, is_cut_off)
+  }
 }
 
-fn World.carry_out(edit self, take output: Output) {
+fn World.carry_out(edit self, output: Output) {
   for note in output.notes { @record(:note(note)) }
   for order in output.orders {
     @record(:order(order))
     if @hardware.obey(order, @now) is some(happening) { @record(:happening(happening)) }
   }
-
-  for update in take output.updates { @to_hosts.send(update, @now) }
 }
 
 fn World.step_hosts(edit self, lab: Lab, faults: Faults) {
   for update in @to_hosts.arrivals(@now) {
-    if faults.is_cut_off(update.host, @now) { continue }
     edit host = @hosts[update.host] else continue
     for lease in host.receive(update) {
       if @hardware.start(lease, @now) is some(happening) { @record(:happening(happening)) }
@@ -144,9 +144,8 @@ fn World.step_hosts(edit self, lab: Lab, faults: Faults) {
   }
 
   for id in 0..@hosts.size {
-    if @hosts[id] is some(host) and not faults.is_cut_off(id, @now) {
-      @to_rack.send(host.request(lab, @now), @now)
-    }
+    host = @hosts[id] else continue
+    @to_rack.send(host.request(lab, @now), @now, faults.is_cut_off(id, @now))
   }
 }
 

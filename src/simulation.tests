@@ -82,3 +82,8 @@ test "if no message gets through, all is untested at the deadline" {
     play(Scenario { lab: lab_of("a", ["a"]), weather: Weather { loss: 100 }, deadline: 99 }, 1)
   expect history.verdicts() == [:untested] and history.ended_at == 99
 }
+
+test "messages to and from a host that's cut off count as lost" {
+  faults = Faults { cut_off: [(1, Spell { from: 5, until: 15 })] }
+  expect play(Scenario { lab: lab_of("a", ["a"]), faults, deadline: 99 }, 1).messages_lost == 20
+}
