@@ -78,7 +78,7 @@ fn Host.plans(self, lab: Lab, snapshot: Snapshot, now: Tick) -> List<Plan> {
     if booking.host == @id and planner.hurry(lab, job) is some(plan) { plans.push(plan) }
   }
 
-  var has_room = planner.has_room(), unbookable = Set<List<Slot>>()
+  var has_room = planner.room() > 0, unbookable = Set<List<Slot>>()
   for job in @jobs_in_order {
     if not has_room { break }
     if not @should_plan(lab, snapshot, job, now) { continue }
@@ -86,7 +86,7 @@ fn Host.plans(self, lab: Lab, snapshot: Snapshot, now: Tick) -> List<Plan> {
     if unbookable.has(slots) { continue }
     if planner.book(lab, job, @id, slots) is some(plan) {
       plans.push(plan)
-      has_room = planner.has_room()
+      has_room = planner.room() > 0
     } else {
       unbookable.add(slots)
     }

@@ -17,6 +17,10 @@ pub type Planner {
   pub readonly states: List<State>,
   pub readonly board: Board,
   preferred: List<PhoneId>,  // The phones in service: idle ones first, and then common models.
+
+  // Those of them that a chain may still pass through. If a search finds no free phone, then none
+  // lies beyond any phone that it reached, and no later plan can change that.
+  promising: List<PhoneId>,
 }
 
 pub fn Planner.new(lab: Lab, take states: List<State>, take board: Board) -> Planner {
@@ -28,14 +32,14 @@ pub fn Planner.new(lab: Lab, take states: List<State>, take board: Board) -> Pla
   }
 
   preferred.sort_by(phone => (states[phone] is not :ready, -model_counts[lab.phones[phone].model]))
-  Planner { states, board, preferred }
+  Planner { states, board, promising: preferred, preferred }
 }
 
-// Whether any phone has nobody in line, which every chain needs at its end.
-pub fn Planner.has_room(self) -> Bool {
+// How many phones have nobody in line. Every chain needs one at its end.
+pub fn Planner.room(self) -> Int {
   var taken = 0
   for _, booking in @board.bookings { taken += booking.phones.size }
-  taken < @preferred.size
+  @preferred.size - taken
 }
 
 // Whether the phones in service could fill these slots if nobody else wanted them.
@@ -45,14 +49,19 @@ pub fn Planner.can_fill(self, lab: Lab, slots: [Slot]) -> Bool {
 
 // Books a job that isn't on the board, if any arrangement of the waiting jobs has room for it.
 pub fn Planner.book(edit self, lab: Lab, job: JobId, host: HostId, slots: [Slot]) -> Plan? {
-  var seats = @seats()
+  if slots.size > @room() { return none }
+  var seats = @seats(), phones = copy @promising
   for slot in 0..slots.size {
-    is_seated = make_room(edit seats, @preferred, Seat { job, slot }, (seat, phone) => {
+    is_seated = make_room(edit seats, edit phones, Seat { job, slot }, (seat, phone) => {
       own_slots = if seat.job == job { slots } else { @board.bookings[seat.job].slots[..] }
       own_slots[seat.slot].accepts(lab, @states, phone)
     })
 
-    if not is_seated { return none }
+    if is_seated { continue }
+
+    // A later slot may have been blocked only by the job's own earlier ones.
+    if slot == 0 { @promising = phones }
+    return none
   }
 
   newcomer = Booking { job, host, slots, phones: phones_of(seats, job, slots.size) }
@@ -88,10 +97,10 @@ fn Planner.seats(self) -> List<Seat?> {
 }
 
 // Fills the slots from just these phones, with no regard for the board.
-fn Planner.fill_from(self, lab: Lab, phones: [PhoneId], slots: [Slot]) -> List<PhoneId>? {
+fn Planner.fill_from(self, lab: Lab, take phones: List<PhoneId>, slots: [Slot]) -> List<PhoneId>? {
   var seats = List<Seat?>.filled(@states.size, none)
   for slot in 0..slots.size {
-    is_seated = make_room(edit seats, phones, Seat { job: 0, slot }, (seat, phone) => {
+    is_seated = make_room(edit seats, edit phones, Seat { job: 0, slot }, (seat, phone) => {
       slots[seat.slot].accepts(lab, @states, phone)
     })
 
@@ -118,10 +127,11 @@ fn phones_of(seats: [Seat?], job: JobId, count: Size) -> List<PhoneId> {
 }
 
 // Seats the newcomer by the shortest chain that ends at a free phone, which is an augmenting path
-// of bipartite matching. Returns false if there's none.
+// of bipartite matching. If there's none, it returns false, and takes the dead ends out of
+// `phones`.
 fn make_room(
   edit seats: [Seat?],
-  phones: [PhoneId],
+  edit phones: List<PhoneId>,
   newcomer: Seat,
   accepts: fn(Seat, PhoneId) -> Bool,
 ) -> Bool {
@@ -145,6 +155,7 @@ fn make_room(
     next += 1
   }
 
+  phones = unreached
   false
 }
 

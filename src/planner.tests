@@ -19,10 +19,10 @@ test "two waiting jobs shift along a chain to free the rare phone" {
   lab = lab_of("fold pixel moto", ["fold|pixel", "pixel|moto", "fold"])
   var planner = idle_planner(lab)
   expect planner.book_job(lab, 0) is not none and planner.book_job(lab, 1) is not none
-  expect planner.has_room()
+  expect planner.room() == 1
   expect planner.book_job(lab, 2)?.shifts
     == [Shift { job: 0, from: [0], to: [1] }, Shift { job: 1, from: [1], to: [2] }]
-  expect not planner.has_room()
+  expect planner.room() == 0
 }
 
 test "a pair that can get only one phone gets none, and shifts nobody" {
