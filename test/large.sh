@@ -1,0 +1,48 @@
+#!/bin/sh
+# Runs a rack far larger than a team would have, and checks that the findings match the faults.
+# For a larger one still, set PHONES and TESTS to multiples of 100.
+set -eu
+
+phones=${PHONES:-200}
+tests=${TESTS:-5000}
+
+# There are 10 common models and 5 rare ones. One phone in 50 is broken, as many vanish for a while,
+# and one test in 100 has a bug. A tenth of the tests need a pair, and a 20th a rare model.
+awk -v phones="$phones" -v tests="$tests" '
+function comma(i) { return i > 0 ? "," : "" }
+BEGIN {
+  printf "{\"hosts\": ["
+  for (i = 0; i < 10; i++) printf "%s\"h%d\"", comma(i), i
+  printf "], \"phones\": ["
+  for (i = 0; i < phones; i++) {
+    model = i < phones / 20 ? "rare" i % 5 : "common" i % 10
+    printf "%s{\"name\": \"p%d\", \"model\": \"%s\"}\n", comma(i), i, model
+  }
+  printf "], \"tests\": ["
+  for (i = 0; i < tests; i++) {
+    rare = "\"rare" int(i / 20) % 5 "\""
+    common = "\"common" int(i / 7) % 10 "\", \"common" int(i / 3) % 10 "\""
+    needs = i % 20 == 7 ? "[" rare "]" : "[" common ", " rare "]"
+    if (i % 10 == 1) needs = needs ", [" common "]"
+    printf "%s{\"name\": \"t%d\", \"needs\": [%s], \"ticks\": %d}\n", comma(i), i, needs, 10 + i % 41
+  }
+  printf "], \"faults\": [{\"kind\": \"crashed\", \"host\": \"h3\", \"from\": 200},"
+  printf "{\"kind\": \"cut_off\", \"host\": \"h5\", \"from\": 100, \"until\": 300}"
+  for (i = 0; i < phones / 50; i++) {
+    printf ",{\"kind\": \"broken\", \"phone\": \"p%d\"}\n", phones - 1 - i
+    printf ",{\"kind\": \"unplugged\", \"phone\": \"p%d\", \"from\": 90, \"until\": 250}\n", i * 50
+  }
+  for (i = 0; i < tests; i += 100) printf ",{\"kind\": \"bug\", \"test\": \"t%d\"}\n", i
+  printf "], \"network\": {\"loss\": 20, \"repeats\": 10, \"max_delay\": 3}}\n"
+}' > large.json
+
+code=0
+"$PROGRAM" large.json > out || code=$?
+[ "$code" = 1 ]
+
+cat > expected <<END
+Passed ($((tests - tests / 100)))
+App failures ($((tests / 100)))
+Device faults ($((phones / 50)))
+END
+grep '^[A-Z].*)$' out | diff expected -
