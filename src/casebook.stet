@@ -63,6 +63,16 @@ pub fn Casebook.catch_up(edit self, first: Size, facts: [Fact]) {
 }
 
 fn Casebook.record(edit self, fact: Fact) {
+  // A pass gets into the casebook only from the journal, and only for the job that ran.
+  claim every job, runs in @runs {
+    every at, run in runs {
+      if run.outcome is :passed {
+        (old @runs)[job].get(at)?.outcome == :passed
+          or (fact is :ran(ran, _, :passed) and ran == job)
+      }
+    }
+  }
+
   @fact_count += 1
   match fact {
     :ran(job, phones, outcome) => {

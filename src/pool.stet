@@ -112,6 +112,13 @@ pub fn Pool.sense(edit self, phone: PhoneId, signal: Signal, edit orders: List<O
         or (other == phone and was is :checking and signal is :checked(:failed)))
   }
 
+  // No signal makes a run count as finished.
+  claim if signal is :checked(outcome) and (old @states)[phone] is :checking {
+    @journal == old @journal + [Fact.checked(phone, outcome)]
+  } else {
+    @journal == old @journal
+  }
+
   // A phone that vanishes stops its job, and the job's other phones are reset.
   claim if signal is :unplugged and (old @states)[phone] is :in_use(job) {
     not @leases.has(job)
