@@ -19,3 +19,26 @@
 6. The app is blamed only for a failure that happened twice, on phones that then passed the known
    good test.
 7. Shifting waiting tests to free a rare phone never costs one of them its place.
+
+## Other rules
+- A phone has at most one test running and one next in line. A waiting pair keeps its place on a
+  phone that's idle.
+- A host plans the tests with the fewest phones to choose from first. Between hosts, the first plan
+  to arrive wins. A test gets an idle phone if it can, and otherwise a common model.
+- A waiting test moves to idle phones that nobody has booked, if that lets it start.
+- A waiting test that loses one phone loses its place on the others, and is planned anew.
+- A failure is retried on another phone of the same model, or else on a substitute, or else on the
+  same phone. After a pass on a substitute, the model that failed is tried again.
+- Every phone of a failed run is reset, and then gets the known good test. That one result decides
+  whether the failure is the phone's, whatever the phone does later.
+- A failure on a phone that vanishes before its known good test neither blames the app nor allows a
+  pass.
+- A result that hasn't reached the rack when it takes the phones back is dropped, and the test runs
+  again. So a `silence` shorter than the gaps between a host's messages leaves tests untested.
+- A phone that's plugged in again is reset, even if it was idle. A withdrawn phone never returns.
+- The report's device faults are the phones that are withdrawn or unplugged at the end. A broken
+  phone on which no test failed isn't found.
+- A test that the rack lacks the phones for is untested. A fault that names something
+  unknown is refused, and so is a scenario with no tests.
+- The simulation ends at the deadline, or when nothing more can be learned. It waits for a phone
+  that will be plugged in again, unless every combination has passed or is an app failure.
