@@ -119,6 +119,8 @@ pub fn Pool.sense(edit self, phone: PhoneId, signal: Signal, edit orders: List<O
     @journal == old @journal
   }
 
+  claim if signal is :unplugged { @states[phone] is :away(_) | :withdrawn }
+
   // A phone that vanishes stops its job, and the job's other phones are reset.
   claim if signal is :unplugged and (old @states)[phone] is :in_use(job) {
     not @leases.has(job)
