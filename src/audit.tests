@@ -1,6 +1,7 @@
 // Plays random scenarios, and holds each to the rules in NOTES.md. The audit goes by what happened
 // on the hardware and by the hidden faults, and not by what the nodes believe.
 import random
+import ./audit_places { audit_places }
 import ./casebook { verdict_on }
 import ./faults { Broken, Bug, Faults, Spell }
 import ./lab { Job, JobId, Lab, Phone, PhoneId, Timing }
@@ -194,6 +195,7 @@ fn audit(seed: Int) {
   history = play(scenario, seed)
   expect history.ended_at < scenario.deadline
   audit_phones(scenario, history)
+  audit_places(history)
   for job in 0..scenario.lab.jobs.size { audit_verdict(scenario, history, job) }
   for (_, event) in history.timeline {
     if event is :note(:booked(booking)) {
