@@ -2,11 +2,12 @@
 // on the hardware and by the hidden faults, and not by what the nodes believe.
 import random
 import ./audit_places { audit_places }
-import ./casebook { verdict_on }
+import ./audit_report { Finding, audit_report }
 import ./faults { Broken, Bug, Faults, Spell }
 import ./lab { Job, JobId, Lab, Phone, PhoneId, Timing }
 import ./network { Weather }
 import ./pool { Lease }
+import ./report
 import ./simulation { Event, History, Scenario, play }
 
 const models: List<Text> = ["pixel", "pixel", "pixel", "moto", "moto", "fold"]
@@ -149,9 +150,8 @@ fn can_seat(needs: [List<Text>], free: [Text]) -> Bool {
   false
 }
 
-fn audit_verdict(scenario: Scenario, history: History, id: JobId) {
+fn audit_verdict(scenario: Scenario, history: History, id: JobId, verdict: Finding) {
   Scenario { lab, faults, .. } = scenario
-  verdict = verdict_on(history.casebook.runs[id])
   finished = history.timeline.filter_map(((at, event)) => {
     if event is :happening(:finished(lease, outcome)) and lease.job == id {
       (at, lease, outcome)
@@ -196,7 +196,10 @@ fn audit(seed: Int) {
   expect history.ended_at < scenario.deadline
   audit_phones(scenario, history)
   audit_places(history)
-  for job in 0..scenario.lab.jobs.size { audit_verdict(scenario, history, job) }
+  printed = report.write(scenario.lab, history)
+  exit_code = report.conclusion_on(history.casebook.runs).exit_code
+  findings = audit_report(scenario.lab, history, printed, exit_code)
+  for job, finding in findings { audit_verdict(scenario, history, job, finding) }
   for (_, event) in history.timeline {
     if event is :note(:booked(booking)) {
       expect_all_phones(scenario.lab, booking.job, booking.phones)

@@ -1,0 +1,163 @@
+// The part of the audit that reads the printed report, and holds it to what the hardware did. It
+// shares no code with the casebook or the report, since a slip there would then be made here too.
+import ./lab { Job, JobId, Lab, Outcome, PhoneId }
+import ./pool { Lease }
+import ./simulation { History }
+
+pub table Finding | title: Str {
+  passed          | "Passed"
+  app_failure     | "App failures"
+  inconclusive    | "Inconclusive"
+  untested        | "Untested"
+}
+
+// A run whose result reached the rack. `checks` has each phone's first known good test after it.
+data Trial { job: JobId, phones: List<PhoneId>, outcome: Outcome, checks: List<Outcome?> }
+
+fn trials_in(history: History) -> List<Trial> {
+  events = history.timeline.map(((_, event)) => event)
+  var trials = List<Trial>(), unrecorded = Map<Lease, (Size, Outcome)>()
+  for at, event in events {
+    if event is :happening(:finished(lease, outcome)) { unrecorded[lease] = (at, outcome) }
+    :order(:disconnect(lease, :finished(recorded))) = event else continue
+
+    // The rack records only a run that really finished, as it finished, and once.
+    expect unrecorded.get(lease) is some((_, real)) and real == recorded
+    finished_at = unrecorded[lease].0
+    _ = unrecorded.swap_remove(lease)
+
+    var checks = List<Outcome?>.filled(lease.phones.size, none)
+    for later in events[finished_at..] {
+      :happening(:signal(phone, :checked(outcome))) = later else continue
+      slot = lease.phones.find(phone) else continue
+      if checks[slot] is none { checks[slot] = outcome }
+    }
+
+    trials.push(Trial { job: lease.job, phones: lease.phones, outcome: recorded, checks })
+  }
+
+  trials
+}
+
+fn finding_from(trials: [Trial]) -> Finding {
+  var passes = 0, on_good_phones = 0, unchecked = 0
+  for trial in trials {
+    if trial.outcome is :passed {
+      passes += 1
+    } else if trial.checks.all(check => check == :passed) {
+      on_good_phones += 1
+    } else if trial.checks.all(check => check != :failed) {
+      unchecked += 1
+    }
+  }
+
+  match (on_good_phones, unchecked, passes) {
+    (0, 0, 0) => :untested
+    (0, 0, _) => :passed
+    (0 | 1, _, _) => :inconclusive
+    else => :app_failure
+  }
+}
+
+data Entry { section: Text, heading: Text, lines: List<Text> }
+
+// Reads a title such as "Passed (2)", and the entries below it.
+fn read_section(text: Str) -> List<Entry> {
+  lines = text.lines()
+  (section, count) = lines[0].cut_text(" (")
+  var entries = List<Entry>()
+  for line in lines[1..] {
+    if line.strip_prefix("    ") is some(detail) {
+      entries[entries.size - 1].lines.push(detail)
+    } else if line.trim().cut_text(": ") is (heading, some(detail)) {
+      entries.push(Entry { section, heading, lines: [detail] })
+    } else {
+      entries.push(Entry { section, heading: line.trim().trim_suffix(":"), lines: [] })
+    }
+  }
+
+  expect count == "{entries.size})"
+  entries
+}
+
+fn heading_for(job: Job) -> Text {
+  "{job.name} [{job.needs.map(models => models.join(" or ")).join(" + ")}]"
+}
+
+fn label(lab: Lab, phone: PhoneId) -> Text {
+  "{lab.phones[phone].name} ({lab.phones[phone].model})"
+}
+
+fn line_for(lab: Lab, trial: Trial) -> Text {
+  phones = trial.phones.map(phone => label(lab, phone)).join(" + ")
+  if trial.outcome is :passed { return "passed on {phones}" }
+  checks = List<Text>.filled_by(trial.phones.size, at => {
+    "{lab.phones[trial.phones[at]].name} {trial.checks[at]?.name else "not run"}"
+  })
+
+  "failed on {phones}; known good test: {checks.join(", ")}"
+}
+
+fn device_faults(lab: Lab, history: History, trials: [Trial]) -> List<Entry> {
+  var entries = List<Entry>()
+  for phone in 0..lab.phones.size {
+    signals = history.timeline.filter_map(((_, event)) => {
+      if event is :happening(:signal(id, signal)) and id == phone { signal } else { none }
+    })
+
+    is_owed_a_check = trials.any(trial => {
+      trial.outcome is :failed and trial.phones.find(phone) is some(at) and trial.checks[at] is none
+    })
+
+    fault = if signals.has(:checked(:failed)) {
+      "withdrawn, after it failed the known good test"
+    } else if signals.last_where(signal => signal is :unplugged | :plugged_in) != :unplugged {
+      continue
+    } else if is_owed_a_check {
+      "unplugged, with its known good test still to run"
+    } else {
+      "unplugged"
+    }
+
+    entries.push(Entry { section: "Device faults", heading: label(lab, phone), lines: [fault] })
+  }
+
+  entries
+}
+
+// Returns what the report says of each job.
+pub fn audit_report(lab: Lab, history: History, printed: Str, exit_code: Int) -> List<Finding> {
+  paragraphs = printed.split_text("\n\n").list()
+  entries = paragraphs[..paragraphs.size - 1].flat_map(text => read_section(text))
+  trials = trials_in(history)
+  faults = device_faults(lab, history, trials)
+  expect entries.filter(entry => entry.section == "Device faults") == faults
+  expect entries.size == lab.jobs.size + faults.size
+
+  var findings = List<Finding>()
+  for id, job in lab.jobs {
+    own = trials.filter(trial => trial.job == id)
+    finding = finding_from(own)
+    listed = entries.filter(entry => entry.heading == heading_for(job))
+    expect listed.map(entry => entry.section) == [finding.title]
+
+    // An untested job has one more line, which says why.
+    lines = listed[0].lines
+    expect lines.size == own.size + (if finding is :untested { 1 } else { 0 })
+    expect lines[..own.size] == own.map(trial => line_for(lab, trial))
+    findings.push(finding)
+  }
+
+  passes = findings.count(finding => finding is :passed)
+  (word, code) = if findings.has(:app_failure) {
+    ("FAILED", 1)
+  } else if passes < lab.jobs.size {
+    ("INCOMPLETE", 3)
+  } else {
+    ("PASSED", 0)
+  }
+
+  expect printed.lines().last() == "{word}: {passes} of {lab.jobs.size} combinations passed."
+  expect exit_code == code
+  findings
+}
