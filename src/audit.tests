@@ -67,6 +67,20 @@ fn any_scenario(edit rng: random.Rng) -> Scenario {
   Scenario { lab, faults, weather, deadline: 5000 }
 }
 
+// Time may run out at any point, the rack may be too quick to give up, and every host may be lost.
+fn any_harsh_scenario(edit rng: random.Rng) -> Scenario {
+  var scenario = any_scenario(edit rng)
+  scenario.deadline = rng.below(200)
+  scenario.lab.timing.silence = rng.between(1, 12)
+  scenario.lab.timing.check = rng.between(1, 25)
+  if rng.below(4) == 0 { scenario.faults.crashed.push((0, any_spell(edit rng, true))) }
+  for _ in 0..rng.below(5) {
+    scenario.faults.unplugged.push((rng.below(scenario.lab.phones.size), any_spell(edit rng, true)))
+  }
+
+  scenario
+}
+
 data Watched {
   is_plugged_in: Bool = true,
   connected_to: Lease? = none,
@@ -130,12 +144,13 @@ fn audit_phones(scenario: Scenario, history: History) {
   var phones = scenario.lab.phones.map(_ => Watched {})
   for (_, event) in history.timeline { watch_phones(scenario.lab, event, edit phones) }
   for id, phone in phones {
-    expect phone.connected_to is none
     expect (history.states[id] is :withdrawn) == phone.has_failed_check
     if phone.has_failed_check {
       expect scenario.faults.broken.any(fault => fault.phone == id)
     }
 
+    if history.is_out_of_time { continue }
+    expect phone.connected_to is none
     if phone.is_plugged_in { expect not phone.is_suspect }
   }
 }
@@ -173,6 +188,7 @@ fn audit_verdict(scenario: Scenario, history: History, id: JobId, verdict: Findi
   }
 
   // Giving up is safe, so also expect an answer wherever sound phones could give one.
+  if history.is_out_of_time { return }
   var sound = List<Text>()
   for phone, Phone { model, .. } in lab.phones {
     is_faulty = faults.broken.any(fault => fault.phone == phone) or faults.is_unplugged(phone, 1000)
@@ -189,11 +205,8 @@ fn audit_verdict(scenario: Scenario, history: History, id: JobId, verdict: Findi
   }
 }
 
-fn audit(seed: Int) {
-  var rng = random.new(seed)
-  scenario = any_scenario(edit rng)
-  history = play(scenario, seed)
-  expect history.ended_at < scenario.deadline
+fn audit_history(scenario: Scenario, history: History) {
+  expect history.ended_at == scenario.deadline or not history.is_out_of_time
   audit_phones(scenario, history)
   audit_places(history)
   printed = report.write(scenario.lab, history)
@@ -207,6 +220,17 @@ fn audit(seed: Int) {
 
     if event is :note(:shifted(shift)) { expect_all_phones(scenario.lab, shift.job, shift.to) }
   }
+}
+
+fn audit(seed: Int) {
+  var rng = random.new(seed)
+  scenario = any_scenario(edit rng)
+  history = play(scenario, seed)
+  expect history.ended_at < scenario.deadline
+  audit_history(scenario, history)
+
+  harsh = any_harsh_scenario(edit rng)
+  audit_history(harsh, play(harsh, seed))
 }
 
 test "the rules hold in any scenario" (seed: Int) {
