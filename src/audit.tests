@@ -3,83 +3,11 @@
 import random
 import ./audit_places { audit_places }
 import ./audit_report { Finding, audit_report }
-import ./faults { Broken, Bug, Faults, Spell }
-import ./lab { Job, JobId, Lab, Phone, PhoneId, Timing }
-import ./network { Weather }
+import ./lab { JobId, Lab, Phone, PhoneId }
 import ./pool { Lease }
+import ./random_scenarios { any_harsh_scenario, any_scenario }
 import ./report
 import ./simulation { Event, History, Scenario, play }
-
-const models: List<Text> = ["pixel", "pixel", "pixel", "moto", "moto", "fold"]
-
-fn any_model(edit rng: random.Rng) -> Text { models[rng.below(models.size)] }
-
-fn any_spell(edit rng: random.Rng, may_be_for_good: Bool) -> Spell {
-  from = rng.below(80)
-  is_for_good = may_be_for_good and rng.below(3) == 0
-  Spell { from, until: if is_for_good { none } else { from + 1 + rng.below(1 + rng.below(40)) } }
-}
-
-fn any_lab(edit rng: random.Rng) -> Lab {
-  hosts = List<Text>.filled_by(rng.between(1, 4), at => "h{at}")
-  phones = List<Phone>.filled_by(rng.between(1, 7), at => Phone {
-    name: "p{at}",
-    model: any_model(edit rng),
-  })
-
-  jobs = List<Job>.filled_by(rng.between(1, 12), at => {
-    needs = List<List<Text>>.filled_by(rng.between(1, rng.between(1, 3)), _ => {
-      List<Text>.filled_by(rng.between(1, 3), _ => any_model(edit rng))
-    })
-
-    Job { name: "t{at}", needs, ticks: rng.between(1, 15), submitted_at: rng.below(30) }
-  })
-
-  timing = Timing {
-    reset: rng.between(1, 4),
-    check: rng.between(1, 4),
-    silence: rng.between(8, 20),
-  }
-
-  Lab { hosts, phones, jobs, timing }
-}
-
-// Host 0 always comes back, so there's somebody to finish the work.
-fn any_scenario(edit rng: random.Rng) -> Scenario {
-  lab = any_lab(edit rng)
-  var faults = Faults {}
-  for _ in 0..rng.below(9) {
-    phone = rng.below(lab.phones.size)
-    host = rng.below(lab.hosts.size)
-    name = lab.jobs[rng.below(lab.jobs.size)].name
-    chance = if rng.below(4) == 0 { 50 } else { 100 }
-    match rng.below(6) {
-      0 => faults.broken.push(Broken { phone, chance, from: rng.below(40) })
-      1 => faults.bugs.push(Bug { name, chance })
-      2 => faults.bugs.push(Bug { name, chance, model: any_model(edit rng) })
-      3 => faults.unplugged.push((phone, any_spell(edit rng, true)))
-      4 => faults.crashed.push((host, any_spell(edit rng, host != 0)))
-      else => faults.cut_off.push((host, any_spell(edit rng, host != 0)))
-    }
-  }
-
-  weather = Weather { loss: rng.below(60), repeats: rng.below(50), max_delay: rng.between(1, 10) }
-  Scenario { lab, faults, weather, deadline: 5000 }
-}
-
-// Time may run out at any point, the rack may be too quick to give up, and every host may be lost.
-fn any_harsh_scenario(edit rng: random.Rng) -> Scenario {
-  var scenario = any_scenario(edit rng)
-  scenario.deadline = rng.below(200)
-  scenario.lab.timing.silence = rng.between(1, 12)
-  scenario.lab.timing.check = rng.between(1, 25)
-  if rng.below(4) == 0 { scenario.faults.crashed.push((0, any_spell(edit rng, true))) }
-  for _ in 0..rng.below(5) {
-    scenario.faults.unplugged.push((rng.below(scenario.lab.phones.size), any_spell(edit rng, true)))
-  }
-
-  scenario
-}
 
 data Watched {
   is_plugged_in: Bool = true,

@@ -1,5 +1,8 @@
 // These tests run the real main on a simulated machine.
+import random
 import server/scenarios { CommandResult, run_command, start_command }
+import ./audit_report { audit_report }
+import ./random_scenarios { any_harsh_scenario, any_scenario, file_for }
 
 const bank: [u8] = embed "../scenarios/bank.json"
 const chain: [u8] = embed "../scenarios/chain.json"
@@ -20,6 +23,24 @@ test "the exit code tells a pass, a bad build and missing coverage apart" with s
     expect run_command("chain.json").exit_code == 0
     expect run_command("bank.json").exit_code == 1
     expect run_command("no-ipad.json").exit_code == 3
+  })
+}
+
+test "the printed report and the exit code match what the hardware did" with scenarios {
+  set_time_limit(120s)
+  with_tool(() => {
+    var exit_codes = Set<Int>()
+    for seed in 0..60 {
+      var rng = random.new(seed)
+      scenario = if seed % 2 == 0 { any_scenario(edit rng) } else { any_harsh_scenario(edit rng) }
+      scenarios.write_file("random.json", file_for(scenario))
+      CommandResult { exit_code, stdout, stderr } = run_command("random.json --seed {seed}")
+      expect stderr == ""
+      _ = audit_report(scenario.lab, simulation.play(scenario, seed), stdout, exit_code)
+      exit_codes.add(exit_code)
+    }
+
+    expect exit_codes.keys().sorted() == [0, 1, 3]
   })
 }
 

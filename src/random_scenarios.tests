@@ -1,0 +1,135 @@
+// Draws the scenarios that the audit plays.
+import random
+import ./faults { Broken, Bug, Faults, Spell }
+import ./lab { Job, Lab, Phone, Timing }
+import ./network { Weather }
+import ./simulation { Scenario }
+
+const models: List<Text> = ["pixel", "pixel", "pixel", "moto", "moto", "fold"]
+
+fn any_model(edit rng: random.Rng) -> Text { models[rng.below(models.size)] }
+
+fn any_spell(edit rng: random.Rng, may_be_for_good: Bool) -> Spell {
+  from = rng.below(80)
+  is_for_good = may_be_for_good and rng.below(3) == 0
+  Spell { from, until: if is_for_good { none } else { from + 1 + rng.below(1 + rng.below(40)) } }
+}
+
+fn any_lab(edit rng: random.Rng) -> Lab {
+  hosts = List<Text>.filled_by(rng.between(1, 4), at => "h{at}")
+  phones = List<Phone>.filled_by(rng.between(1, 7), at => Phone {
+    name: "p{at}",
+    model: any_model(edit rng),
+  })
+
+  jobs = List<Job>.filled_by(rng.between(1, 12), at => {
+    needs = List<List<Text>>.filled_by(rng.between(1, rng.between(1, 3)), _ => {
+      List<Text>.filled_by(rng.between(1, 3), _ => any_model(edit rng))
+    })
+
+    Job { name: "t{at}", needs, ticks: rng.between(1, 15), submitted_at: rng.below(30) }
+  })
+
+  timing = Timing {
+    reset: rng.between(1, 4),
+    check: rng.between(1, 4),
+    silence: rng.between(8, 20),
+  }
+
+  Lab { hosts, phones, jobs, timing }
+}
+
+// Host 0 always comes back, so there's somebody to finish the work.
+pub fn any_scenario(edit rng: random.Rng) -> Scenario {
+  lab = any_lab(edit rng)
+  var faults = Faults {}
+  for _ in 0..rng.below(9) {
+    phone = rng.below(lab.phones.size)
+    host = rng.below(lab.hosts.size)
+    name = lab.jobs[rng.below(lab.jobs.size)].name
+    chance = if rng.below(4) == 0 { 50 } else { 100 }
+    match rng.below(6) {
+      0 => faults.broken.push(Broken { phone, chance, from: rng.below(40) })
+      1 => faults.bugs.push(Bug { name, chance })
+      2 => faults.bugs.push(Bug { name, chance, model: any_model(edit rng) })
+      3 => faults.unplugged.push((phone, any_spell(edit rng, true)))
+      4 => faults.crashed.push((host, any_spell(edit rng, host != 0)))
+      else => faults.cut_off.push((host, any_spell(edit rng, host != 0)))
+    }
+  }
+
+  weather = Weather { loss: rng.below(60), repeats: rng.below(50), max_delay: rng.between(1, 10) }
+  Scenario { lab, faults, weather, deadline: 5000 }
+}
+
+// Time may run out at any point, the rack may be too quick to give up, and every host may be lost.
+pub fn any_harsh_scenario(edit rng: random.Rng) -> Scenario {
+  var scenario = any_scenario(edit rng)
+  scenario.deadline = rng.below(200)
+  scenario.lab.timing.silence = rng.between(1, 12)
+  scenario.lab.timing.check = rng.between(1, 25)
+  if rng.below(4) == 0 { scenario.faults.crashed.push((0, any_spell(edit rng, true))) }
+  for _ in 0..rng.below(5) {
+    scenario.faults.unplugged.push((rng.below(scenario.lab.phones.size), any_spell(edit rng, true)))
+  }
+
+  scenario
+}
+
+fn array(items: [Text]) -> Text { "[{items.join(", ")}]" }
+fn names(items: [Text]) -> Text { array(items.map(name => "'{name}'")) }
+fn objects(items: [Text]) -> Text { array(items.map(members => "\{{members}}")) }
+
+fn members_of(spell: Spell) -> Text {
+  "'from': {spell.from}" + (if spell.until is some(end) { ", 'until': {end}" } else { "" })
+}
+
+fn fault_entries(lab: Lab, faults: Faults) -> List<Text> {
+  var entries = faults.broken.map(Broken { phone, chance, from } => {
+    "'kind': 'broken', 'phone': '{lab.phones[phone].name}', 'chance': {chance}, 'from': {from}"
+  })
+
+  for bug in faults.bugs {
+    // A bug on a model that the rack lacks does nothing, and a file may not name one.
+    if bug.model is not none and not lab.phones.any(phone => bug.model == phone.model) { continue }
+    model = if bug.model is some(name) { ", 'model': '{name}'" } else { "" }
+    entries.push("'kind': 'bug', 'test': '{bug.name}', 'chance': {bug.chance}{model}")
+  }
+
+  for (phone, spell) in faults.unplugged {
+    entries.push("'kind': 'unplugged', 'phone': '{lab.phones[phone].name}', {members_of(spell)}")
+  }
+
+  for (host, spell) in faults.crashed {
+    entries.push("'kind': 'crashed', 'host': '{lab.hosts[host]}', {members_of(spell)}")
+  }
+
+  for (host, spell) in faults.cut_off {
+    entries.push("'kind': 'cut_off', 'host': '{lab.hosts[host]}', {members_of(spell)}")
+  }
+
+  entries
+}
+
+// The file that a user would write for one of these scenarios.
+pub fn file_for(scenario: Scenario) -> Text {
+  Scenario { lab, faults, weather, deadline } = scenario
+  Weather { loss, repeats, max_delay } = weather
+  Timing { reset, check, silence } = lab.timing
+  phones = lab.phones.map(phone => "'name': '{phone.name}', 'model': '{phone.model}'")
+  tests = lab.jobs.map(Job { name, needs, ticks, submitted_at } => {
+    choices = array(needs.map(need => names(need)))
+    "'name': '{name}', 'needs': {choices}, 'ticks': {ticks}, 'submitted_at': {submitted_at}"
+  })
+
+  members = [
+    "'hosts': {names(lab.hosts)}",
+    "'phones': {objects(phones)}",
+    "'tests': {objects(tests)}",
+    "'faults': {objects(fault_entries(lab, faults))}",
+    "'network': \{'loss': {loss}, 'repeats': {repeats}, 'max_delay': {max_delay}}",
+    "'timing': \{'reset': {reset}, 'check': {check}, 'silence': {silence}}",
+    "'deadline': {deadline}",
+  ]
+  "\{{members.join(", ")}}".replace("'", "\"")
+}
