@@ -174,5 +174,13 @@ test "the rules hold in the first 300 scenarios" {
 test "a seed repeats its history" {
   var rng = random.new(7)
   scenario = any_scenario(edit rng)
-  expect play(scenario, 1) == play(scenario, 1) and play(scenario, 1) != play(scenario, 2)
+
+  // A casebook has no `==`, so this compares the parts.
+  histories = [1, 1, 2].map(seed => {
+    History { ended_at, is_out_of_time, states, casebook, timeline, messages_sent, messages_lost } =
+      play(scenario, seed)
+    (ended_at, is_out_of_time, states, casebook.runs, timeline, messages_sent, messages_lost)
+  })
+
+  expect histories[0] == histories[1] and histories[0] != histories[2]
 }

@@ -42,27 +42,116 @@ pub fn verdict_on(runs: [Run]) -> Verdict {
   if runs.any(run => run.outcome is :passed) { :passed } else { :untested }
 }
 
+// Where the job's runs are in the journal.
+pub spec fn positions_of(journal: [Fact], job: Int) -> [Int] {
+  claim every at in result { 0 <= at < journal.size }
+
+  last = journal.last() else return []
+  earlier = positions_of(journal[..journal.size - 1], job)
+  if last is :ran(ran, _, _) and ran == job { earlier + [journal.size - 1] } else { earlier }
+}
+
+// The result of the phone's first known good test after position `at`, if it has had one.
+pub spec fn next_check(journal: [Fact], at: Int, phone: PhoneId) -> Outcome? {
+  last = try journal.last()
+  if journal.size - 1 <= at { return none }
+  if next_check(journal[..journal.size - 1], at, phone) is some(first) { return first }
+  if last is :checked(checked, outcome) and checked == phone { outcome } else { none }
+}
+
+// Whether a run has failed on the phone since its last known good test.
+pub spec fn is_owed_a_check(journal: [Fact], phone: Int) -> Bool {
+  last = journal.last() else return false
+  was_owed = is_owed_a_check(journal[..journal.size - 1], phone)
+  match last {
+    :ran(_, phones, outcome) =>
+      was_owed or (outcome is :failed and any used in phones { used == phone })
+    :checked(checked, _) => was_owed and checked != phone
+  }
+}
+
+// Whether each known good test answers exactly one failure, which takes that nothing runs on a
+// phone while it's owed one. The pool claims this of its journal.
+pub spec fn is_orderly(journal: [Fact]) -> Bool {
+  last = journal.last() else return true
+  earlier = journal[..journal.size - 1]
+  is_orderly(earlier) and match last {
+    :ran(_, phones, _) => every phone in phones { not is_owed_a_check(earlier, phone) }
+    :checked(phone, _) => is_owed_a_check(earlier, phone)
+  }
+}
+
+// Whether this is the run at that position, with the right marks and no others.
+pub spec fn Run.is_copy_of(self, journal: [Fact], at: Int) -> Bool {
+  journal.get(at) is some(:ran(_, phones, outcome))
+    and @phones == phones
+    and @outcome == outcome
+    and every phone: PhoneId {
+      @checks.get(phone) == if @failed_on(phone) { next_check(journal, at, phone) } else { none }
+    }
+}
+
+spec fn Run.failed_on(self, phone: PhoneId) -> Bool { @outcome is :failed and @phones.has(phone) }
+
+spec fn Run.awaits(self, phone: PhoneId) -> Bool { @failed_on(phone) and not @checks.has(phone) }
+
 data RunId { job: JobId, index: Size }
 
 // The start of the rack's journal, sorted by job.
 pub type Casebook {
   pub readonly runs: List<List<Run>>,
   pub readonly fact_count: Size = 0,
+  pub readonly facts: ProofOnly<List<Fact>> = proof_only([]),
   awaiting_check: Map<PhoneId, RunId> = Map(),  // A suspect isn't reused, so it has one failure.
 }
+  claim @fact_count == @facts.size
+
+  // No run is left out, and none is made up.
+  claim every job, runs in @runs { runs.size == positions_of(@facts, job).size }
+
+  // Each is as the journal has it, and a failure is marked with its phones' next known good tests.
+  claim if is_orderly(@facts) {
+    every job, runs in @runs {
+      every index, run in runs { run.is_copy_of(@facts, positions_of(@facts, job)[index]) }
+    }
+  }
+
+  // `awaiting_check` lists the marks that are still missing.
+  claim every phone: PhoneId { @awaiting_check.has(phone) == is_owed_a_check(@facts, phone) }
+  claim every phone, id in @awaiting_check {
+    id.job < @runs.size and id.index < @runs[id.job].size and @runs[id.job][id.index].awaits(phone)
+  }
+
+  claim if is_orderly(@facts) {
+    every job, runs in @runs {
+      every index, run in runs {
+        every phone: PhoneId {
+          if run.awaits(phone) { @awaiting_check.get(phone) == RunId { job, index } }
+        }
+      }
+    }
+  }
 
 pub fn Casebook.new(lab: Lab) -> Casebook { Casebook { runs: lab.jobs.map(_ => List<Run>()) } }
 
 // Reads on in the journal. `facts` begins at position `first`, and may repeat what's been read.
 pub fn Casebook.catch_up(edit self, first: Size, facts: [Fact]) {
   require first <= @fact_count
+  claim @facts == old @facts + facts[min(old @fact_count - first, facts.size)..]
+  claim @runs.size == (old @runs).size
 
   for at, fact in facts {
+    invariant @fact_count == max(old @fact_count, first + at)
+    invariant @facts == old @facts + facts[min(old @fact_count - first, at)..at]
+
     if first + at == @fact_count { @record(fact) }
   }
 }
 
 fn Casebook.record(edit self, fact: Fact) {
+  claim @facts == old @facts + [fact]
+  claim @runs.size == (old @runs).size
+
   // A pass gets into the casebook only from the journal, and only for the job that ran.
   claim every job, runs in @runs {
     every at, run in runs {
@@ -74,11 +163,18 @@ fn Casebook.record(edit self, fact: Fact) {
   }
 
   @fact_count += 1
+  @facts = proof_only(@facts + [fact])
   match fact {
     :ran(job, phones, outcome) => {
       if outcome is :failed {
-        for phone in phones {
-          @awaiting_check[phone] = RunId { job, index: @runs[job].size }
+        failure = RunId { job, index: @runs[job].size }
+        for at, phone in phones {
+          invariant every other: PhoneId {
+            @awaiting_check.get(other)
+              == if phones[..at].has(other) { failure } else { (old @awaiting_check).get(other) }
+          }
+
+          @awaiting_check[phone] = failure
         }
       }
 
