@@ -177,8 +177,17 @@ test "a seed repeats its history" {
 
   // A casebook has no `==`, so this compares the parts.
   histories = [1, 1, 2].map(seed => {
-    History { ended_at, is_out_of_time, states, casebook, timeline, messages_sent, messages_lost } =
-      play(scenario, seed)
+    History {
+      ended_at,
+      is_out_of_time,
+      states,
+      journal: _,
+      casebook,
+      timeline,
+      messages_sent,
+      messages_lost,
+    } = play(scenario, seed)
+
     (ended_at, is_out_of_time, states, casebook.runs, timeline, messages_sent, messages_lost)
   })
 

@@ -42,6 +42,8 @@ pub fn State.after(self, change: Change) -> State {
 // Whether it's worth waiting for the phone.
 pub fn State.is_in_service(self) -> Bool { self is not :away(_) | :withdrawn }
 
+pub spec fn State.is_suspect(self) -> Bool { self is :resetting(true) | :checking | :away(true) }
+
 spec fn state_after(history: [Change]) -> State {
   last = history.last() else return :ready
   state_after(history[..history.size - 1]).after(last)

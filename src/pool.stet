@@ -1,5 +1,5 @@
 // The rack's record of its phones: who is using each, and what has come of it.
-import ./casebook { Fact }
+import ./casebook { Fact, is_orderly, is_owed_a_check }
 import ./lab { HostId, JobId, Lab, Outcome, PhoneId, Tick }
 import ./phone { Change, State }
 
@@ -40,6 +40,11 @@ pub type Pool {
     if state is :in_use(job) { @leases.get(job) is some(lease) and lease.phones.has(phone) }
   }
 
+  // The suspects are the phones that the journal owes a known good test, so each test that's
+  // recorded answers one failure.
+  claim every phone, state in @states { state.is_suspect() == is_owed_a_check(@journal, phone) }
+  claim is_orderly(@journal)
+
   // Only the wiring's word brings a phone back from a reset or a check, or withdraws it.
   claim every method except [sense] {
     every phone, was in old @states {
@@ -50,6 +55,12 @@ pub type Pool {
       }
     }
   }
+
+// Whether the journal has only been added to.
+pub spec fn Pool.continues(self, earlier: Pool) -> Bool {
+  earlier.journal.size <= @journal.size
+    and every at, fact in earlier.journal { identical(@journal[at], fact) }
+}
 
 pub fn Pool.new(take lab: Lab) -> Pool {
   Pool { states: List.filled(lab.phones.size, State.ready), lab }

@@ -21,6 +21,8 @@ pub type Rack {
   // A waiting job is in line for all of its phones, or for none.
   claim @board.is_whole(@pool.lab)
 
+  claim every method { @pool.continues(old @pool) }
+
 pub fn Rack.new(take lab: Lab) -> Rack { Rack { pool: Pool(lab), board: Board.new() } }
 
 pub fn Rack.receive(edit self, request: Request, now: Tick, edit output: Output) {

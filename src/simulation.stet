@@ -1,7 +1,7 @@
 // Runs the rack and the hosts a tick at a time, on the simulated network and hardware.
 import random
 import ./board { Board }
-import ./casebook { Casebook, verdict_on }
+import ./casebook { Casebook, Fact, is_orderly, verdict_on }
 import ./faults { Faults }
 import ./hardware { Happening, Hardware }
 import ./host { Host }
@@ -29,6 +29,7 @@ pub data History {
   ended_at: Tick,
   is_out_of_time: Bool,
   states: List<State>,
+  journal: ProofOnly<List<Fact>>,
   casebook: Casebook,
   timeline: List<(Tick, Event)>,
   messages_sent: Int,
@@ -45,9 +46,14 @@ type World {
   casebook: Casebook,
   timeline: List<(Tick, Event)> = [],
 }
+  claim every method { @rack.pool.continues(old @rack.pool) }
 
 // The same scenario and seed always give the same history.
 pub fn play(scenario: Scenario, seed: Int) -> History {
+  // The casebook has read all of the rack's journal, and nothing else.
+  claim result.casebook.facts == result.journal and is_orderly(result.casebook.facts)
+  claim result.casebook.runs.size == scenario.lab.jobs.size
+
   Scenario { lab, faults, weather, deadline } = scenario
   var world = World {
     rack: Rack(lab),
@@ -59,6 +65,9 @@ pub fn play(scenario: Scenario, seed: Int) -> History {
   }
 
   loop {
+    invariant world.casebook.facts == world.rack.pool.journal
+    invariant world.casebook.runs.size == lab.jobs.size
+
     world.step(lab, faults)
     if world.now == deadline or world.is_settled(lab, faults) { break }
     world.now += 1
@@ -68,6 +77,7 @@ pub fn play(scenario: Scenario, seed: Int) -> History {
     ended_at: world.now,
     is_out_of_time: not world.is_settled(lab, faults),
     states: world.rack.pool.states,
+    journal: proof_only(world.rack.pool.journal),
     casebook: world.casebook,
     timeline: world.timeline,
     messages_sent: world.to_rack.sent + world.to_hosts.sent,
@@ -76,6 +86,10 @@ pub fn play(scenario: Scenario, seed: Int) -> History {
 }
 
 fn World.step(edit self, lab: Lab, faults: Faults) {
+  proved require @casebook.facts == @rack.pool.journal
+  claim @casebook.facts == @rack.pool.journal
+  claim @casebook.runs.size == (old @casebook).runs.size
+
   @crash_and_boot_hosts(lab, faults)
   for happening in @hardware.advance(@now) { @pass_on(happening) }
   @step_rack(faults)
