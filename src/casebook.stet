@@ -1,6 +1,8 @@
 // Weighs the evidence about each job, to tell a bad phone from a bad build.
 import ./lab { JobId, Lab, Outcome, PhoneId }
 
+part proofs/casebook
+
 // An entry in the rack's journal. A run that was interrupted says nothing, and leaves none.
 pub type Fact =
   | ran(job: JobId, phones: List<PhoneId>, outcome: Outcome)
@@ -183,6 +185,50 @@ fn Casebook.record(edit self, fact: Fact) {
     :checked(phone, outcome) => {
       failure = @awaiting_check.swap_remove(phone) else panic("only a suspect is checked")
       @runs[failure.job][failure.index].checks[phone] = outcome
+    }
+  }
+}
+
+spec fn is_pass(journal: [Fact], job: JobId, at: Int) -> Bool {
+  journal.get(at) is some(:ran(ran, _, :passed)) and ran == job
+}
+
+spec fn is_failure_with_no_bad_phone(journal: [Fact], job: JobId, at: Int) -> Bool {
+  journal.get(at) is some(:ran(ran, phones, :failed))
+    and ran == job
+    and every phone in phones { next_check(journal, at, phone) != :failed }
+}
+
+spec fn is_failure_on_good_phones(journal: [Fact], job: JobId, at: Int) -> Bool {
+  journal.get(at) is some(:ran(ran, phones, :failed))
+    and ran == job
+    and every phone in phones { next_check(journal, at, phone) == :passed }
+}
+
+// This and the next judge a verdict by the journal alone, and not by the casebook's marks.
+pub proof fn a_pass_hides_no_failure(book: Casebook, job: JobId) {
+  require is_orderly(book.facts), job < book.runs.size
+  claim (verdict_on(book.runs[job]) is :passed)
+    == ((any at in 0..book.facts.size { is_pass(book.facts, job, at) })
+      and every at in 0..book.facts.size { not is_failure_with_no_bad_phone(book.facts, job, at) })
+
+  each_run_has_one_position(book.facts, job)
+}
+
+pub proof fn blame_takes_two_failures_on_good_phones(book: Casebook, job: JobId) {
+  require is_orderly(book.facts), job < book.runs.size
+  claim if verdict_on(book.runs[job]) is :app_failure {
+    any second in 0..book.facts.size {
+      is_failure_on_good_phones(book.facts, job, second)
+        and any first in 0..second { is_failure_on_good_phones(book.facts, job, first) }
+    }
+  }
+
+  each_run_has_one_position(book.facts, job)
+  two_are_confirmed(book.runs[job])
+  prove every index, run in book.runs[job] {
+    if run.is_confirmed() {
+      is_failure_on_good_phones(book.facts, job, positions_of(book.facts, job)[index])
     }
   }
 }
