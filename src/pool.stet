@@ -2,6 +2,7 @@
 import ./casebook { Fact, is_orderly, is_owed_a_check }
 import ./lab { HostId, JobId, Lab, Outcome, PhoneId, Tick }
 import ./phone { Change, State }
+import ./wiring { Cable }
 
 // A host's right to run a job once. No job is granted twice in one tick, so a lease is unique.
 pub data Lease { job: JobId, host: HostId, phones: List<PhoneId>, granted_at: Tick }
@@ -56,10 +57,53 @@ pub type Pool {
     }
   }
 
-// Whether the journal has only been added to.
+// Whether it's the same lab, and the journal has only been added to.
 pub spec fn Pool.continues(self, earlier: Pool) -> Bool {
-  earlier.journal.size <= @journal.size
+  identical(@lab, earlier.lab)
+    and earlier.journal.size <= @journal.size
     and every at, fact in earlier.journal { identical(@journal[at], fact) }
+}
+
+// How the phone's cable stands if the records are true. It has never been misused.
+pub spec fn Pool.cable(self, phone: PhoneId) -> Cable {
+  state = @states.get(phone) else return Cable {}
+  match state {
+    :ready => Cable {}
+    :in_use(job) => Cable { lent_under: @leases.get(job) }
+    :resetting(needs_check) => Cable { chore: :reset, needs_reset: true, needs_check }
+    :checking => Cable { chore: :check, needs_check: true }
+    :away(needs_check) => Cable { is_unplugged: true, needs_reset: true, needs_check }
+    :withdrawn => Cable { has_failed_check: true, is_withdrawn: true }
+  }
+}
+
+// Whether the orders added since `earlier` break no rule, and keep every cable as the records say.
+pub spec fn Pool.stays_wired(
+  self,
+  orders: [Order],
+  earlier: Pool,
+  earlier_orders: [Order],
+) -> Bool {
+  every phone: PhoneId, start: Cable {
+    if start.after_orders(@lab, phone, earlier_orders) == earlier.cable(phone) {
+      start.after_orders(@lab, phone, orders) == @cable(phone)
+    }
+  }
+}
+
+// The same, of orders that answer a signal.
+pub spec fn Pool.answers(
+  self,
+  orders: [Order],
+  earlier: Pool,
+  source: PhoneId,
+  signal: Signal,
+) -> Bool {
+  every phone: PhoneId {
+    was = earlier.cable(phone)
+    start = if phone == source { was.after_signal(signal) } else { was }
+    start.after_orders(@lab, phone, orders) == @cable(phone)
+  }
 }
 
 pub fn Pool.new(take lab: Lab) -> Pool {
@@ -74,6 +118,8 @@ pub fn Pool.grant(edit self, lease: Lease, edit orders: List<Order>) -> Bool {
       and every phone in lease.phones { (old @states)[phone] is :ready })
   claim if result { @leases.get(lease.job) == lease } else { identical(self, old self) }
   claim @journal == old @journal
+  claim orders == if result { old orders + [Order.connect(lease)] } else { old orders }
+  claim @stays_wired(orders, old self, old orders)
 
   if @leases.has(lease.job) or not @lab.is_full_set(lease.job, lease.phones) { return false }
   if lease.phones.any(phone => @states[phone] is not :ready) { return false }
@@ -99,6 +145,23 @@ pub fn Pool.end(edit self, lease: Lease, ending: Ending, edit orders: List<Order
   } else {
     @journal == old @journal
   }
+
+  // Each of the lease's phones is disconnected, and then reset if it has to be. No other is
+  // touched.
+  claim every phone: PhoneId, start: Cable {
+    before = start.after_orders(@lab, phone, old orders)
+    disconnected = before.after_order(@lab, :disconnect(lease, ending))
+    start.after_orders(@lab, phone, orders)
+      == if not (result and lease.phones.has(phone)) {
+        before
+      } else if ending is :finished(:passed) {
+        disconnected
+      } else {
+        disconnected.after_order(@lab, :reset(phone))
+      }
+  }
+
+  claim @stays_wired(orders, old self, old orders)
 
   if @leases.get(lease.job) != lease { return false }
   orders.push(:disconnect(lease, ending))
@@ -146,6 +209,8 @@ pub fn Pool.sense(edit self, phone: PhoneId, signal: Signal, edit orders: List<O
     }
   }
 
+  claim if (old orders).is_empty() { @answers(orders, old self, phone, signal) }
+
   if signal is :unplugged and @states[phone] is :in_use(job) {
     _ = @end(@leases[job], :interrupted, edit orders)
   }
@@ -170,6 +235,20 @@ fn change_all(edit states: [State], phones: [PhoneId], change: Change, edit orde
       states[other] == if phones[..at].has(other) { was.after(change) } else { was }
     }
 
+    invariant every lab: Lab, other: PhoneId, start: Cable {
+      before = start.after_orders(lab, other, old orders)
+      start.after_orders(lab, other, orders)
+        == if other < states.size
+            and states[other] != (old states)[other]
+            and work_for(other, states[other]) is some(order) {
+              before.after_order(lab, order)
+            } else {
+              before
+            }
+    }
+
+    invariant if change is :leased(_) { orders == old orders }
+
     change_one(edit states, phone, change, edit orders)
   }
 }
@@ -179,10 +258,14 @@ fn change_one(edit states: [State], phone: PhoneId, change: Change, edit orders:
   next = states[phone].after(change)
   if next == states[phone] { return }
   states[phone] = next
-  match next {
-    :resetting(_) => orders.push(:reset(phone))
-    :checking => orders.push(:check(phone))
-    :withdrawn => orders.push(:withdraw(phone))
-    :ready | :in_use(_) | :away(_) => {}
+  if work_for(phone, next) is some(order) { orders.push(order) }
+}
+
+fn work_for(phone: PhoneId, state: State) -> Order? {
+  match state {
+    :resetting(_) => :reset(phone)
+    :checking => :check(phone)
+    :withdrawn => :withdraw(phone)
+    :ready | :in_use(_) | :away(_) => none
   }
 }

@@ -1,0 +1,80 @@
+// The rules for the rack's orders, as someone would apply them who watched one phone's cable and
+// never saw the pool's records. Only claims use this module.
+import ./lab { Lab, PhoneId }
+import ./pool { Lease, Order, Signal }
+
+pub type Chore = idle | reset | check
+
+// What the orders and signals so far say about a phone.
+pub spec data Cable {
+  lent_under: Lease? = none,
+  chore: Chore = :idle,
+  is_unplugged: Bool = false,
+  needs_reset: Bool = false,
+  needs_check: Bool = false,
+  has_failed_check: Bool = false,
+  is_withdrawn: Bool = false,
+  was_misused: Bool = false,  // Some order broke a rule. Nothing clears this.
+}
+
+pub spec fn concerns(order: Order, phone: PhoneId) -> Bool {
+  match order {
+    :connect(lease) | :disconnect(lease, _) => lease.phones.has(phone)
+    :reset(named) | :check(named) | :withdraw(named) => named == phone
+  }
+}
+
+spec fn Cable.is_free_and_clean(self) -> Bool {
+  @lent_under is none
+    and @chore is :idle
+    and not (@is_unplugged or @needs_reset or @has_failed_check)
+}
+
+spec fn Cable.allows(self, lab: Lab, order: Order) -> Bool {
+  match order {
+    :connect(lease) =>
+      lab.is_full_set(lease.job, lease.phones) and @is_free_and_clean() and not @needs_check
+    :disconnect(lease, _) => @lent_under == lease
+    :reset(_) => @lent_under is none and @needs_reset
+    :check(_) => @is_free_and_clean() and @needs_check
+    :withdraw(_) => @has_failed_check
+  }
+}
+
+pub spec fn Cable.after_order(self, lab: Lab, order: Order) -> Cable {
+  judged = Cable { ..self, was_misused: @was_misused or not @allows(lab, order) }
+  match order {
+    :connect(lease) => Cable { ..judged, lent_under: lease }
+    :disconnect(_, ending) => Cable {
+      ..judged,
+      lent_under: none,
+      needs_reset: @needs_reset or ending is not :finished(:passed),
+      needs_check: ending is :finished(:failed),
+    }
+
+    // A phone that's unplugged can't be reset, so it needs another order when it's back.
+    :reset(_) => if @is_unplugged { judged } else { Cable { ..judged, chore: :reset } }
+    :check(_) => Cable { ..judged, chore: :check }
+    :withdraw(_) => Cable { ..judged, is_withdrawn: true }
+  }
+}
+
+// The end of a reset or a check counts only if one was ordered.
+pub spec fn Cable.after_signal(self, signal: Signal) -> Cable {
+  if @is_withdrawn { return self }
+  match signal {
+    :unplugged => Cable { ..self, is_unplugged: true, needs_reset: true, chore: :idle }
+    :plugged_in => Cable { ..self, is_unplugged: false }
+    :reset_done if @chore is :reset => Cable { ..self, needs_reset: false, chore: :idle }
+    :checked(outcome) if @chore is :check => {
+      Cable { ..self, needs_check: false, has_failed_check: outcome is :failed, chore: :idle }
+    }
+    :reset_done | :checked(_) => self
+  }
+}
+
+pub spec fn Cable.after_orders(self, lab: Lab, phone: PhoneId, orders: [Order]) -> Cable {
+  last = orders.last() else return self
+  before = @after_orders(lab, phone, orders[..orders.size - 1])
+  if concerns(last, phone) { before.after_order(lab, last) } else { before }
+}
