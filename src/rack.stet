@@ -26,6 +26,8 @@ pub type Rack {
 pub fn Rack.new(take lab: Lab) -> Rack { Rack { pool: Pool(lab), board: Board.new() } }
 
 pub fn Rack.receive(edit self, request: Request, now: Tick, edit output: Output) {
+  claim @pool.stays_wired(output.orders, old @pool, old output.orders)
+
   Request { host, booted_at, sent_at, facts_known, .. } = request
   if @contacts.get(host) is some(earlier) {
     if sent_at <= earlier.sent_at { return }
@@ -43,6 +45,8 @@ pub fn Rack.receive(edit self, request: Request, now: Tick, edit output: Output)
 }
 
 fn Rack.consider(edit self, plan: Plan, facts_known: Size, edit output: Output) {
+  claim @pool.stays_wired(output.orders, old @pool, old output.orders)
+
   // A job may have started, or even finished, since the host planned its run.
   if plan.newcomer is some(Booking { job, .. }) {
     if @pool.leases.has(job) { return }
@@ -55,6 +59,8 @@ fn Rack.consider(edit self, plan: Plan, facts_known: Size, edit output: Output) 
 }
 
 pub fn Rack.sense(edit self, phone: PhoneId, signal: Signal, edit output: Output) {
+  claim if (old output.orders).is_empty() { @pool.answers(output.orders, old @pool, phone, signal) }
+
   @pool.sense(phone, signal, edit output.orders)
 
   // The job that was waiting for a lost phone gives up its other places too, and is planned anew.
@@ -65,6 +71,8 @@ pub fn Rack.sense(edit self, phone: PhoneId, signal: Signal, edit output: Output
 
 // Returns the updates to send.
 pub fn Rack.tick(edit self, now: Tick, edit output: Output) -> List<Update> {
+  claim @pool.stays_wired(output.orders, old @pool, old output.orders)
+
   for host in @live_hosts() {
     if now - @contacts[host].heard_at > @pool.lab.timing.silence { @give_up_on(host, edit output) }
   }
@@ -105,6 +113,8 @@ fn Rack.updates(self, now: Tick) -> List<Update> {
 }
 
 fn Rack.give_up_on(edit self, host: HostId, edit output: Output) {
+  claim @pool.stays_wired(output.orders, old @pool, old output.orders)
+
   @contacts[host].is_live = false
   output.notes.push(:lost_host(host))
   @unbook(edit output, booking => booking.host == host)

@@ -5,7 +5,7 @@ import ./casebook { Casebook, Fact, is_orderly, verdict_on }
 import ./faults { Faults }
 import ./hardware { Happening, Hardware }
 import ./host { Host }
-import ./lab { HostId, Lab, Tick }
+import ./lab { HostId, Lab, PhoneId, Tick }
 import ./messages { Request, Update }
 import ./network { Network, Weather }
 import ./phone { State }
@@ -13,6 +13,7 @@ import ./planner { Planner }
 import ./pool { Order }
 import ./rack { Note, Output, Rack }
 import ./retry
+import ./wiring { Cable, concerns }
 
 pub data Scenario {
   lab: Lab,
@@ -47,12 +48,50 @@ type World {
   timeline: List<(Tick, Event)> = [],
 }
   claim every method { @rack.pool.continues(old @rack.pool) }
+  claim every method except [carry_out, record] {
+    if (old self).is_wired_as_recorded() { @is_wired_as_recorded() }
+  }
+
+spec fn cable_after(lab: Lab, timeline: [(Tick, Event)], phone: PhoneId) -> Cable {
+  (_, event) = timeline.last() else return Cable {}
+  before = cable_after(lab, timeline[..timeline.size - 1], phone)
+  match event {
+    :order(order) if concerns(order, phone) => before.after_order(lab, order)
+    :happening(:signal(source, signal)) if source == phone => before.after_signal(signal)
+    else => before
+  }
+}
+
+spec fn World.is_wired_as_recorded(self) -> Bool {
+  every phone: PhoneId {
+    cable_after(@rack.pool.lab, @timeline, phone) == @rack.pool.cable(phone)
+  }
+}
+
+// Whether these orders are all that has reached the cables since the timeline was `earlier`.
+spec fn World.has_ordered(self, orders: [Order], earlier: [(Tick, Event)]) -> Bool {
+  lab = @rack.pool.lab
+  every phone: PhoneId {
+    cable_after(lab, @timeline, phone)
+      == cable_after(lab, earlier, phone).after_orders(lab, phone, orders)
+  }
+}
 
 // The same scenario and seed always give the same history.
 pub fn play(scenario: Scenario, seed: Int) -> History {
   // The casebook has read all of the rack's journal, and nothing else.
   claim result.casebook.facts == result.journal and is_orderly(result.casebook.facts)
   claim result.casebook.runs.size == scenario.lab.jobs.size
+
+  // No order in the timeline breaks a rule, given the orders and signals before it.
+  claim every phone: PhoneId {
+    not cable_after(scenario.lab, result.timeline, phone).was_misused
+  }
+
+  // The phones that end up withdrawn are those that failed a known good test that was ordered.
+  claim every phone, state in result.states {
+    (state is :withdrawn) == cable_after(scenario.lab, result.timeline, phone).has_failed_check
+  }
 
   Scenario { lab, faults, weather, deadline } = scenario
   var world = World {
@@ -67,6 +106,7 @@ pub fn play(scenario: Scenario, seed: Int) -> History {
   loop {
     invariant world.casebook.facts == world.rack.pool.journal
     invariant world.casebook.runs.size == lab.jobs.size
+    invariant identical(world.rack.pool.lab, lab) and world.is_wired_as_recorded()
 
     world.step(lab, faults)
     if world.now == deadline or world.is_settled(lab, faults) { break }
@@ -142,8 +182,18 @@ fn World.step_rack(edit self, faults: Faults) {
 }
 
 fn World.carry_out(edit self, output: Output) {
-  for note in output.notes { @record(:note(note)) }
-  for order in output.orders {
+  claim identical(@rack, old @rack)
+  claim @has_ordered(output.orders, old @timeline)
+
+  for note in output.notes {
+    invariant @has_ordered([], old @timeline)
+
+    @record(:note(note))
+  }
+
+  for at, order in output.orders {
+    invariant @has_ordered(output.orders[..at], old @timeline)
+
     @record(:order(order))
     if @hardware.obey(order, @now) is some(happening) { @record(:happening(happening)) }
   }
