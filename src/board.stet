@@ -41,13 +41,30 @@ pub spec fn Board.is_whole(self, lab: Lab) -> Bool {
   every job, booking in @bookings { lab.is_full_set(job, booking.phones) }
 }
 
+// Whether nobody is waiting for a phone that's unplugged or withdrawn.
+pub spec fn Board.is_in_service(self, states: [State]) -> Bool {
+  every _, booking in @bookings {
+    every phone in booking.phones {
+      phone < states.size and states[phone] is not :away(_) | :withdrawn
+    }
+  }
+}
+
+// Whether the job is still in line, for the same host and slots, though perhaps on other phones.
+pub spec fn Board.has_place_for(self, booking: Booking) -> Bool {
+  @bookings.get(booking.job) is some(now)
+    and now.host == booking.host
+    and now.slots == booking.slots
+}
+
 // Returns false if the plan is invalid, as when it was made from a copy that's out of date.
 pub fn Board.apply(edit self, lab: Lab, states: [State], plan: Plan) -> Bool {
   claim if not result { identical(self, old self) }
   claim if (old self).is_whole(lab) { @is_whole(lab) }
+  claim if (old self).is_in_service(states) { @is_in_service(states) }
 
   // Nobody loses their place to a plan.
-  claim every job, _ in old @bookings { @bookings.has(job) }
+  claim every _, booking in old @bookings { @has_place_for(booking) }
 
   changed = @bookings_changed_by(plan) else return false
   if changed.any((_, booking) => not booking.is_valid(lab, states)) { return false }
@@ -72,7 +89,9 @@ pub fn Board.apply(edit self, lab: Lab, states: [State], plan: Plan) -> Bool {
 // The bookings as the plan would leave them, or none if it expects a different board.
 fn Board.bookings_changed_by(self, plan: Plan) -> Map<JobId, Booking>? {
   claim if result is some(changed) {
-    every job, booking in changed { booking.job == job }
+    every job, booking in changed {
+      booking.job == job and (not @bookings.has(job) or @has_place_for(booking))
+    }
   }
 
   var changed = Map<JobId, Booking>()
@@ -98,6 +117,9 @@ fn Board.clashes(self, job: JobId, booking: Booking, changed: Map<JobId, Booking
 
 pub fn Board.remove(edit self, job: JobId) {
   claim every other, booking in @bookings { (old @bookings).get(other) == booking }
+  claim every other: JobId {
+    @bookings.has(other) == (other != job and (old @bookings).has(other))
+  }
 
   _ = @bookings.swap_remove(job)
 }

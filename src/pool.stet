@@ -194,6 +194,9 @@ pub fn Pool.sense(edit self, phone: PhoneId, signal: Signal, edit orders: List<O
   }
 
   claim if signal is :unplugged { @states[phone] is :away(_) | :withdrawn }
+  claim every other, was in old @states {
+    other == phone or (@states[other] is :away(_)) == (was is :away(_))
+  }
 
   // A phone that vanishes stops its job, and the job's other phones are reset.
   claim if signal is :unplugged and (old @states)[phone] is :in_use(job) {

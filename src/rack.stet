@@ -18,15 +18,33 @@ pub type Rack {
   pub readonly board: Board,
   contacts: Map<HostId, Contact> = Map(),
 }
-  // A waiting job is in line for all of its phones, or for none.
+  // A waiting job is in line for all of its phones, or for none, and never for one that's gone.
   claim @board.is_whole(@pool.lab)
+  claim @board.is_in_service(@pool.states)
 
   claim every method { @pool.continues(old @pool) }
 
 pub fn Rack.new(take lab: Lab) -> Rack { Rack { pool: Pool(lab), board: Board.new() } }
 
+// Whether a host has said something newer than this request, or this very one.
+spec fn Rack.is_old_news(self, request: Request) -> Bool {
+  @contacts.get(request.host) is some(latest) and request.sent_at <= latest.sent_at
+}
+
+spec fn Rack.shows_a_reboot(self, request: Request) -> Bool {
+  not @is_old_news(request)
+    and @contacts.get(request.host) is some(latest)
+    and request.booted_at != latest.booted_at
+}
+
 pub fn Rack.receive(edit self, request: Request, now: Tick, edit output: Output) {
   claim @pool.stays_wired(output.orders, old @pool, old output.orders)
+
+  // Whatever a request holds, it costs nobody their place, unless their own host has rebooted.
+  claim every _, booking in old @board.bookings {
+    @board.has_place_for(booking)
+      or (booking.host == request.host and (old self).shows_a_reboot(request))
+  }
 
   Request { host, booted_at, sent_at, facts_known, .. } = request
   if @contacts.get(host) is some(earlier) {
@@ -46,6 +64,7 @@ pub fn Rack.receive(edit self, request: Request, now: Tick, edit output: Output)
 
 fn Rack.consider(edit self, plan: Plan, facts_known: Size, edit output: Output) {
   claim @pool.stays_wired(output.orders, old @pool, old output.orders)
+  claim every _, booking in old @board.bookings { @board.has_place_for(booking) }
 
   // A job may have started, or even finished, since the host planned its run.
   if plan.newcomer is some(Booking { job, .. }) {
@@ -61,11 +80,31 @@ fn Rack.consider(edit self, plan: Plan, facts_known: Size, edit output: Output) 
 pub fn Rack.sense(edit self, phone: PhoneId, signal: Signal, edit output: Output) {
   claim if (old output.orders).is_empty() { @pool.answers(output.orders, old @pool, phone, signal) }
 
+  // Only a job that was waiting for a lost phone loses its place.
+  claim every job, booking in old @board.bookings {
+    @board.bookings.get(job) == booking
+      or (booking.phones.has(phone) and @pool.states[phone] is :away(_) | :withdrawn)
+  }
+
   @pool.sense(phone, signal, edit output.orders)
 
   // The job that was waiting for a lost phone gives up its other places too, and is planned anew.
   if not @pool.states[phone].is_in_service() {
-    @unbook(edit output, booking => booking.phones.has(phone))
+    unbook(edit @board, edit output.notes, booking => booking.phones.has(phone))
+  }
+}
+
+spec fn Rack.has_gone_silent(self, host: HostId, now: Tick) -> Bool {
+  @contacts.get(host) is some(latest) and now - latest.heard_at > @pool.lab.timing.silence
+}
+
+// A job leaves the board only to start on the phones that it booked, or if its host is silent.
+spec fn Rack.accounts_for_places_in(self, earlier: Rack, now: Tick) -> Bool {
+  every job, booking in earlier.board.bookings {
+    Booking { host, phones, .. } = booking
+    @board.bookings.get(job) == booking
+      or @pool.leases.get(job) == Lease { job, host, phones, granted_at: now }
+      or earlier.has_gone_silent(host, now)
   }
 }
 
@@ -73,11 +112,23 @@ pub fn Rack.sense(edit self, phone: PhoneId, signal: Signal, edit output: Output
 pub fn Rack.tick(edit self, now: Tick, edit output: Output) -> List<Update> {
   claim @pool.stays_wired(output.orders, old @pool, old output.orders)
 
+  claim @accounts_for_places_in(old self, now)
+
   for host in @live_hosts() {
+    invariant every other: HostId {
+      @contacts.get(other)?.heard_at == (old @contacts).get(other)?.heard_at
+    }
+
+    invariant every job, booking in old @board.bookings {
+      @board.bookings.get(job) == booking or (old self).has_gone_silent(booking.host, now)
+    }
+
     if now - @contacts[host].heard_at > @pool.lab.timing.silence { @give_up_on(host, edit output) }
   }
 
   for Booking { job, host, phones, .. } in @board.bookings.values() {
+    invariant @accounts_for_places_in(old self, now)
+
     if @pool.grant(Lease { job, host, phones, granted_at: now }, edit output.orders) {
       @board.remove(job)
     }
@@ -114,22 +165,36 @@ fn Rack.updates(self, now: Tick) -> List<Update> {
 
 fn Rack.give_up_on(edit self, host: HostId, edit output: Output) {
   claim @pool.stays_wired(output.orders, old @pool, old output.orders)
+  claim every job, booking in old @board.bookings {
+    booking.host == host or @board.bookings.get(job) == booking
+  }
+
+  claim every other: HostId {
+    @contacts.get(other)?.heard_at == (old @contacts).get(other)?.heard_at
+  }
 
   @contacts[host].is_live = false
   output.notes.push(:lost_host(host))
-  @unbook(edit output, booking => booking.host == host)
+  unbook(edit @board, edit output.notes, booking => booking.host == host)
   for lease in @pool.leases.values() {
     if lease.host == host { _ = @pool.end(lease, :interrupted, edit output.orders) }
   }
 }
 
-fn Rack.unbook(edit self, edit output: Output, should_go: fn(Booking) -> Bool) {
-  for job in @board.bookings.filter_map((job, booking) => if should_go(booking) {
-    job
-  } else {
-    none
-  }) {
-    @board.remove(job)
-    output.notes.push(:unbooked(job))
+fn unbook(edit board: Board, edit notes: List<Note>, should_go: fn(Booking) -> Bool) {
+  claim every job, booking in board.bookings { (old board.bookings).get(job) == booking }
+  claim every job, booking in old board.bookings {
+    board.bookings.has(job) == not should_go(booking)
+  }
+
+  leaving = board.bookings.keys().filter(job => should_go(board.bookings[job]))
+  for at, job in leaving {
+    invariant every other, booking in board.bookings { (old board.bookings).get(other) == booking }
+    invariant every other, _ in old board.bookings {
+      board.bookings.has(other) == not leaving[..at].has(other)
+    }
+
+    board.remove(job)
+    notes.push(:unbooked(job))
   }
 }
