@@ -1,8 +1,9 @@
 // The rules that the rack's node follows. It makes no plans of its own. It settles races between
 // the hosts' plans, starts each job whose phones are ready, and clears up after lost hosts.
 import ./board { Board, Booking, Plan, Shift }
+import ./casebook { Fact }
 import ./lab { HostId, JobId, Lab, PhoneId, Tick }
-import ./messages { Request, Snapshot, Update }
+import ./messages { Request, RunResult, Snapshot, Update }
 import ./pool { Lease, Order, Pool, Signal }
 
 // A change to the board or to the hosts, for the record.
@@ -37,6 +38,33 @@ spec fn Rack.shows_a_reboot(self, request: Request) -> Bool {
     and request.booted_at != latest.booted_at
 }
 
+spec fn is_record_of(fact: Fact, run: RunResult) -> Bool {
+  fact is :ran(job, phones, outcome)
+    and job == run.lease.job
+    and phones == run.lease.phones
+    and outcome == run.outcome
+}
+
+// Whether each fact that's new since `earlier` is one of these results, under a lease that it had.
+spec fn records_only(later: Pool, earlier: Pool, results: [RunResult]) -> Bool {
+  every at in earlier.journal.size..later.journal.size {
+    any run in results {
+      is_record_of(later.journal[at], run) and earlier.leases.get(run.lease.job) == run.lease
+    }
+  }
+}
+
+// Whether the first result for each of `earlier`'s leases has been recorded since.
+spec fn records_all(later: Pool, earlier: Pool, results: [RunResult]) -> Bool {
+  every index, run in results {
+    earlier.leases.get(run.lease.job) != run.lease
+      or (any before in 0..index { results[before].lease == run.lease })
+      or (any at in earlier.journal.size..later.journal.size {
+        is_record_of(later.journal[at], run)
+      })
+  }
+}
+
 pub fn Rack.receive(edit self, request: Request, now: Tick, edit output: Output) {
   claim @pool.stays_wired(output.orders, old @pool, old output.orders)
 
@@ -45,6 +73,12 @@ pub fn Rack.receive(edit self, request: Request, now: Tick, edit output: Output)
     @board.has_place_for(booking)
       or (booking.host == request.host and (old self).shows_a_reboot(request))
   }
+
+  // No result is made up, and none that comes in time is left out.
+  claim records_only(@pool, old @pool, request.results)
+  claim (old self).is_old_news(request)
+    or (old self).shows_a_reboot(request)
+    or records_all(@pool, old @pool, request.results)
 
   Request { host, booted_at, sent_at, facts_known, .. } = request
   if @contacts.get(host) is some(earlier) {
@@ -55,7 +89,16 @@ pub fn Rack.receive(edit self, request: Request, now: Tick, edit output: Output)
   }
 
   @contacts[host] = Contact { booted_at, sent_at, heard_at: now, facts_known, is_live: true }
-  for run in request.results {
+  spec before = @pool
+  for at, run in request.results {
+    invariant @pool.continues(before)
+    invariant records_only(@pool, before, request.results)
+    invariant records_all(@pool, before, request.results[..at])
+    invariant every job, lease in @pool.leases { before.leases.get(job) == lease }
+    invariant every job, lease in before.leases {
+      @pool.leases.get(job) == lease or any done in 0..at { request.results[done].lease == lease }
+    }
+
     _ = @pool.end(run.lease, :finished(run.outcome), edit output.orders)
   }
 
@@ -79,6 +122,13 @@ fn Rack.consider(edit self, plan: Plan, facts_known: Size, edit output: Output) 
 
 pub fn Rack.sense(edit self, phone: PhoneId, signal: Signal, edit output: Output) {
   claim if (old output.orders).is_empty() { @pool.answers(output.orders, old @pool, phone, signal) }
+
+  // A known good test is recorded as it came out, and nothing else is.
+  claim if signal is :checked(outcome) and (old @pool.states).get(phone) == :checking {
+    @pool.journal == old @pool.journal + [Fact.checked(phone, outcome)]
+  } else {
+    @pool.journal == old @pool.journal
+  }
 
   // Only a job that was waiting for a lost phone loses its place.
   claim every job, booking in old @board.bookings {
@@ -113,6 +163,7 @@ pub fn Rack.tick(edit self, now: Tick, edit output: Output) -> List<Update> {
   claim @pool.stays_wired(output.orders, old @pool, old output.orders)
 
   claim @accounts_for_places_in(old self, now)
+  claim @pool.journal == old @pool.journal
 
   for host in @live_hosts() {
     invariant every other: HostId {
@@ -164,6 +215,8 @@ fn Rack.updates(self, now: Tick) -> List<Update> {
 }
 
 fn Rack.give_up_on(edit self, host: HostId, edit output: Output) {
+  claim @pool.journal == old @pool.journal
+  claim every job, lease in @pool.leases { (old @pool.leases).get(job) == lease }
   claim @pool.stays_wired(output.orders, old @pool, old output.orders)
   claim every job, booking in old @board.bookings {
     booking.host == host or @board.bookings.get(job) == booking
