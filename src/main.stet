@@ -19,6 +19,11 @@ Options is cli.Cli { scenario as "SCENARIO", seed as "--seed N" }
 fn complain(message: Str) -> u8 { io.report(2, "phone-rack: {system.unquoted_line(message)}") }
 
 fn main() -> u8 {
+  // 2 means that the report couldn't be printed.
+  claim every simulation.play(_, _) returned history {
+    result == 2 or report.is_exit_code_for(history.casebook.runs, result)
+  }
+
   options = cli.read<Options>("phone-rack") catch e { return cli.report(e) }
   source = io.read(options.scenario.path()) catch e { return complain("{e}") }
   scenario = scenario_file.read(source) catch e { return complain(e.message) }

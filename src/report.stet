@@ -12,6 +12,16 @@ pub table Conclusion | exit_code: u8 | words: Str {
   incomplete         | 3             | "INCOMPLETE"
 }
 
+// The exit codes that README.md promises.
+pub spec fn is_exit_code_for(runs: [List<Run>], code: u8) -> Bool {
+  if any own in runs { verdict_on(own) is :app_failure } { return code == 1 }
+  if any own in runs { verdict_on(own) is :untested | :inconclusive } {
+    code == 3
+  } else {
+    code == 0
+  }
+}
+
 // `runs` has a list for each job.
 pub fn conclusion_on(runs: [List<Run>]) -> Conclusion {
   claim (result is :passed) == every own in runs { verdict_on(own) is :passed }
@@ -20,6 +30,8 @@ pub fn conclusion_on(runs: [List<Run>]) -> Conclusion {
   claim if result.exit_code == 0 {
     every own in runs { own.any(run => run.outcome is :passed) }
   }
+
+  claim is_exit_code_for(runs, result.exit_code)
 
   if runs.all(own => verdict_on(own) is :passed) { return :passed }
   if runs.any(own => verdict_on(own) is :app_failure) { :failed } else { :incomplete }
