@@ -143,9 +143,6 @@ pub fn Casebook.catch_up(edit self, first: Size, facts: [Fact]) {
   claim @runs.size == (old @runs).size
 
   for at, fact in facts {
-    invariant @fact_count == max(old @fact_count, first + at)
-    invariant @facts == old @facts + facts[min(old @fact_count - first, at)..at]
-
     if first + at == @fact_count { @record(fact) }
   }
 }
@@ -225,7 +222,6 @@ pub proof fn blame_takes_two_failures_on_good_phones(book: Casebook, job: JobId)
   }
 
   each_run_has_one_position(book.facts, job)
-  two_are_confirmed(book.runs[job])
   prove every index, run in book.runs[job] {
     if run.is_confirmed() {
       is_failure_on_good_phones(book.facts, job, positions_of(book.facts, job)[index])

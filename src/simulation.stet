@@ -167,6 +167,9 @@ fn World.pass_on(edit self, happening: Happening) {
 
 fn World.step_rack(edit self, faults: Faults) {
   for request in @to_rack.arrivals(@now) {
+    // Each request's orders are carried out before the next is read.
+    invariant if (old self).is_wired_as_recorded() { @is_wired_as_recorded() }
+
     var output = Output {}
     @rack.receive(request, @now, edit output)
     @carry_out(output)

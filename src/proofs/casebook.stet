@@ -1,18 +1,5 @@
 part of casebook
 
-proof fn two_are_confirmed(runs: [Run]) {
-  claim if runs.count(run => run.is_confirmed()) >= 2 {
-    any second in 0..runs.size {
-      runs[second].is_confirmed() and any first in 0..second { runs[first].is_confirmed() }
-    }
-  }
-
-  if not runs.is_empty() {
-    two_are_confirmed(runs[..runs.size - 1])
-    count_range(runs[..runs.size - 1], run => run.is_confirmed())
-  }
-}
-
 proof fn each_run_has_one_position(journal: [Fact], job: JobId) {
   claim every at, fact in journal {
     if fact is :ran(ran, _, _) and ran == job { positions_of(journal, job).has(at) }
