@@ -5,7 +5,7 @@ import ./audit_places { audit_places }
 import ./audit_report { Finding, audit_report }
 import ./lab { JobId, Lab, Phone, PhoneId }
 import ./pool { Lease }
-import ./random_scenarios { any_harsh_scenario, any_scenario }
+import ./random_scenarios { any_crowded_lab, any_harsh_scenario, any_scenario, any_scenario_in }
 import ./report
 import ./simulation { Event, History, Scenario, play }
 
@@ -169,6 +169,27 @@ test "the rules hold in any scenario" (seed: Int) {
 test "the rules hold in the first 300 scenarios" {
   set_time_limit(120s)
   audit(each(0..300))
+}
+
+test "the rules hold where chains of substitutes are long" {
+  set_time_limit(120s)
+  var long_chains = 0
+  for seed in 0..50 {
+    var rng = random.new(seed)
+    lab = any_crowded_lab(edit rng)
+    scenario = any_scenario_in(lab, edit rng)
+    history = play(scenario, seed)
+    expect history.ended_at < scenario.deadline
+    audit_history(scenario, history)
+
+    var shifts = 0
+    for (_, event) in history.timeline {
+      if event is :note(:booked(_)) and shifts >= 4 { long_chains += 1 }
+      shifts = if event is :note(:shifted(_)) { shifts + 1 } else { 0 }
+    }
+  }
+
+  expect long_chains >= 5
 }
 
 test "a seed repeats its history" {

@@ -39,9 +39,35 @@ fn any_lab(edit rng: random.Rng) -> Lab {
   Lab { hosts, phones, jobs, timing }
 }
 
-// Host 0 always comes back, so there's somebody to finish the work.
+// Every phone is rare and busy, and each waiting job has the next phone as its substitute, so the
+// jobs that come last need long chains.
+pub fn any_crowded_lab(edit rng: random.Rng) -> Lab {
+  count = rng.between(4, 8)
+  phones = List<Phone>.filled_by(count, at => Phone { name: "p{at}", model: "m{at}" })
+  var jobs = phones.map(phone => {
+    Job { name: "busy {phone.name}", needs: [[phone.model]], ticks: rng.between(60, 90) }
+  })
+
+  for at in 1..count {
+    choices: List<Text> = [phones[at - 1].model, phones[at].model]
+    jobs.push(Job { name: "waiting {at}", needs: [choices], submitted_at: 25 })
+  }
+
+  for at in 0..3 {
+    model = phones[rng.below(count)].model
+    jobs.push(Job { name: "late {at}", needs: [[model]], submitted_at: rng.between(40, 60) })
+  }
+
+  Lab { ..any_lab(edit rng), phones, jobs }
+}
+
 pub fn any_scenario(edit rng: random.Rng) -> Scenario {
   lab = any_lab(edit rng)
+  any_scenario_in(lab, edit rng)
+}
+
+// Host 0 always comes back, so there's somebody to finish the work.
+pub fn any_scenario_in(lab: Lab, edit rng: random.Rng) -> Scenario {
   var faults = Faults {}
   for _ in 0..rng.below(9) {
     phone = rng.below(lab.phones.size)
