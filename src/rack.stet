@@ -80,6 +80,16 @@ pub fn Rack.receive(edit self, request: Request, now: Tick, edit output: Output)
     or (old self).shows_a_reboot(request)
     or records_all(@pool, old @pool, request.results)
 
+  // A host that has just spoken can't be taken for silent, or its next request for a reboot.
+  claim (old self).is_old_news(request)
+    or (@contacts.get(request.host) is some(latest)
+      and latest.heard_at == now
+      and latest.sent_at == request.sent_at
+      and latest.booted_at == request.booted_at)
+  claim every other: HostId {
+    other == request.host or @contacts.get(other) == (old @contacts).get(other)
+  }
+
   Request { host, booted_at, sent_at, facts_known, .. } = request
   if @contacts.get(host) is some(earlier) {
     if sent_at <= earlier.sent_at { return }
@@ -161,7 +171,6 @@ spec fn Rack.accounts_for_places_in(self, earlier: Rack, now: Tick) -> Bool {
 // Returns the updates to send.
 pub fn Rack.tick(edit self, now: Tick, edit output: Output) -> List<Update> {
   claim @pool.stays_wired(output.orders, old @pool, old output.orders)
-
   claim @accounts_for_places_in(old self, now)
   claim @pool.journal == old @pool.journal
 
