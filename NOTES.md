@@ -9,6 +9,9 @@
 - **What if there is no "elsewhere"?** A failure on the only phone that fits is retried on that
   phone, after its known good test. So a rare phone that fails now and then, but passes the known
   good test twice, is mistaken for an app failure.
+- **May a waiting test be shifted to a suspect?** Here it may, since a suspect is still in service.
+  If that phone is then withdrawn, the test loses its place. That counts as losing a phone, and not
+  as a breach of rule 7.
 
 ## Rules that must always hold
 1. A test gets all of the phones that it needs, or holds none.
@@ -27,6 +30,7 @@
   to arrive wins. A test gets an idle phone if it can, and otherwise a common model.
 - A waiting test moves to idle phones that nobody has booked, if that lets it start.
 - A waiting test that loses one phone loses its place on the others, and is planned anew.
+- The tests that a host booked lose their places if it reboots or goes silent, and are planned anew.
 - A failure is retried on another phone of the same model, or else on a substitute, or else on the
   same phone. After a pass on a substitute, the model that failed is tried again.
 - Every phone of a failed run is reset, and then gets the known good test. That one result decides

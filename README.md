@@ -66,20 +66,46 @@ Without those marked `?`, a fault strikes every time, from the start, for good.
 ## What's proved, and what's tested
 Proved of the rack's records, whatever messages and signals reach it:
 - A test has all of its phones or none, both while it waits and while it runs. No phone is lent to
-  two tests, and no two are next in line for one.
+  two tests, no two are next in line for one, and none waits for a phone that's gone.
 - A phone that's interrupted or unplugged isn't lent again until its reset is reported done.
 - A phone is withdrawn when its known good test is reported failed, and at no other time.
-- A plan that shifts waiting tests leaves every one of them booked.
+- A waiting test keeps a place, whatever plans arrive, until it starts, one of its phones is
+  unplugged or withdrawn, or its host reboots or goes silent.
+- The journal only grows. It gains the result of each known good test that the rack ordered, and the
+  first result that arrives for each lease that still stands, and nothing else. A request that's
+  been overtaken, or that shows a reboot, may have its results ignored.
 
-Proved of the verdicts:
-- A combination's verdict is a pass only if it has a run that passed, and each run that failed is
-  marked with a phone that failed the known good test. The build's is a pass only if all of those are.
-- The app is blamed exactly when two failures are marked with phones that all passed that test.
+Proved of the rack's orders in every simulation's timeline, going only by the orders and signals
+that came before (src/wiring.stet):
+- A test is connected to a full set of phones, none of which is connected already, unplugged,
+  found bad, or owed a reset or the known good test.
+- No phone is reset while it's connected. It gets the known good test only after a failure and then
+  a reset, and is withdrawn only if it fails that.
+- No order is left out. After each tick, the phones that the records show as lent, being reset,
+  being checked or withdrawn are just those that have had that order.
 
-Only tested: that those marks come from the right known good test, that the printed report follows
-the verdicts, that hosts and wiring keep to the rack's records, where retries go, that a chain is
-found whenever there is one (against brute force), and that the work gets finished. src/audit.tests
-plays random scenarios, and checks the rules in NOTES.md against what happened on the hardware and
-against the hidden faults. That a planner's plan fits its own board is checked at run time.
+Proved of the verdicts, in terms of the rack's whole journal:
+- Every run in the journal is weighed, for its own combination. A failure is marked with the first
+  known good test that each of its phones had after it.
+- A combination is a pass exactly when it has a run that passed, and each run that failed used a
+  phone that failed its next known good test.
+- The app is blamed exactly when two runs failed on phones that all passed their next one.
+- After a simulation, the exit code is 1 if the app is blamed, 0 if every combination is a pass, and
+  otherwise 3. The claim also allows 2, which is for a report that couldn't be printed.
+
+The proofs stop at the rack's edge, and cover only calls that return. They take "a full set" from
+`Lab.is_full_set`, which the code uses too. That function is only tested, and so are these:
+- that the hardware does as it's ordered, and that hosts report what really happened
+- that the printed report follows the verdicts, and the trace's bookings and shifts follow the board
+- that a scenario is read as it's written
+- that a sound plan is accepted, where retries go, that a chain is found whenever there is one
+  (against brute force), and that the work gets finished
+
+That a planner's plan fits its own board is checked at run time.
+
+src/audit.tests plays random scenarios, some crowded and some cut short, and checks the rules in
+NOTES.md against what happened on the hardware and against the hidden faults. It follows who holds
+each place, and works out its own verdicts from the timeline to compare with the printed report.
+src/main.tests holds the real command's report and exit code to those verdicts too.
 
 200 phones and 5,000 tests take about 4 seconds, and 500 phones and 10,000 tests about 30.
