@@ -46,6 +46,29 @@ test "a bug on the rare model isn't hidden by a pass on its substitute" {
   expect history.verdicts() == [:app_failure] and history.phones_used() == [[0], [1], [0]]
 }
 
+test "the model that failed is tried again, though a later failure's phone is gone" {
+  lab = lab_of("fold moto pixel", ["fold|moto|pixel"])
+  faults = Faults {
+    bugs: [Bug { name: "t0", model: "fold" }],
+    broken: [Broken { phone: 1 }],
+    unplugged: [(1, Spell { from: 50 })],
+  }
+
+  history = play(Scenario { lab, faults, deadline: 500 }, 1)
+  expect history.verdicts() == [:app_failure] and history.phones_used() == [[0], [1], [2], [0]]
+}
+
+test "the model that failed is tried again, though its partner is gone" {
+  lab = lab_of("fold se pixel iphone", ["fold|pixel se|iphone"])
+  faults = Faults {
+    bugs: [Bug { name: "t0", model: "fold" }],
+    unplugged: [(1, Spell { from: 40 })],
+  }
+
+  history = play(Scenario { lab, faults, deadline: 500 }, 1)
+  expect history.verdicts() == [:app_failure] and history.phones_used() == [[0, 1], [2, 3], [0, 3]]
+}
+
 test "a job waits for a phone that comes back" {
   faults = Faults { unplugged: [(0, Spell { from: 10, until: 300 })] }
   history = story(lab_of("fold pixel", ["fold pixel"]), faults)
