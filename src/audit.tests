@@ -5,7 +5,9 @@ import ./audit_places { audit_places }
 import ./audit_report { Finding, audit_report }
 import ./lab { JobId, Lab, Phone, PhoneId }
 import ./pool { Lease }
-import ./random_scenarios { any_crowded_lab, any_harsh_scenario, any_scenario, any_scenario_in }
+import ./random_scenarios {
+  any_crowded_lab, any_dwindling_scenario, any_harsh_scenario, any_scenario, any_scenario_in,
+}
 import ./report
 import ./simulation { Event, History, Scenario, play }
 
@@ -93,6 +95,29 @@ fn can_seat(needs: [List<Text>], free: [Text]) -> Bool {
   false
 }
 
+// Whether a failure that the rack recorded, and that no phone could take the blame for, met this
+// model in a role that the sound phones can still give it.
+fn can_repeat_a_failure(
+  scenario: Scenario,
+  history: History,
+  id: JobId,
+  model: Str,
+  sound: [Text],
+) -> Bool {
+  Scenario { lab, faults, .. } = scenario
+  for (_, event) in history.timeline {
+    :order(:disconnect(lease, :finished(:failed))) = event else continue
+    if lease.job != id or faults.broken.any(fault => lease.phones.has(fault.phone)) { continue }
+    for at, phone in lease.phones {
+      var needs = copy lab.jobs[id].needs
+      needs[at] = [model]
+      if lab.phones[phone].model == model and can_seat(needs, sound) { return true }
+    }
+  }
+
+  false
+}
+
 fn audit_verdict(scenario: Scenario, history: History, id: JobId, verdict: Finding) {
   Scenario { lab, faults, .. } = scenario
   finished = history.timeline.filter_map(((at, event)) => {
@@ -125,7 +150,15 @@ fn audit_verdict(scenario: Scenario, history: History, id: JobId, verdict: Findi
 
   if not can_seat(lab.jobs[id].needs, sound) { return }
   expect verdict is not :untested
-  if bugs.any(bug => bug.model is none and bug.chance == 100) { expect verdict is :app_failure }
+  for bug in bugs.filter(bug => bug.chance == 100) {
+    is_provable = if bug.model is some(model) {
+      can_repeat_a_failure(scenario, history, id, model, sound)
+    } else {
+      true
+    }
+
+    if is_provable { expect verdict is :app_failure }
+  }
 
   is_a_suspect_missing = history.states.has(:away(is_suspect: true))
   if bugs.is_empty() and not met_a_flaky_phone and not is_a_suspect_missing {
@@ -190,6 +223,16 @@ test "the rules hold where chains of substitutes are long" {
   }
 
   expect long_chains >= 5
+}
+
+test "a bug on one model is found, whichever other phones are lost on the way" {
+  set_time_limit(120s)
+  seed = each(0..400)
+  var rng = random.new(seed)
+  scenario = any_dwindling_scenario(edit rng)
+  history = play(scenario, seed)
+  expect history.ended_at < scenario.deadline
+  audit_history(scenario, history)
 }
 
 test "a seed repeats its history" {

@@ -102,6 +102,27 @@ pub fn any_harsh_scenario(edit rng: random.Rng) -> Scenario {
   scenario
 }
 
+// One job has a bug on a rare model, and many substitutes. Phones break and vanish while it's
+// being retried.
+pub fn any_dwindling_scenario(edit rng: random.Rng) -> Scenario {
+  count = rng.between(3, 7)
+  phones = List<Phone>.filled_by(count, at => Phone { name: "p{at}", model: "m{at}" })
+  needs = List<List<Text>>.filled_by(rng.between(1, 3), _ => {
+    List<Text>.filled_by(2 * count, _ => phones[rng.below(count)].model)
+  })
+
+  var faults = Faults { bugs: [Bug { name: "t0", model: "m0" }] }
+  for phone in 1..count {
+    if rng.below(5) == 0 { faults.broken.push(Broken { phone }) }
+    if rng.below(3) == 0 {
+      faults.unplugged.push((phone, Spell { from: rng.between(25, 60) }))
+    }
+  }
+
+  lab = Lab { hosts: ["h0"], phones, jobs: [Job { name: "t0", needs }] }
+  Scenario { lab, faults, deadline: 5000 }
+}
+
 fn array(items: [Text]) -> Text { "[{items.join(", ")}]" }
 fn names(items: [Text]) -> Text { array(items.map(name => "'{name}'")) }
 fn objects(items: [Text]) -> Text { array(items.map(members => "\{{members}}")) }
