@@ -1,43 +1,91 @@
 // Decides whether a job has to run again, and on which phones.
 import ./board { Slot }
 import ./casebook { Run }
-import ./lab { JobId, Lab }
+import ./lab { JobId, Lab, PhoneId }
 import ./phone { State }
 import ./planner { Planner }
 
 // Returns the slots for the job's next run, or none if another run would tell nothing new.
 pub fn next_slots(lab: Lab, planner: Planner, job: JobId, runs: [Run]) -> List<Slot>? {
   usual = lab.jobs[job].needs.map(models => Slot { models })
-  has_passed = runs.any(run => run.outcome is :passed)
   failures = runs.filter(run => run.is_unexplained())
   if failures.is_empty() {
-    return if has_passed { none } else { usual }
+    return if runs.any(run => run.outcome is :passed) { none } else { usual }
   }
 
   // Two failures are enough, unless a known good test excuses one, or can't be given.
   if failures.count(run => can_be_confirmed(run, planner.states)) >= 2 { return none }
 
-  // A pass on other models doesn't answer a failure, since the bug may be in just those.
-  failure = try failures.last_where(run => not has_pass_on(lab, runs, models_of(lab, run)))
   suspects = failures.flat_map(run => run.phones)
+  passes = runs.filter(run => run.outcome is :passed).map(run => models_of(lab, run))
+  for failure in reverse failures {
+    models = models_of(lab, failure)
+    slots = if passes.is_empty() {
+      copy usual
+    } else {
+      back_on_failed_models(lab, planner, usual, models, passes) else continue
+    }
 
-  // Start with the widest slots that would do, and narrow each as far as the rack allows.
-  models = models_of(lab, failure)
-  var slots = if has_passed { models.map(model => Slot { models: [model] }) } else { usual }
+    return moved_elsewhere(lab, planner, slots, models, suspects)
+  }
+
+  none
+}
+
+// A pass on other models doesn't answer a failure, since the bug may be in just those. So this
+// narrows the slots to the models that failed. If the rack has lost some of them, it keeps those
+// that have yet to pass. It returns none if there's nothing left to try.
+fn back_on_failed_models(
+  lab: Lab,
+  planner: Planner,
+  usual: [Slot],
+  models: [Text],
+  passes: [List<Text>],
+) -> List<Slot>? {
+  if passes.any(pass => pass == models) { return none }
+  same = models.map(model => Slot { models: [model] })
+  if planner.can_fill(lab, same) { return same }
+
+  var slots = copy usual, is_narrowed = false
+  for at, model in models {
+    if passes.any(pass => pass[at] == model) { continue }
+    if try_narrowing(lab, planner, edit slots, at, same[at]) { is_narrowed = true }
+  }
+
+  if is_narrowed { slots } else { none }
+}
+
+// Narrows each slot as far as the rack allows.
+fn moved_elsewhere(
+  lab: Lab,
+  planner: Planner,
+  take slots: List<Slot>,
+  models: [Text],
+  suspects: [PhoneId],
+) -> List<Slot> {
   for at, model in models {
     twin = Slot { models: [model], avoid: suspects }
     elsewhere = Slot { ..slots[at], avoid: suspects }
     for choice in [twin, elsewhere] {
-      var narrowed = copy slots
-      narrowed[at] = choice
-      if planner.can_fill(lab, narrowed) {
-        slots = narrowed
-        break
-      }
+      if try_narrowing(lab, planner, edit slots, at, choice) { break }
     }
   }
 
   slots
+}
+
+// Replaces one slot, unless the phones in service couldn't then fill them all.
+fn try_narrowing(
+  lab: Lab,
+  planner: Planner,
+  edit slots: [Slot],
+  at: Size,
+  take choice: Slot,
+) -> Bool {
+  was = replace(edit slots[at], choice)
+  if planner.can_fill(lab, slots) { return true }
+  slots[at] = was
+  false
 }
 
 fn can_be_confirmed(failure: Run, states: [State]) -> Bool {
@@ -45,7 +93,3 @@ fn can_be_confirmed(failure: Run, states: [State]) -> Bool {
 }
 
 fn models_of(lab: Lab, run: Run) -> List<Text> { run.phones.map(phone => lab.phones[phone].model) }
-
-fn has_pass_on(lab: Lab, runs: [Run], models: [Text]) -> Bool {
-  runs.any(run => run.outcome is :passed and models_of(lab, run) == models)
-}

@@ -44,6 +44,15 @@ test "after a pass on a substitute, the model that failed is tried again" {
   expect next_phones("a a", "a", [failure([0], :passed), pass([1])]) is none
 }
 
+test "if one of the models that failed is gone, each of the others is tried until it passes" {
+  tried = [failure([0, 1], :passed), pass([2, 3])]
+  expect next_phones("a b c d", "a|c b|d", tried) == [[0], [1]]
+  expect next_phones("a b c d", "a|c b|d", tried, away: [1]) == [[0], [3]]
+  expect next_phones("a b c d", "a|c b|d", tried, away: [0, 1]) is none
+  expect next_phones("a b c d", "a|c b|d", tried + [pass([0, 3])], away: [1]) is none
+  expect next_phones("a b c d", "a|c b|d", tried + [pass([0, 3])]) == [[0], [1]]
+}
+
 test "two failures are enough, unless one of the phones left before its known good test" {
   expect next_phones("a a a", "a", [failure([0]), failure([1])]) is none
   expect next_phones("a a a", "a", [failure([0], :passed), failure([1])], away: [0]) is none
