@@ -40,6 +40,12 @@ test "a bad build fails on two phones, and costs the rack neither" {
   expect history.states == [:ready, :ready]
 }
 
+test "a pair is retried on two other phones, in whichever order its needs are listed" {
+  lab = lab_of("pixel pixel pixel fold", [each("pixel pixel|fold", "pixel|fold pixel")])
+  history = story(lab, Faults { bugs: [Bug { name: "t0" }] })
+  expect history.phones_used().map(phones => phones.sorted()) == [[0, 1], [2, 3]]
+}
+
 test "a bug on the rare model isn't hidden by a pass on its substitute" {
   faults = Faults { bugs: [Bug { name: "t0", model: "fold" }] }
   history = story(lab_of("fold pixel", ["fold|pixel"]), faults)
