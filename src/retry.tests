@@ -1,3 +1,4 @@
+import random
 import ./board { Board }
 import ./lab { Outcome, PhoneId }
 import ./samples { lab_of }
@@ -57,4 +58,55 @@ test "two failures are enough, unless one of the phones left before its known go
   expect next_phones("a a a", "a", [failure([0]), failure([1])]) is none
   expect next_phones("a a a", "a", [failure([0], :passed), failure([1])], away: [0]) is none
   expect next_phones("a a a", "a", [failure([0]), failure([1])], away: [0]) == [[2]]
+}
+
+// Every way to give each need a phone of its own.
+fn all_sets(lab: Lab, needs: [List<Text>]) -> List<List<PhoneId>> {
+  need = needs.last() else return [[]]
+  var sets = List<List<PhoneId>>()
+  for earlier in all_sets(lab, needs[..needs.size - 1]) {
+    for id, phone in lab.phones {
+      if need.has(phone.model) and not earlier.has(id) { sets.push(earlier + [id]) }
+    }
+  }
+
+  sets
+}
+
+fn any_words(edit rng: random.Rng, words: [Str], count: Size) -> Text {
+  List<Text>.filled_by(count, _ => words[rng.below(words.size)]).join(" ")
+}
+
+fn models_in(lab: Lab, phones: [PhoneId]) -> List<Text> { phones.map(id => lab.phones[id].model) }
+
+test "a retry takes as few of the phones that failed as any set could" {
+  var rng = random.new(each(0..1000))
+  models = any_words(edit rng, ["a", "a", "b", "c"], 6)
+  needs = any_words(edit rng, ["a", "b", "a|b", "b|c", "a|c"], 1 + rng.below(3))
+  lab = lab_of(models, [needs])
+  sets = all_sets(lab, lab.jobs[0].needs)
+  failed = rng.choice(sets) else return
+  var runs: List<Run> = [failure(failed, :passed)]
+  if rng.below(3) == 0 { runs.push(pass(sets[rng.below(sets.size)])) }
+  away = List<PhoneId>.filled_by(rng.below(3), _ => rng.below(6))
+
+  in_service = sets.filter(phones => not phones.any(id => away.has(id)))
+  accepted = next_phones(models, needs, runs, away)
+  allowed = in_service.filter(phones => {
+    accepted is some(slots) and every at in 0..phones.size { slots[at].has(phones[at]) }
+  })
+
+  has_passed = runs.size > 1
+  if not has_passed { expect allowed.is_empty() == in_service.is_empty() }
+  for phones in allowed {
+    for rival in in_service {
+      // After a pass, the run is there to try its models, so only those can rival it.
+      if has_passed and models_in(lab, rival) != models_in(lab, phones) { continue }
+      reused = rival.count(id => failed.has(id))
+      expect phones.count(id => failed.has(id)) <= reused
+
+      is_all_twins = reused == 0 and models_in(lab, rival) == models_in(lab, failed)
+      if is_all_twins { expect models_in(lab, phones) == models_in(lab, failed) }
+    }
+  }
 }
