@@ -32,7 +32,7 @@
 - A waiting test that loses one phone loses its place on the others, and is planned anew.
 - The tests that a host booked lose their places if it reboots or goes silent, and are planned anew.
 - A failure is retried on another phone of the same model, or else on a substitute, or else on the
-  same phone.
+  same phone. A test that needs several phones reuses as few of those that it failed on as it can.
 - After a pass on a substitute, the models of each failure are tried again. If the rack has lost some
   of them, each of the others that has yet to pass is tried with substitutes for those.
 - Every phone of a failed run is reset, and then gets the known good test. That one result decides

@@ -55,7 +55,8 @@ fn back_on_failed_models(
   if is_narrowed { slots } else { none }
 }
 
-// Narrows each slot as far as the rack allows.
+// Takes as many slots off the suspects as the rack allows, and only then keeps them to the models
+// that failed, since one slot's twin may be the only other phone for the next.
 fn moved_elsewhere(
   lab: Lab,
   planner: Planner,
@@ -63,12 +64,14 @@ fn moved_elsewhere(
   models: [Text],
   suspects: [PhoneId],
 ) -> List<Slot> {
+  for at in 0..slots.size {
+    elsewhere = Slot { ..slots[at], avoid: suspects }
+    _ = try_narrowing(lab, planner, edit slots, at, elsewhere)
+  }
+
   for at, model in models {
     twin = Slot { models: [model], avoid: suspects }
-    elsewhere = Slot { ..slots[at], avoid: suspects }
-    for choice in [twin, elsewhere] {
-      if try_narrowing(lab, planner, edit slots, at, choice) { break }
-    }
+    _ = try_narrowing(lab, planner, edit slots, at, twin)
   }
 
   slots
