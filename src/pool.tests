@@ -25,6 +25,14 @@ test "when one of a pair vanishes, the other is reset and a late result is ignor
   expect not pool.end(pair, :finished(:passed), edit orders) and pool.journal.is_empty()
 }
 
+test "a phone that vanishes in the middle of a run isn't reset until it's back" {
+  var pool = pool_with(pair), orders = List<Order>()
+  pool.sense(0, :unplugged, edit orders)
+  expect orders == [:disconnect(pair, :interrupted), :reset(1)]
+  pool.sense(0, :plugged_in, edit orders)
+  expect orders[2..] == [:reset(0)]
+}
+
 test "a result from an earlier lease doesn't end a later one" {
   var pool = pool_with(Lease { ..single, granted_at: 9 }), orders = List<Order>()
   expect not pool.end(single, :finished(:passed), edit orders)
