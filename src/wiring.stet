@@ -35,7 +35,7 @@ spec fn Cable.allows(self, lab: Lab, order: Order) -> Bool {
     :connect(lease) =>
       lab.is_full_set(lease.job, lease.phones) and @is_free_and_clean() and not @needs_check
     :disconnect(lease, _) => @lent_under == lease
-    :reset(_) => @lent_under is none and @needs_reset
+    :reset(_) => @lent_under is none and @needs_reset and not @is_unplugged
     :check(_) => @is_free_and_clean() and @needs_check
     :withdraw(_) => @has_failed_check
   }
@@ -51,9 +51,7 @@ pub spec fn Cable.after_order(self, lab: Lab, order: Order) -> Cable {
       needs_reset: @needs_reset or ending is not :finished(:passed),
       needs_check: ending is :finished(:failed),
     }
-
-    // A phone that's unplugged can't be reset, so it needs another order when it's back.
-    :reset(_) => if @is_unplugged { judged } else { Cable { ..judged, chore: :reset } }
+    :reset(_) => Cable { ..judged, chore: :reset }
     :check(_) => Cable { ..judged, chore: :check }
     :withdraw(_) => Cable { ..judged, is_withdrawn: true }
   }
