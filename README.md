@@ -79,8 +79,8 @@ Proved of the rack's orders in every simulation's timeline, going only by the or
 that came before (src/wiring.stet):
 - A test is connected to a full set of phones, none of which is connected already, unplugged,
   found bad, or owed a reset or the known good test.
-- No phone is reset while it's connected. It gets the known good test only after a failure and then
-  a reset, and is withdrawn only if it fails that.
+- No phone is reset while it's connected or unplugged. It gets the known good test only after a
+  failure and then a reset, and is withdrawn only if it fails that.
 - No order is left out. After each tick, the phones that the records show as lent, being reset,
   being checked or withdrawn are just those that have had that order.
 

@@ -215,7 +215,12 @@ pub fn Pool.sense(edit self, phone: PhoneId, signal: Signal, edit orders: List<O
   claim if (old orders).is_empty() { @answers(orders, old self, phone, signal) }
 
   if signal is :unplugged and @states[phone] is :in_use(job) {
-    _ = @end(@leases[job], :interrupted, edit orders)
+    // The phone is marked as away first, so that only the job's other phones are reset.
+    lease = @leases.swap_remove(job) else panic("a phone that's in use has a lease")
+    @states[phone] = @states[phone].after(:unplugged)
+    orders.push(:disconnect(lease, :interrupted))
+    change_all(edit @states, lease.phones, :interrupted, edit orders)
+    return
   }
 
   if signal is :checked(outcome) and @states[phone] is :checking {
