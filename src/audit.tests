@@ -3,6 +3,7 @@
 import random
 import ./audit_places { audit_places }
 import ./audit_report { Finding, audit_report }
+import ./faults { Spell }
 import ./lab { JobId, Lab, Phone, PhoneId }
 import ./pool { Lease }
 import ./random_scenarios {
@@ -233,6 +234,36 @@ test "a bug on one model is found, whichever other phones are lost on the way" {
   history = play(scenario, seed)
   expect history.ended_at < scenario.deadline
   audit_history(scenario, history)
+}
+
+// The tick after which the rack had no more use of the phone: when it was withdrawn or unplugged
+// for good, or else the end.
+fn last_chance_for(phone: PhoneId, scenario: Scenario, history: History) -> Int {
+  var last = history.ended_at
+  for (at, event) in history.timeline {
+    if event == :order(:withdraw(phone)) { last = at }
+  }
+
+  for (victim, spell) in scenario.faults.unplugged {
+    if victim == phone and spell.until is none { last = min(last, spell.from) }
+  }
+
+  last
+}
+
+test "unplugging a phone after its last chance of use changes nothing in the report" {
+  set_time_limit(120s)
+  seed = each(0..300)
+  var rng = random.new(seed)
+  var scenario = any_scenario(edit rng)
+  history = play(scenario, seed)
+  for phone in 0..scenario.lab.phones.size {
+    from = last_chance_for(phone, scenario, history) + rng.between(1, 20)
+    until = from + rng.between(1, 2 * scenario.deadline)
+    scenario.faults.unplugged.push((phone, Spell { from, until }))
+  }
+
+  expect report.write(scenario.lab, play(scenario, seed)) == report.write(scenario.lab, history)
 }
 
 test "a seed repeats its history" {
