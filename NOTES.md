@@ -47,4 +47,5 @@
 - A test that the rack lacks the phones for is untested. A fault that names something
   unknown is refused, and so is a scenario with no tests.
 - The simulation ends at the deadline, or when nothing more can be learned. It waits for a phone
-  that will be plugged in again, unless every combination has passed or is an app failure.
+  that's unplugged and will be plugged in again, unless that phone is withdrawn, or every combination
+  has passed or is an app failure.

@@ -34,7 +34,9 @@ pub fn Faults.is_unplugged(self, phone: PhoneId, now: Tick) -> Bool {
 pub fn Faults.is_crashed(self, host: HostId, now: Tick) -> Bool { is_affected(@crashed, host, now) }
 pub fn Faults.is_cut_off(self, host: HostId, now: Tick) -> Bool { is_affected(@cut_off, host, now) }
 
-// Whether some phone may yet be plugged in again.
-pub fn Faults.is_a_phone_due_back(self, now: Tick) -> Bool {
-  @unplugged.any(((_, spell)) => spell.until is some(end) and end > now)
+// Whether the phone will be plugged in again. One of its spells may end in the middle of another.
+pub fn Faults.is_due_back(self, phone: PhoneId, now: Tick) -> Bool {
+  @unplugged.any(((victim, spell)) => {
+    victim == phone and spell.until is some(end) and end > now and not @is_unplugged(phone, end)
+  })
 }

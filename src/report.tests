@@ -69,7 +69,7 @@ test "a run that the deadline cuts short isn't a pass" {
 }
 
 test "time doesn't run out in a wait for a phone that can't return" {
-  spell = (Size(0), Spell { from: 25, until: 2000 })
+  spell = (Size(0), Spell { from: 50, until: 2000 })
   faults = each(
     Faults { broken: [Broken { phone: 0 }], unplugged: [spell] },
     Faults { unplugged: [(0, Spell { from: 10 }), spell] },

@@ -224,7 +224,10 @@ fn World.is_settled(self, lab: Lab, faults: Faults) -> Bool {
   if not @rack.board.bookings.is_empty() { return false }
   if states.any(state => state is :in_use(_) | :resetting(_) | :checking) { return false }
 
-  is_worth_waiting = faults.is_a_phone_due_back(@now)
+  is_worth_waiting = any phone in 0..states.size {
+    states[phone] is :away(_) and faults.is_due_back(phone, @now)
+  }
+
   planner = Planner(lab, states, Board.new())
   for job, runs in @casebook.runs {
     if verdict_on(runs) is :passed | :app_failure { continue }
