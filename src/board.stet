@@ -19,7 +19,9 @@ pub type Board { pub readonly bookings: Map<JobId, Booking> = Map() }
 
   // Only one job is next in line for a phone.
   claim every job, booking in @bookings {
-    every other_job, other in @bookings { job == other_job or not booking.overlaps(other) }
+    every other_job, other in @bookings {
+      job == other_job or every phone in booking.phones { not other.phones.has(phone) }
+    }
   }
 
 pub fn Slot.accepts(self, lab: Lab, states: [State], phone: PhoneId) -> Bool {
