@@ -68,6 +68,8 @@ Proved of the rack's records, whatever messages and signals reach it:
 - A test has all of its phones or none, both while it waits and while it runs. No phone is lent to
   two tests, no two are next in line for one, and none waits for a phone that's gone.
 - A phone that's interrupted or unplugged isn't lent again until its reset is reported done.
+- When a host that the rack hasn't given up on reboots or goes silent, all of its phones are reset.
+  The rack's timeout never takes phones from a host that it has heard from in time.
 - A phone is withdrawn when its known good test is reported failed, and at no other time.
 - A waiting test keeps a place, whatever plans arrive, until it starts, one of its phones is
   unplugged or withdrawn, or its host reboots or goes silent.

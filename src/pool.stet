@@ -64,6 +64,11 @@ pub spec fn Pool.continues(self, earlier: Pool) -> Bool {
     and every at, fact in earlier.journal { identical(@journal[at], fact) }
 }
 
+// Whether all of the phones that were lent under this lease are now being reset.
+pub spec fn Pool.is_resetting(self, lease: Lease) -> Bool {
+  every phone in lease.phones { @states.get(phone) is some(:resetting(_)) }
+}
+
 // How the phone's cable stands if the records are true. It has never been misused.
 pub spec fn Pool.cable(self, phone: PhoneId) -> Cable {
   state = @states.get(phone) else return Cable {}
@@ -117,6 +122,10 @@ pub fn Pool.grant(edit self, lease: Lease, edit orders: List<Order>) -> Bool {
       and @lab.is_full_set(lease.job, lease.phones)
       and every phone in lease.phones { (old @states)[phone] is :ready })
   claim if result { @leases.get(lease.job) == lease } else { identical(self, old self) }
+  claim every job: JobId {
+    job == lease.job or @leases.get(job) == (old @leases).get(job)
+  }
+
   claim @journal == old @journal
   claim orders == if result { old orders + [Order.connect(lease)] } else { old orders }
   claim @stays_wired(orders, old self, old orders)
@@ -133,6 +142,9 @@ pub fn Pool.grant(edit self, lease: Lease, edit orders: List<Order>) -> Bool {
 pub fn Pool.end(edit self, lease: Lease, ending: Ending, edit orders: List<Order>) -> Bool {
   claim result == ((old @leases).get(lease.job) == lease)
   claim if result { not @leases.has(lease.job) } else { identical(self, old self) }
+  claim every job: JobId {
+    job == lease.job or @leases.get(job) == (old @leases).get(job)
+  }
 
   // Only a pass lets the phones go without a reset.
   claim if result and ending is not :finished(:passed) {

@@ -65,6 +65,10 @@ spec fn records_all(later: Pool, earlier: Pool, results: [RunResult]) -> Bool {
   }
 }
 
+spec fn Rack.is_in_touch_with(self, host: HostId) -> Bool {
+  @contacts.get(host) is some(latest) and latest.is_live
+}
+
 pub fn Rack.receive(edit self, request: Request, now: Tick, edit output: Output) {
   claim @pool.stays_wired(output.orders, old @pool, old output.orders)
 
@@ -72,6 +76,11 @@ pub fn Rack.receive(edit self, request: Request, now: Tick, edit output: Output)
   claim every _, booking in old @board.bookings {
     @board.has_place_for(booking)
       or (booking.host == request.host and (old self).shows_a_reboot(request))
+  }
+
+  // A reboot interrupts the host's runs, so all of its phones are reset.
+  claim if (old self).shows_a_reboot(request) and (old self).is_in_touch_with(request.host) {
+    every _, lease in old @pool.leases { lease.host != request.host or @pool.is_resetting(lease) }
   }
 
   // No result is made up, and none that comes in time is left out.
@@ -168,13 +177,34 @@ spec fn Rack.accounts_for_places_in(self, earlier: Rack, now: Tick) -> Bool {
   }
 }
 
+// A host that has just gone silent has all its phones reset, and no other host's run is cut short.
+spec fn Rack.accounts_for_leases_in(self, earlier: Rack, now: Tick) -> Bool {
+  every job, lease in earlier.pool.leases {
+    if earlier.has_gone_silent(lease.host, now) {
+      @pool.is_resetting(lease) or not earlier.is_in_touch_with(lease.host)
+    } else {
+      @pool.leases.get(job) == lease
+    }
+  }
+}
+
 // Returns the updates to send.
 pub fn Rack.tick(edit self, now: Tick, edit output: Output) -> List<Update> {
   claim @pool.stays_wired(output.orders, old @pool, old output.orders)
   claim @accounts_for_places_in(old self, now)
+  claim @accounts_for_leases_in(old self, now)
   claim @pool.journal == old @pool.journal
 
-  for host in @live_hosts() {
+  hosts = @live_hosts()
+  for at, host in hosts {
+    invariant every job, lease in old @pool.leases {
+      if hosts[..at].has(lease.host) and (old self).has_gone_silent(lease.host, now) {
+        @pool.is_resetting(lease)
+      } else {
+        @pool.leases.get(job) == lease
+      }
+    }
+
     invariant every other: HostId {
       @contacts.get(other)?.heard_at == (old @contacts).get(other)?.heard_at
     }
@@ -188,6 +218,7 @@ pub fn Rack.tick(edit self, now: Tick, edit output: Output) -> List<Update> {
 
   for Booking { job, host, phones, .. } in @board.bookings.values() {
     invariant @accounts_for_places_in(old self, now)
+    invariant @accounts_for_leases_in(old self, now)
 
     if @pool.grant(Lease { job, host, phones, granted_at: now }, edit output.orders) {
       @board.remove(job)
@@ -198,6 +229,8 @@ pub fn Rack.tick(edit self, now: Tick, edit output: Output) -> List<Update> {
 }
 
 fn Rack.live_hosts(self) -> List<HostId> {
+  claim every host: HostId { result.has(host) == @is_in_touch_with(host) }
+
   @contacts.keys().filter(host => @contacts[host].is_live).sorted()
 }
 
@@ -231,6 +264,14 @@ fn Rack.give_up_on(edit self, host: HostId, edit output: Output) {
     booking.host == host or @board.bookings.get(job) == booking
   }
 
+  claim every job, lease in old @pool.leases {
+    if lease.host == host { @pool.is_resetting(lease) } else { @pool.leases.get(job) == lease }
+  }
+
+  claim every phone, was in old @pool.states {
+    was is not :resetting(_) or @pool.states[phone] == was
+  }
+
   claim every other: HostId {
     @contacts.get(other)?.heard_at == (old @contacts).get(other)?.heard_at
   }
@@ -238,7 +279,16 @@ fn Rack.give_up_on(edit self, host: HostId, edit output: Output) {
   @contacts[host].is_live = false
   output.notes.push(:lost_host(host))
   unbook(edit @board, edit output.notes, booking => booking.host == host)
-  for lease in @pool.leases.values() {
+  leases = @pool.leases.values()
+  for at, lease in leases {
+    invariant every job, held in old @pool.leases {
+      if held.host == host and leases[..at].has(held) {
+        @pool.is_resetting(held)
+      } else {
+        @pool.leases.get(job) == held
+      }
+    }
+
     if lease.host == host { _ = @pool.end(lease, :interrupted, edit output.orders) }
   }
 }
