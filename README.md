@@ -93,7 +93,7 @@ Proved of the verdicts, in terms of the rack's whole journal:
   phone that failed its next known good test.
 - The app is blamed exactly when two runs failed on phones that all passed their next one.
 - After a simulation, the exit code is 1 if the app is blamed, 0 if every combination is a pass, and
-  otherwise 3. The claim also allows 2, which is for a report that couldn't be printed.
+  otherwise 3. It's 2 instead only if printing the report failed.
 
 The proofs stop at the rack's edge, and cover only calls that return. They take "a full set" from
 `Lab.is_full_set`, which the code uses too. That function is only tested, and so are these:

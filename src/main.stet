@@ -19,10 +19,14 @@ Options is cli.Cli { scenario as "SCENARIO", seed as "--seed N" }
 fn complain(message: Str) -> u8 { io.report(2, "phone-rack: {system.unquoted_line(message)}") }
 
 fn main() -> u8 {
-  // 2 means that the report couldn't be printed.
-  claim every simulation.play(_, _) returned history {
-    result == 2 or report.is_exit_code_for(history.casebook.runs, result)
+  // The verdicts decide the exit code, unless the report couldn't be printed.
+  claim after simulation.play(_, _) returned history {
+    report.is_exit_code_for(history.casebook.runs, result)
+      or (result == 2 and io.with_stdout failed _)
   }
+
+  // Only --help and the like can exit with 0 when nothing was played.
+  claim result == 2 or simulation.play returned _ or cli.report called
 
   options = cli.read<Options>("phone-rack") catch e { return cli.report(e) }
   source = io.read(options.scenario.path()) catch e { return complain("{e}") }
