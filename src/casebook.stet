@@ -202,7 +202,7 @@ spec fn is_failure_on_good_phones(journal: [Fact], job: JobId, at: Int) -> Bool 
     and every phone in phones { next_check(journal, at, phone) == :passed }
 }
 
-// This and the next judge a verdict by the journal alone, and not by the casebook's marks.
+// This and the next two judge a verdict by the journal alone, and not by the casebook's marks.
 pub proof fn a_pass_hides_no_failure(book: Casebook, job: JobId) {
   require is_orderly(book.facts), job < book.runs.size
   claim (verdict_on(book.runs[job]) is :passed)
@@ -225,6 +225,25 @@ pub proof fn blame_takes_two_failures_on_good_phones(book: Casebook, job: JobId)
   prove every index, run in book.runs[job] {
     if run.is_confirmed() {
       is_failure_on_good_phones(book.facts, job, positions_of(book.facts, job)[index])
+    }
+  }
+}
+
+pub proof fn two_failures_on_good_phones_are_blamed(
+  book: Casebook,
+  job: JobId,
+  first: Size,
+  second: Size,
+) {
+  require is_orderly(book.facts), job < book.runs.size, first < second
+  require is_failure_on_good_phones(book.facts, job, first)
+  require is_failure_on_good_phones(book.facts, job, second)
+  claim verdict_on(book.runs[job]) is :app_failure
+
+  each_run_has_one_position(book.facts, job)
+  prove every index, run in book.runs[job] {
+    if is_failure_on_good_phones(book.facts, job, positions_of(book.facts, job)[index]) {
+      run.is_confirmed()
     }
   }
 }
