@@ -1,14 +1,25 @@
 # Notes
 
 ## Open questions
+- **Should a run whose result was lost be repeated on the same models?** Here it runs again on any
+  that fit. So a [Fold or Pixel] test may fail on the Fold while its host is cut off, pass on the
+  Pixel, and be reported as a plain pass, just as if it had begun there. Going back to the Fold would
+  find the bug, at the cost of waiting for a rare phone after each lost host.
+- **Should a pair be able to hold a place before there's room for all of it?** Here it can't, by
+  rule 1. On a busy rack, places come free one at a time and single tests take them, so a pair can
+  wait until nearly all of those are done, and miss the deadline. Keeping a place empty for it would
+  be fairer, and would leave phones idle.
 - **Where do the phones hang?** The spec doesn't say. Here they are all in one rack, which is a node
   of its own. The hosts plan, and the rack accepts or refuses each plan whole, since two nodes on a
   lossy network can't hand over two phones at the same instant. Hosts may crash. The rack doesn't.
 - **What is a test that fails once on a good phone, and then passes?** It could be a flaky app or a
   flaky phone. It's reported apart, as inconclusive, and isn't a pass.
-- **What if there is no "elsewhere"?** A failure on the only phone that fits is retried on that
-  phone, after its known good test. So a rare phone that fails now and then, but passes the known
-  good test twice, is mistaken for an app failure.
+- **What if there is no "elsewhere"?** A test is then retried on a phone that it failed on, after
+  that phone's known good test. So a phone that fails now and then, but passes the known good test
+  twice, is mistaken for an app failure. It can be the only phone of its model, even if the test
+  passes on a substitute, or one whose twin is unplugged as the retry is planned, or one of three
+  that a pair needs two of. Calling two failures that share a phone inconclusive would stop that, but
+  a real bug on the only Fold would then never be blamed.
 - **May a waiting test be shifted to a suspect?** Here it may, since a suspect is still in service.
   If that phone is then withdrawn, the test loses its place. That counts as losing a phone, and not
   as a breach of rule 7.
@@ -48,4 +59,5 @@
   unknown is refused, and so is a scenario with no tests.
 - The simulation ends at the deadline, or when nothing more can be learned. It waits for a phone
   that's unplugged and will be plugged in again, unless that phone is withdrawn, or every combination
-  has passed or is an app failure.
+  has passed or is an app failure. It always waits for lost hosts, so if all of them are lost for good,
+  the report says that time ran out.

@@ -100,8 +100,8 @@ The proofs stop at the rack's edge, and cover only calls that return. They take 
 - that the hardware does as it's ordered, and that hosts report what really happened
 - that the printed report follows the verdicts, and the trace's bookings and shifts follow the board
 - that a scenario is read as it's written
-- that a sound plan is accepted, where retries go, that a chain is found whenever there is one
-  (against brute force), and that the work gets finished
+- that a sound plan is accepted, that a test starts once its phones are ready, where retries go,
+  that a chain is found whenever there is one (against brute force), and that the work gets finished
 
 That a planner's plan fits its own board is checked at run time.
 
@@ -110,4 +110,5 @@ NOTES.md against what happened on the hardware and against the hidden faults. It
 each place, and works out its own verdicts from the timeline to compare with the printed report.
 src/main.tests holds the real command's report and exit code to those verdicts too.
 
-200 phones and 5,000 tests take about 4 seconds, and 500 phones and 10,000 tests about 30.
+200 phones and 5,000 tests take about 4 seconds, and 500 phones and 10,000 tests about 30. The time
+grows with the ticks as well as the tests, so 4,000 tests that all queue for one phone take about 9.
