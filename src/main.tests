@@ -81,3 +81,124 @@ test "a reader that goes away ends the tool with 141" with scenarios {
     expect process.wait_for_exit(1m) == 141
   })
 }
+
+fn expect_report(scenario: Str, exit_code: u8, stdout: Str) {
+  with_tool(() => {
+    scenarios.write_file("s.json", scenario)
+    expect run_command("s.json") == CommandResult { exit_code, stdout }
+  })
+}
+
+test "a run that's lost with its host is repeated on the same model" with scenarios {
+  scenario = `
+    {
+      "hosts": ["ada", "bo"],
+      "phones": [{"name": "fold", "model": "Fold"}, {"name": "px", "model": "Pixel"}],
+      "tests": [{"name": "login", "needs": [["Fold", "Pixel"]]}],
+      "faults": [
+        {"kind": "bug", "test": "login", "model": "Fold"},
+        {"kind": "cut_off", "host": "ada", "from": 10, "until": 60}
+      ]
+    }
+    `
+
+  expect_report(scenario, 1, """
+    App failures (1)
+      login [Fold or Pixel]:
+        failed on fold (Fold); known good test: fold passed
+        passed on px (Pixel)
+        failed on fold (Fold); known good test: fold passed
+
+    Finished at tick 126. The network lost 81 of 486 messages.
+    FAILED: 0 of 1 combinations passed.
+
+    """)
+}
+
+test "after a lost run, a test waits for a busy twin, though a substitute is idle" with scenarios {
+  scenario = `
+    {
+      "hosts": ["ada"],
+      "phones": [
+        {"name": "f1", "model": "Fold"},
+        {"name": "f2", "model": "Fold"},
+        {"name": "px", "model": "Pixel"}
+      ],
+      "tests": [
+        {"name": "soak", "needs": [["Fold"]], "ticks": 60},
+        {"name": "login", "needs": [["Fold", "Pixel"]]}
+      ],
+      "faults": [{"kind": "unplugged", "phone": "f2", "from": 10}]
+    }
+    `
+
+  expect_report(scenario, 0, """
+    Passed (2)
+      soak [Fold]: passed on f1 (Fold)
+      login [Fold or Pixel]: passed on f1 (Fold)
+
+    Device faults (1)
+      f2 (Fold): unplugged
+
+    Finished at tick 87. The network lost 0 of 175 messages.
+    PASSED: 2 of 2 combinations passed.
+
+    """)
+}
+
+test "a pass on a substitute names the model that gave no result" with scenarios {
+  scenario = `
+    {
+      "hosts": ["ada"],
+      "phones": [{"name": "fold", "model": "Fold"}, {"name": "px", "model": "Pixel"}],
+      "tests": [{"name": "login", "needs": [["Fold", "Pixel"]]}],
+      "faults": [
+        {"kind": "bug", "test": "login", "model": "Fold"},
+        {"kind": "unplugged", "phone": "fold", "from": 25}
+      ]
+    }
+    `
+
+  expect_report(scenario, 0, """
+    Passed (1)
+      login [Fold or Pixel]:
+        passed on px (Pixel)
+        no result on Fold
+
+    Device faults (1)
+      fold (Fold): unplugged
+
+    Finished at tick 49. The network lost 0 of 99 messages.
+    PASSED: 1 of 1 combinations passed.
+
+    """)
+}
+
+test "a pair's lost models are named in the order of its needs" with scenarios {
+  scenario = `
+    {
+      "hosts": ["ada"],
+      "phones": [
+        {"name": "fold", "model": "Fold"},
+        {"name": "px", "model": "Pixel"},
+        {"name": "ip", "model": "iPhone"}
+      ],
+      "tests": [{"name": "pay", "needs": [["Fold", "Pixel"], ["iPhone"]]}],
+      "faults": [{"kind": "unplugged", "phone": "fold", "from": 10}]
+    }
+    `
+
+  expect_report(scenario, 0, """
+    Passed (1)
+      pay [Fold or Pixel + iPhone]:
+        passed on px (Pixel) + ip (iPhone)
+        no result on Fold + iPhone
+
+    Device faults (1)
+      fold (Fold): unplugged
+
+    Finished at tick 37. The network lost 0 of 75 messages.
+    PASSED: 1 of 1 combinations passed.
+
+    """)
+}
