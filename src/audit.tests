@@ -3,6 +3,7 @@
 import random
 import ./audit_places { audit_places }
 import ./audit_report { Finding, audit_report }
+import ./audit_reruns { audit_reruns }
 import ./faults { Spell }
 import ./lab { JobId, Lab, Phone, PhoneId }
 import ./pool { Lease }
@@ -171,6 +172,7 @@ fn audit_history(scenario: Scenario, history: History) {
   expect history.ended_at == scenario.deadline or not history.is_out_of_time
   audit_phones(scenario, history)
   audit_places(history)
+  audit_reruns(scenario.lab, history)
   printed = report.write(scenario.lab, history)
   exit_code = report.conclusion_on(history.casebook.runs).exit_code
   findings = audit_report(scenario.lab, history, printed, exit_code)

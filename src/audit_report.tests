@@ -1,5 +1,6 @@
 // The part of the audit that reads the printed report, and holds it to what the hardware did. It
 // shares no code with the casebook or the report, since a slip there would then be made here too.
+import ./audit_reruns { models_in }
 import ./lab { Job, JobId, Lab, Outcome, PhoneId }
 import ./pool { Lease }
 import ./simulation { History }
@@ -98,6 +99,19 @@ fn line_for(lab: Lab, trial: Trial) -> Text {
   "failed on {phones}; known good test: {checks.join(", ")}"
 }
 
+// A line for each list of models that the job was lent, and that none of its trials was on.
+fn gaps_in(lab: Lab, history: History, job: JobId, trials: [Trial]) -> List<Text> {
+  var lines = List<Text>()
+  for (_, event) in history.timeline {
+    :order(:disconnect(lease, _)) = event else continue
+    models = models_in(lab, lease.phones)
+    if lease.job != job or trials.any(trial => models_in(lab, trial.phones) == models) { continue }
+    lines.push_unique("no result on {models.join(" + ")}")
+  }
+
+  lines
+}
+
 fn device_faults(lab: Lab, history: History, trials: [Trial]) -> List<Entry> {
   var entries = List<Entry>()
   for phone in 0..lab.phones.size {
@@ -141,10 +155,15 @@ pub fn audit_report(lab: Lab, history: History, printed: Str, exit_code: Int) ->
     listed = entries.filter(entry => entry.heading == heading_for(job))
     expect listed.map(entry => entry.section) == [finding.title]
 
-    // An untested job has one more line, which says why.
     lines = listed[0].lines
-    expect lines.size == own.size + (if finding is :untested { 1 } else { 0 })
     expect lines[..own.size] == own.map(trial => line_for(lab, trial))
+    remarks = lines[own.size..]
+    match finding {
+      :passed => expect remarks == gaps_in(lab, history, id, own)
+      :untested => expect remarks.size == 1  // It says why.
+      :app_failure | :inconclusive => expect remarks.is_empty()
+    }
+
     findings.push(finding)
   }
 
