@@ -3,13 +3,17 @@ import ./lab { JobId, Lab, Outcome, PhoneId }
 
 part proofs/casebook
 
-// An entry in the rack's journal. A run that was interrupted says nothing, and leaves none.
+// An entry in the rack's journal. A run is lost if the rack takes its phones back with no result.
 pub type Fact =
   | ran(job: JobId, phones: List<PhoneId>, outcome: Outcome)
+  | lost(job: JobId, phones: List<PhoneId>)
   | checked(phone: PhoneId, outcome: Outcome)
 
 // After a failure, `checks` gains the result of each phone's next known good test.
 pub data Run { phones: List<PhoneId>, outcome: Outcome, checks: Map<PhoneId, Outcome> = Map() }
+
+// A run that was lost, and how many of the job's runs had been recorded by then.
+pub data Loss { phones: List<PhoneId>, runs_before: Size }
 
 pub type Verdict = passed | app_failure | inconclusive | untested
 
@@ -68,6 +72,7 @@ pub spec fn is_owed_a_check(journal: [Fact], phone: Int) -> Bool {
   match last {
     :ran(_, phones, outcome) =>
       was_owed or (outcome is :failed and any used in phones { used == phone })
+    :lost(_, _) => was_owed
     :checked(checked, _) => was_owed and checked != phone
   }
 }
@@ -79,6 +84,7 @@ pub spec fn is_orderly(journal: [Fact]) -> Bool {
   earlier = journal[..journal.size - 1]
   is_orderly(earlier) and match last {
     :ran(_, phones, _) => every phone in phones { not is_owed_a_check(earlier, phone) }
+    :lost(_, _) => true
     :checked(phone, _) => is_owed_a_check(earlier, phone)
   }
 }
@@ -102,6 +108,7 @@ data RunId { job: JobId, index: Size }
 // The start of the rack's journal, sorted by job.
 pub type Casebook {
   pub readonly runs: List<List<Run>>,
+  pub readonly losses: List<List<Loss>>,
   pub readonly fact_count: Size = 0,
   pub readonly facts: ProofOnly<List<Fact>> = proof_only([]),
   awaiting_check: Map<PhoneId, RunId> = Map(),  // A suspect isn't reused, so it has one failure.
@@ -115,6 +122,14 @@ pub type Casebook {
   claim if is_orderly(@facts) {
     every job, runs in @runs {
       every index, run in runs { run.is_copy_of(@facts, positions_of(@facts, job)[index]) }
+    }
+  }
+
+  // No lost run is left out either.
+  claim @losses.size == @runs.size
+  claim every fact in @facts {
+    if fact is :lost(job, phones) {
+      job < @losses.size and any loss in @losses[job] { loss.phones == phones }
     }
   }
 
@@ -134,7 +149,9 @@ pub type Casebook {
     }
   }
 
-pub fn Casebook.new(lab: Lab) -> Casebook { Casebook { runs: lab.jobs.map(_ => List<Run>()) } }
+pub fn Casebook.new(lab: Lab) -> Casebook {
+  Casebook { runs: lab.jobs.map(_ => List<Run>()), losses: lab.jobs.map(_ => List<Loss>()) }
+}
 
 // Reads on in the journal. `facts` begins at position `first`, and may repeat what's been read.
 pub fn Casebook.catch_up(edit self, first: Size, facts: [Fact]) {
@@ -179,6 +196,7 @@ fn Casebook.record(edit self, fact: Fact) {
 
       @runs[job].push(Run { phones, outcome })
     }
+    :lost(job, phones) => @losses[job].push(Loss { phones, runs_before: @runs[job].size })
     :checked(phone, outcome) => {
       failure = @awaiting_check.swap_remove(phone) else panic("only a suspect is checked")
       @runs[failure.job][failure.index].checks[phone] = outcome

@@ -46,3 +46,12 @@ test "facts that arrive twice count once" {
   book.catch_up(1, [good(0), passes([1])])
   expect book.fact_count == 3 and book.runs[0].map(run => run.outcome) == [:failed, :passed]
 }
+
+test "a lost run is kept apart from the results, and changes no verdict" {
+  var book = Casebook(lab_of("a a", ["a"]))
+  book.catch_up(0, [:lost(0, [0]), passes([1]), :lost(0, [1])])
+  expect book.losses[0]
+    == [Loss { phones: [0], runs_before: 0 }, Loss { phones: [1], runs_before: 1 }]
+  expect book.runs[0].size == 1 and verdict_on(book.runs[0]) == :passed
+  expect verdict_after([:lost(0, [0]), :lost(0, [1])]) == :untested
+}

@@ -64,6 +64,13 @@ pub spec fn Pool.continues(self, earlier: Pool) -> Bool {
     and every at, fact in earlier.journal { identical(@journal[at], fact) }
 }
 
+// Whether the journal has gained the loss of this lease's run since `earlier`.
+pub spec fn Pool.has_lost(self, lease: Lease, earlier: Pool) -> Bool {
+  any at in earlier.journal.size..@journal.size {
+    @journal[at] == Fact.lost(lease.job, lease.phones)
+  }
+}
+
 // Whether all of the phones that were lent under this lease are now being reset.
 pub spec fn Pool.is_resetting(self, lease: Lease) -> Bool {
   every phone in lease.phones { @states.get(phone) is some(:resetting(_)) }
@@ -151,9 +158,11 @@ pub fn Pool.end(edit self, lease: Lease, ending: Ending, edit orders: List<Order
     every phone in lease.phones { @states[phone] is :resetting(_) }
   }
 
-  // Only a run that finished under its lease is recorded.
+  // Only a run that finished under its lease gets a result. One that's interrupted is lost.
   claim if result and ending is :finished(outcome) {
     @journal == old @journal + [Fact.ran(lease.job, lease.phones, outcome)]
+  } else if result {
+    @journal == old @journal + [Fact.lost(lease.job, lease.phones)]
   } else {
     @journal == old @journal
   }
@@ -184,7 +193,11 @@ pub fn Pool.end(edit self, lease: Lease, ending: Ending, edit orders: List<Order
 
   change_all(edit @states, lease.phones, change, edit orders)
   _ = @leases.swap_remove(lease.job)
-  if ending is :finished(outcome) { @journal.push(:ran(lease.job, lease.phones, outcome)) }
+  @journal.push(match ending {
+    :finished(outcome) => :ran(lease.job, lease.phones, outcome)
+    :interrupted => :lost(lease.job, lease.phones)
+  })
+
   true
 }
 
@@ -201,6 +214,8 @@ pub fn Pool.sense(edit self, phone: PhoneId, signal: Signal, edit orders: List<O
   // No signal makes a run count as finished.
   claim if signal is :checked(outcome) and (old @states)[phone] is :checking {
     @journal == old @journal + [Fact.checked(phone, outcome)]
+  } else if signal is :unplugged and (old @states)[phone] is :in_use(job) {
+    @journal == old @journal + [Fact.lost(job, (old @leases)[job].phones)]
   } else {
     @journal == old @journal
   }
@@ -232,6 +247,7 @@ pub fn Pool.sense(edit self, phone: PhoneId, signal: Signal, edit orders: List<O
     @states[phone] = @states[phone].after(:unplugged)
     orders.push(:disconnect(lease, :interrupted))
     change_all(edit @states, lease.phones, :interrupted, edit orders)
+    @journal.push(:lost(job, lease.phones))
     return
   }
 

@@ -22,7 +22,8 @@ test "when one of a pair vanishes, the other is reset and a late result is ignor
   pool.sense(0, :unplugged, edit orders)
   expect pool.states == [:away(is_suspect: false), :resetting(is_suspect: false)]
   expect orders.first() == :disconnect(pair, :interrupted) and orders.has(:reset(1))
-  expect not pool.end(pair, :finished(:passed), edit orders) and pool.journal.is_empty()
+  expect not pool.end(pair, :finished(:passed), edit orders)
+  expect pool.journal == [:lost(0, [0, 1])]
 }
 
 test "a phone that vanishes in the middle of a run isn't reset until it's back" {

@@ -24,6 +24,7 @@ pub type Rack {
   claim @board.is_in_service(@pool.states)
 
   claim every method { @pool.continues(old @pool) }
+  claim every method { forgets_no_run(@pool, old @pool) }
 
 pub fn Rack.new(take lab: Lab) -> Rack { Rack { pool: Pool(lab), board: Board.new() } }
 
@@ -45,12 +46,34 @@ spec fn is_record_of(fact: Fact, run: RunResult) -> Bool {
     and outcome == run.outcome
 }
 
-// Whether each fact that's new since `earlier` is one of these results, under a lease that it had.
+// Whether the fact is the loss of a run that had a lease in `earlier`, and whose phones were taken
+// back.
+spec fn is_true_loss(fact: Fact, later: Pool, earlier: Pool) -> Bool {
+  fact is :lost(job, phones)
+    and earlier.leases.get(job) is some(lease)
+    and lease.phones == phones
+    and later.is_resetting(lease)
+}
+
+// Whether each fact that's new since `earlier` is a true loss, or one of these results, under a
+// lease that it had.
 spec fn records_only(later: Pool, earlier: Pool, results: [RunResult]) -> Bool {
   every at in earlier.journal.size..later.journal.size {
-    any run in results {
+    is_true_loss(later.journal[at], later, earlier) or any run in results {
       is_record_of(later.journal[at], run) and earlier.leases.get(run.lease.job) == run.lease
     }
+  }
+}
+
+// Whether each of `earlier`'s leases still stands, or has gone into the journal, with a result
+// or as lost.
+spec fn forgets_no_run(later: Pool, earlier: Pool) -> Bool {
+  every job, lease in earlier.leases {
+    later.leases.get(job) == lease
+      or later.has_lost(lease, earlier)
+      or any at in earlier.journal.size..later.journal.size {
+        later.journal[at] is :ran(ran, phones, _) and ran == job and phones == lease.phones
+      }
   }
 }
 
@@ -142,9 +165,11 @@ fn Rack.consider(edit self, plan: Plan, facts_known: Size, edit output: Output) 
 pub fn Rack.sense(edit self, phone: PhoneId, signal: Signal, edit output: Output) {
   claim if (old output.orders).is_empty() { @pool.answers(output.orders, old @pool, phone, signal) }
 
-  // A known good test is recorded as it came out, and nothing else is.
+  // A known good test is recorded as it came out, a vanished phone's run as lost, and nothing else.
   claim if signal is :checked(outcome) and (old @pool.states).get(phone) == :checking {
     @pool.journal == old @pool.journal + [Fact.checked(phone, outcome)]
+  } else if signal is :unplugged and (old @pool.states).get(phone) is some(:in_use(job)) {
+    @pool.journal == old @pool.journal + [Fact.lost(job, (old @pool.leases)[job].phones)]
   } else {
     @pool.journal == old @pool.journal
   }
@@ -193,10 +218,12 @@ pub fn Rack.tick(edit self, now: Tick, edit output: Output) -> List<Update> {
   claim @pool.stays_wired(output.orders, old @pool, old output.orders)
   claim @accounts_for_places_in(old self, now)
   claim @accounts_for_leases_in(old self, now)
-  claim @pool.journal == old @pool.journal
+  claim records_only(@pool, old @pool, [])
 
   hosts = @live_hosts()
   for at, host in hosts {
+    invariant records_only(@pool, old @pool, []) and forgets_no_run(@pool, old @pool)
+    invariant every job, lease in @pool.leases { (old @pool.leases).get(job) == lease }
     invariant every job, lease in old @pool.leases {
       if hosts[..at].has(lease.host) and (old self).has_gone_silent(lease.host, now) {
         @pool.is_resetting(lease)
@@ -219,6 +246,7 @@ pub fn Rack.tick(edit self, now: Tick, edit output: Output) -> List<Update> {
   for Booking { job, host, phones, .. } in @board.bookings.values() {
     invariant @accounts_for_places_in(old self, now)
     invariant @accounts_for_leases_in(old self, now)
+    invariant records_only(@pool, old @pool, []) and forgets_no_run(@pool, old @pool)
 
     if @pool.grant(Lease { job, host, phones, granted_at: now }, edit output.orders) {
       @board.remove(job)
@@ -257,7 +285,7 @@ fn Rack.updates(self, now: Tick) -> List<Update> {
 }
 
 fn Rack.give_up_on(edit self, host: HostId, edit output: Output) {
-  claim @pool.journal == old @pool.journal
+  claim records_only(@pool, old @pool, [])
   claim every job, lease in @pool.leases { (old @pool.leases).get(job) == lease }
   claim @pool.stays_wired(output.orders, old @pool, old output.orders)
   claim every job, booking in old @board.bookings {

@@ -72,13 +72,14 @@ test "a silent host loses its places and its phones, which are reset" {
   expect output.notes == [:lost_host(0), :unbooked(2)] and rack.updates(33).is_empty()
   expect output.orders == [:disconnect(first_lease, :interrupted), :reset(1)]
   rack.step(34, [reporting_a_pass(20)])
-  expect rack.pool.journal.is_empty()
+  expect rack.pool.journal == [:lost(1, [1])]
 }
 
 test "a host that reboots loses its phones at once" {
   var rack = busy_rack()
   output = rack.step(4, [Request { host: 0, booted_at: 3, sent_at: 3 }])
   expect output.orders == [:disconnect(first_lease, :interrupted), :reset(1)]
+  expect rack.pool.journal == [:lost(1, [1])]
 }
 
 test "a waiting pair gives up both places when one phone vanishes" {
