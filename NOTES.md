@@ -1,10 +1,6 @@
 # Notes
 
 ## Open questions
-- **Should a run whose result was lost be repeated on the same models?** Here it runs again on any
-  that fit. So a [Fold or Pixel] test may fail on the Fold while its host is cut off, pass on the
-  Pixel, and be reported as a plain pass, just as if it had begun there. Going back to the Fold would
-  find the bug, at the cost of waiting for a rare phone after each lost host.
 - **Should a pair be able to hold a place before there's room for all of it?** Here it can't, by
   rule 1. On a busy rack, places come free one at a time and single tests take them, so a pair can
   wait until nearly all of those are done, and miss the deadline. Keeping a place empty for it would
@@ -50,8 +46,13 @@
   whether the failure is the phone's, whatever the phone does later.
 - A failure on a phone that vanishes before its known good test neither blames the app nor allows a
   pass.
-- A result that hasn't reached the rack when it takes the phones back is dropped, and the test runs
-  again. So a `silence` shorter than the gaps between a host's messages leaves tests untested.
+- A run is lost when the rack takes its phones back with no result, whatever the cause, and even if
+  it hadn't begun. Its late result is dropped, and the test runs again.
+- After a lost run, the test next runs on the same model for each need. It waits for any phone of
+  that model, even if a substitute is idle, and is never shifted to a substitute. If the phones in
+  service can't supply all of those models as it's planned, it may take any that fit. While it has a
+  failure that no bad phone accounts for, the rules for retries decide.
+- A `silence` shorter than the gaps between a host's messages leaves tests untested.
 - A phone that's plugged in again is reset, even if it was idle. A withdrawn phone never returns.
 - The report's device faults are the phones that are withdrawn or unplugged at the end. A broken
   phone on which no test failed isn't found.

@@ -17,6 +17,10 @@ pub data Loss { phones: List<PhoneId>, runs_before: Size }
 
 pub type Verdict = passed | app_failure | inconclusive | untested
 
+pub fn Fact.is_run_of(self, job: JobId) -> Bool {
+  self is :ran(ran, _, _) | :lost(ran, _) and ran == job
+}
+
 // A failure that a bad phone accounts for.
 pub fn Run.is_excused(self) -> Bool {
   @outcome is :failed and @phones.any(phone => @checks.get(phone) == :failed)

@@ -82,7 +82,8 @@ fn Host.plans(self, lab: Lab, snapshot: Snapshot, now: Tick) -> List<Plan> {
   for job in @jobs_in_order {
     if not has_room { break }
     if not @should_plan(lab, snapshot, job, now) { continue }
-    slots = retry.next_slots(lab, planner, job, @casebook.runs[job]) else continue
+    slots =
+      retry.next_slots(lab, planner, job, @casebook.runs[job], @casebook.losses[job]) else continue
     if unbookable.has(slots) { continue }
     if planner.book(lab, job, @id, slots) is some(plan) {
       plans.push(plan)

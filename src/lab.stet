@@ -34,3 +34,7 @@ pub fn Lab.is_full_set(self, job: JobId, phones: [PhoneId]) -> Bool {
       and not phones[..at].has(phones[at])
   }
 }
+
+pub fn Lab.models_of(self, phones: [PhoneId]) -> List<Text> {
+  phones.map(phone => @phones[phone].model)
+}

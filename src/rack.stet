@@ -151,10 +151,10 @@ fn Rack.consider(edit self, plan: Plan, facts_known: Size, edit output: Output) 
   claim @pool.stays_wired(output.orders, old @pool, old output.orders)
   claim every _, booking in old @board.bookings { @board.has_place_for(booking) }
 
-  // A job may have started, or even finished, since the host planned its run.
+  // A job may have started, or even finished or been lost, since the host planned its run.
   if plan.newcomer is some(Booking { job, .. }) {
     if @pool.leases.has(job) { return }
-    if @pool.journal[facts_known..].any(fact => fact is :ran(ran, _, _) and ran == job) { return }
+    if @pool.journal[facts_known..].any(fact => fact.is_run_of(job)) { return }
   }
 
   if not @board.apply(@pool.lab, @pool.states, plan) { return }

@@ -57,6 +57,13 @@ test "a job isn't booked again by a host that hasn't heard of its run" {
   expect rack.step(4, [Request { ..asking(1, 3, 1, [1]), facts_known: 1 }]).notes.size == 1
 }
 
+test "a job isn't booked again by a host that hasn't heard that its run was lost" {
+  var rack = busy_rack()
+  rack.step(4, [Request { host: 0, booted_at: 3, sent_at: 3 }])
+  expect rack.step(5, [asking(1, 4, 1, [1])]).notes.is_empty()
+  expect rack.step(6, [Request { ..asking(1, 5, 1, [1]), facts_known: 1 }]).notes.size == 1
+}
+
 test "a request that's overtaken or repeated is ignored" {
   var rack = busy_rack()
   rack.step(6, [Request { host: 0, booted_at: 0, sent_at: 5 }])

@@ -1,25 +1,32 @@
 // Decides whether a job has to run again, and on which phones.
 import ./board { Slot }
-import ./casebook { Run }
+import ./casebook { Loss, Run }
 import ./lab { JobId, Lab, PhoneId }
 import ./phone { State }
 import ./planner { Planner }
 
 // Returns the slots for the job's next run, or none if another run would tell nothing new.
-pub fn next_slots(lab: Lab, planner: Planner, job: JobId, runs: [Run]) -> List<Slot>? {
+pub fn next_slots(
+  lab: Lab,
+  planner: Planner,
+  job: JobId,
+  runs: [Run],
+  losses: [Loss],
+) -> List<Slot>? {
   usual = lab.jobs[job].needs.map(models => Slot { models })
   failures = runs.filter(run => run.is_unexplained())
   if failures.is_empty() {
-    return if runs.any(run => run.outcome is :passed) { none } else { usual }
+    if runs.any(run => run.outcome is :passed) { return none }
+    return back_on_lost_models(lab, planner, runs, losses) else usual
   }
 
   // Two failures are enough, unless a known good test excuses one, or can't be given.
   if failures.count(run => can_be_confirmed(run, planner.states)) >= 2 { return none }
 
   suspects = failures.flat_map(run => run.phones)
-  passes = runs.filter(run => run.outcome is :passed).map(run => models_of(lab, run))
+  passes = runs.filter(run => run.outcome is :passed).map(run => lab.models_of(run.phones))
   for failure in reverse failures {
-    models = models_of(lab, failure)
+    models = lab.models_of(failure.phones)
     slots = if passes.is_empty() {
       copy usual
     } else {
@@ -30,6 +37,15 @@ pub fn next_slots(lab: Lab, planner: Planner, job: JobId, runs: [Run]) -> List<S
   }
 
   none
+}
+
+// A lost run may have failed, and a substitute would hide that. So if the job's latest run was
+// lost, this returns slots for just its models, as long as the phones in service can fill them.
+fn back_on_lost_models(lab: Lab, planner: Planner, runs: [Run], losses: [Loss]) -> List<Slot>? {
+  loss = try losses.last()
+  if loss.runs_before < runs.size { return none }
+  same = lab.models_of(loss.phones).map(model => Slot { models: [model] })
+  if planner.can_fill(lab, same) { same } else { none }
 }
 
 // A pass on other models doesn't answer a failure, since the bug may be in just those. So this
@@ -94,5 +110,3 @@ fn try_narrowing(
 fn can_be_confirmed(failure: Run, states: [State]) -> Bool {
   failure.phones.all(phone => failure.checks.has(phone) or states[phone].is_in_service())
 }
-
-fn models_of(lab: Lab, run: Run) -> List<Text> { run.phones.map(phone => lab.phones[phone].model) }

@@ -4,11 +4,17 @@ import ./lab { Outcome, PhoneId }
 import ./samples { lab_of }
 
 // The phones that each slot of the next run accepts, or none if there's to be no next run.
-fn next_phones(models: Str, needs: Str, runs: [Run], away: [PhoneId] = []) -> List<List<PhoneId>>? {
+fn next_phones(
+  models: Str,
+  needs: Str,
+  runs: [Run],
+  away: [PhoneId] = [],
+  losses: [Loss] = [],
+) -> List<List<PhoneId>>? {
   lab = lab_of(models, [needs])
   ids = List<PhoneId>.filled_by(lab.phones.size, id => id)
   states = ids.map(id => if away.has(id) { State.away(is_suspect: true) } else { State.ready })
-  slots = try next_slots(lab, Planner(lab, states, Board.new()), 0, runs)
+  slots = try next_slots(lab, Planner(lab, states, Board.new()), 0, runs, losses)
   slots.map(slot => ids.filter(id => slot.accepts(lab, states, id)))
 }
 
@@ -58,6 +64,24 @@ test "two failures are enough, unless one of the phones left before its known go
   expect next_phones("a a a", "a", [failure([0]), failure([1])]) is none
   expect next_phones("a a a", "a", [failure([0], :passed), failure([1])], away: [0]) is none
   expect next_phones("a a a", "a", [failure([0]), failure([1])], away: [0]) == [[2]]
+}
+
+fn loss(phones: [PhoneId], runs_before: Size = 0) -> Loss { Loss { phones, runs_before } }
+
+test "after a lost run, each need keeps its model, unless one of those can't be had" {
+  expect next_phones("a b a", "a|b", [], losses: [loss([0])]) == [[0, 2]]
+  expect next_phones("a b a", "a|b", [], losses: [loss([0]), loss([1])]) == [[1]]
+  expect next_phones("a b c d", "a|c b|d", [], losses: [loss([0, 3])]) == [[0], [3]]
+  expect next_phones("a b c d", "a|c b|d", [], away: [3], losses: [loss([0, 3])]) == [[0, 2], [1]]
+  expect next_phones("a a b", "a|b a|b", [], away: [1], losses: [loss([0, 1])]) == [[0, 2], [0, 2]]
+}
+
+test "a lost run decides only the next run, and only if no failure is unexplained" {
+  excused = [failure([0], :failed)]
+  expect next_phones("a a b", "a|b", excused, away: [0], losses: [loss([0])]) == [[1, 2]]
+  expect next_phones("a a b", "a|b", excused, away: [0], losses: [loss([2], 1)]) == [[2]]
+  expect next_phones("a a b", "a|b", [failure([0])], losses: [loss([2], 1)]) == [[1]]
+  expect next_phones("a a b", "a|b", excused + [pass([2])], losses: [loss([1], 2)]) is none
 }
 
 // Every way to give each need a phone of its own.

@@ -232,9 +232,8 @@ fn World.is_settled(self, lab: Lab, faults: Faults) -> Bool {
   for job, runs in @casebook.runs {
     if verdict_on(runs) is :passed | :app_failure { continue }
     if is_worth_waiting { return false }
-    if retry.next_slots(lab, planner, job, runs) is some(slots) and planner.can_fill(lab, slots) {
-      return false
-    }
+    slots = retry.next_slots(lab, planner, job, runs, @casebook.losses[job]) else continue
+    if planner.can_fill(lab, slots) { return false }
   }
 
   true
