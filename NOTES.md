@@ -29,6 +29,8 @@
 6. The app is blamed only for a failure that happened twice, on phones that then passed the known
    good test.
 7. Shifting waiting tests to free a rare phone never costs one of them its place.
+8. A pass never hides a lost run: the test has a recorded run on those models, or its entry names
+   them.
 
 ## Other rules
 - A phone has at most one test running and one next in line. A waiting pair keeps its place on a
@@ -52,6 +54,8 @@
   that model, even if a substitute is idle, and is never shifted to a substitute. If the phones in
   service can't supply all of those models as it's planned, it may take any that fit. While it has a
   failure that no bad phone accounts for, the rules for retries decide.
+- Only a Passed entry has `no result on` lines. Each gives the models in the order of the needs, and
+  each list comes once, in the order first lost.
 - A `silence` shorter than the gaps between a host's messages leaves tests untested.
 - A phone that's plugged in again is reset, even if it was idle. A withdrawn phone never returns.
 - The report's device faults are the phones that are withdrawn or unplugged at the end. A broken

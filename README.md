@@ -18,6 +18,15 @@ In the last, two waiting tests move along a chain of substitutes to free the onl
 It exits with 0 if every combination passed, 1 if the app failed, 3 if it didn't but something is
 untested or inconclusive, and 2 if the command line or the scenario is wrong.
 
+A pass has one limit. A run is *lost* if the rack takes its phones back with no result, and the test
+then runs again on the same models. If those can't be had, a pass on a substitute still counts, and
+so does the exit code of 0, though the lost run may have met a bug. The entry says so, with a line for
+each list of models on which the test lost a run and has no recorded run:
+
+    login [Fold or Pixel]:
+      passed on px (Pixel)
+      no result on Fold
+
 ## A scenario
 ```json
 {

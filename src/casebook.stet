@@ -208,6 +208,26 @@ fn Casebook.record(edit self, fact: Fact) {
   }
 }
 
+// Each list of models on which the job lost a run and has no result, in the order first lost.
+pub fn Casebook.models_without_result(self, lab: Lab, job: JobId) -> List<List<Text>> {
+  // No lost run is hidden.
+  claim every fact in @facts {
+    if fact is :lost(lost, phones) and lost == job {
+      result.has(lab.models_of(phones))
+        or any run in @runs[job] { lab.models_of(run.phones) == lab.models_of(phones) }
+    }
+  }
+
+  answered = @runs[job].map(run => lab.models_of(run.phones))
+  var lists = List<List<Text>>()
+  for loss in @losses[job] {
+    models = lab.models_of(loss.phones)
+    if not answered.has(models) { lists.push_unique(models) }
+  }
+
+  lists
+}
+
 spec fn is_pass(journal: [Fact], job: JobId, at: Int) -> Bool {
   journal.get(at) is some(:ran(ran, _, :passed)) and ran == job
 }

@@ -55,3 +55,17 @@ test "a lost run is kept apart from the results, and changes no verdict" {
   expect book.runs[0].size == 1 and verdict_on(book.runs[0]) == :passed
   expect verdict_after([:lost(0, [0]), :lost(0, [1])]) == :untested
 }
+
+test "models without a result are listed once each, by need, in the order first lost" {
+  lab = lab_of("a a b c", ["a|b|c a|b|c"])
+  var book = Casebook(lab)
+  book.catch_up(0, [
+    :lost(0, [3, 2]),
+    :lost(0, [2, 0]),
+    :lost(0, [0, 2]),
+    :lost(0, [3, 2]),
+    :lost(0, [2, 1]),
+    passes([1, 2]),
+  ])
+  expect book.models_without_result(lab, 0) == [["c", "b"], ["b", "a"]]
+}

@@ -66,6 +66,12 @@ fn entries_for(lab: Lab, history: History, verdict: Verdict) -> List<Text> {
     if verdict_on(runs) != verdict { continue }
     var lines = runs.map(run => describe_run(lab, run))
     if verdict is :untested { lines.push(why_untested(lab, history, job)) }
+    if verdict is :passed {
+      for models in history.casebook.models_without_result(lab, job) {
+        lines.push("no result on {models.join(" + ")}")
+      }
+    }
+
     entries.push(entry(combination(lab, job), lines))
   }
 
