@@ -202,3 +202,98 @@ test "a pair's lost models are named in the order of its needs" with scenarios {
 
     """)
 }
+
+test "places are left empty for a pair, which then makes the deadline" with scenarios {
+  scenario = `
+    {
+      "hosts": ["ada"],
+      "phones": [{"name": "px1", "model": "Pixel"}, {"name": "px2", "model": "Pixel"}],
+      "tests": [
+        {"name": "s0", "needs": [["Pixel"]], "ticks": 10},
+        {"name": "s1", "needs": [["Pixel"]], "ticks": 20},
+        {"name": "s2", "needs": [["Pixel"]], "ticks": 20},
+        {"name": "s3", "needs": [["Pixel"]], "ticks": 20},
+        {"name": "s4", "needs": [["Pixel"]], "ticks": 20},
+        {"name": "s5", "needs": [["Pixel"]], "ticks": 20},
+        {"name": "s6", "needs": [["Pixel"]], "ticks": 20},
+        {"name": "s7", "needs": [["Pixel"]], "ticks": 20},
+        {"name": "pay", "needs": [["Pixel"], ["Pixel"]], "submitted_at": 5}
+      ],
+      "deadline": 80
+    }
+    `
+
+  expect_report(scenario, 3, """
+    Passed (5)
+      s0 [Pixel]: passed on px1 (Pixel)
+      s1 [Pixel]: passed on px2 (Pixel)
+      s2 [Pixel]: passed on px1 (Pixel)
+      s3 [Pixel]: passed on px2 (Pixel)
+      pay [Pixel + Pixel]: passed on px1 (Pixel) + px2 (Pixel)
+
+    Untested (4)
+      s4 [Pixel]: time ran out
+      s5 [Pixel]: time ran out
+      s6 [Pixel]: time ran out
+      s7 [Pixel]: time ran out
+
+    Ran out of time at tick 80. The network lost 0 of 161 messages.
+    INCOMPLETE: 5 of 9 combinations passed.
+
+    """)
+}
+
+test "no place is left empty for a pair that the phones in service can't run" with scenarios {
+  scenario = `
+    {
+      "hosts": ["ada"],
+      "phones": [{"name": "px1", "model": "Pixel"}, {"name": "px2", "model": "Pixel"}],
+      "tests": [
+        {"name": "s0", "needs": [["Pixel"]], "ticks": 10},
+        {"name": "s1", "needs": [["Pixel"]], "ticks": 20},
+        {"name": "s2", "needs": [["Pixel"]], "ticks": 20},
+        {"name": "pay", "needs": [["Pixel"], ["Pixel"]], "submitted_at": 5}
+      ],
+      "faults": [{"kind": "unplugged", "phone": "px2"}]
+    }
+    `
+
+  expect_report(scenario, 3, """
+    Passed (3)
+      s0 [Pixel]: passed on px1 (Pixel)
+      s1 [Pixel]: passed on px1 (Pixel)
+      s2 [Pixel]: passed on px1 (Pixel)
+
+    Device faults (1)
+      px2 (Pixel): unplugged
+
+    Untested (1)
+      pay [Pixel + Pixel]: px2 is unplugged
+
+    Finished at tick 59. The network lost 0 of 119 messages.
+    INCOMPLETE: 3 of 4 combinations passed.
+
+    """)
+}
+
+test "a pair's bug is found, though single tests would last past the deadline" with scenarios {
+  singles = List<Text>.filled_by(40, at => {
+    "\{\"name\": \"s{at}\", \"needs\": [[\"Pixel\"]], \"ticks\": {10 + at % 5 * 7}}"
+  })
+
+  scenario = `
+    {
+      "hosts": ["ada", "bo"],
+      "phones": [{"name": "px1", "model": "Pixel"}, {"name": "px2", "model": "Pixel"}],
+      "tests": [SINGLES, {"name": "pay", "needs": [["Pixel"], ["Pixel"]], "submitted_at": 5}],
+      "faults": [{"kind": "bug", "test": "pay"}],
+      "deadline": 300
+    }
+    `
+
+  with_tool(() => {
+    scenarios.write_file("s.json", scenario.replace("SINGLES", singles.join(", ")))
+    ran = run_command("s.json")
+    expect ran.exit_code == 1 and ran.stdout.contains("App failures (1)\n  pay [Pixel + Pixel]:\n")
+  })
+}
