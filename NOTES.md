@@ -1,10 +1,6 @@
 # Notes
 
 ## Open questions
-- **Should a pair be able to hold a place before there's room for all of it?** Here it can't, by
-  rule 1. On a busy rack, places come free one at a time and single tests take them, so a pair can
-  wait until nearly all of those are done, and miss the deadline. Keeping a place empty for it would
-  be fairer, and would leave phones idle.
 - **Where do the phones hang?** The spec doesn't say. Here they are all in one rack, which is a node
   of its own. The hosts plan, and the rack accepts or refuses each plan whole, since two nodes on a
   lossy network can't hand over two phones at the same instant. Hosts may crash. The rack doesn't.
@@ -31,12 +27,23 @@
 7. Shifting waiting tests to free a rare phone never costs one of them its place.
 8. A pass never hides a lost run: the test has a recorded run on those models, or its entry names
    them.
+9. A test that needs several phones is never put off without end by tests after it in the planning
+   order.
 
 ## Other rules
 - A phone has at most one test running and one next in line. A waiting pair keeps its place on a
   phone that's idle.
-- A host plans the tests with the fewest phones to choose from first. Between hosts, the first plan
-  to arrive wins. A test gets an idle phone if it can, and otherwise a common model.
+- The planning order is fewest phones to choose from, then most phones needed, then as listed.
+  Between hosts, the first plan to arrive wins. A test gets an idle phone if it can, and otherwise a
+  common model.
+- Places are left empty for one test at a time: the first submitted one in the order that needs
+  several phones, is due a run or a retry, has no place, and could run on the phones in service. Tests
+  after it, from any host, leave it as many as it can use, and no more, until it can be booked whole.
+  Plans made before a host knew of it may still land.
+- An empty place isn't held. The test is booked for all of its phones at once, and takes no waiting
+  test's place. A test before it in the order may fill one.
+- A test after it doesn't take a place that it lacks by shifting whoever waits there, and moves into
+  one of its empty places only if it leaves another that will do.
 - A waiting test moves to idle phones that nobody has booked, if that lets it start.
 - A waiting test that loses one phone loses its place on the others, and is planned anew.
 - The tests that a host booked lose their places if it reboots or goes silent, and are planned anew.

@@ -63,8 +63,9 @@ Without those marked `?`, a fault strikes every time, from the start, for good.
 ## How it works
 - **A host** (src/host.stet) plans its share of the tests on its latest copy of the rack's board,
   which says who is next in line for each phone. If a test's phones are all booked, it finds a chain of
-  waiting tests that can shift to substitutes (src/planner.stet). It runs the tests that it's given
-  phones for, and retries failures elsewhere (src/retry.stet).
+  waiting tests that can shift to substitutes (src/planner.stet). It leaves places empty for the first
+  test that needs several phones, whichever host's that is. It runs the tests that it's given phones
+  for, retries failures elsewhere, and repeats lost runs on the same models (src/retry.stet).
 - **The rack** (src/rack.stet) takes each plan whole or not at all (src/board.stet), and lends a test
   its phones when all of them are ready (src/pool.stet). It resets phones, gives suspects the known
   good test and takes phones back from silent hosts. Its journal of results is the evidence for the

@@ -1,9 +1,14 @@
 // A job that needs several phones gets them in good time, however long the queue behind it is.
 import random
+import ./board { Board, Slot }
 import ./casebook { verdict_on }
 import ./faults { Bug, Faults }
+import ./host { Host }
 import ./lab { Job, Lab, Phone }
+import ./messages { Snapshot, Update }
 import ./network { Weather }
+import ./phone { State }
+import ./planner { Planner }
 import ./simulation { Scenario, play }
 
 const models: List<Text> = ["pixel", "moto", "fold"]
@@ -75,4 +80,71 @@ test "a job that needs several phones isn't put off by a long queue of later job
   var rng = random.new(each(0..200))
   lab = any_long_queue(edit rng)
   expect_a_verdict_in_time(lab, edit rng)
+}
+
+// The most needs that could each have one of these places, by trying every way.
+fn most_seated(needs: [List<Text>], places: [Text]) -> Int {
+  need = needs.first() else return 0
+  var most = most_seated(needs[1..], places)
+  for at, model in places {
+    if not need.has(model) { continue }
+    most = max(most, 1 + most_seated(needs[1..], places[..at] + places[at + 1..]))
+  }
+
+  most
+}
+
+// The models of the phones that have nobody in line.
+fn empty_places(lab: Lab, board: Board) -> List<Text> {
+  var places = List<Text>()
+  for id, phone in lab.phones {
+    if board.bookings.all((_, booking) => not booking.phones.has(id)) { places.push(phone.model) }
+  }
+
+  places
+}
+
+test "a host leaves a job as many empty places as it can use, and fills the others" {
+  set_time_limit(120s)
+  var rng = random.new(each(0..1000))
+  lab = any_long_queue(edit rng)
+  id = Size(rng.below(2))
+  states = lab.phones.map(_ => if rng.below(2) == 0 { State.ready } else { State.checking })
+  var earlier = Planner(lab, states, Board.new())
+  for job in 1..min(lab.jobs.size, rng.between(1, lab.phones.size)) {
+    _ = earlier.book(lab, job, id, lab.jobs[job].needs.map(need => Slot { models: need }))
+  }
+
+  // Those jobs were booked when other phones were idle, so some can now hurry.
+  now_states = lab.phones.map(_ => if rng.below(2) == 0 { State.ready } else { State.checking })
+  snapshot = Snapshot {
+    taken_at: 50,
+    live_hosts: [0, 1],
+    states: now_states,
+    board: earlier.board,
+    leases: Map(),
+  }
+
+  var host = Host(lab, id, 0), board = copy earlier.board
+  _ = host.receive(Update {
+    host: id,
+    booted_at: 0,
+    snapshot: Frozen.of(snapshot),
+    first_fact: 0,
+    facts: [],
+  })
+
+  for plan in host.request(lab, 50).plans { expect board.apply(lab, now_states, plan) }
+  if board.bookings.has(0) { return }
+  needs = lab.jobs[0].needs
+  left = empty_places(lab, board)
+  expect most_seated(needs, left) >= most_seated(needs, empty_places(lab, earlier.board))
+
+  var wanted = Set<Text>()
+  for job, Job { needs: own, .. } in lab.jobs {
+    if job % 2 == id and not board.bookings.has(job) and own is [need] { wanted.extend(need) }
+  }
+
+  withheld = left.filter(model => wanted.has(model))
+  expect most_seated(needs, withheld) == withheld.size
 }

@@ -11,17 +11,24 @@ import ./retry
 // A run that this host has started, and that the rack still lists.
 data Started { lease: Lease, outcome: Outcome? = none }
 
+// A job that needs several phones and has no place, with the slots for its next run.
+data Unplaced { job: JobId, slots: List<Slot> }
+
 pub type Host {
   id: HostId,
   booted_at: Tick,
-  jobs_in_order: List<JobId>,
+  jobs_in_order: List<JobId>,  // A job that passes at its first try is dropped, to save time.
+  ranks: List<Size>,           // Each job's position in the whole order.
   casebook: Casebook,
   snapshot: Frozen<Snapshot>? = none,
   started: Map<JobId, Started> = Map(),
 }
 
 pub fn Host.new(lab: Lab, id: HostId, now: Tick) -> Host {
-  Host { id, booted_at: now, jobs_in_order: hardest_first(lab), casebook: Casebook(lab) }
+  jobs_in_order = hardest_first(lab)
+  var ranks = List<Size>.filled(lab.jobs.size, 0)
+  for rank, job in jobs_in_order { ranks[job] = rank }
+  Host { id, booted_at: now, jobs_in_order, ranks, casebook: Casebook(lab) }
 }
 
 // The jobs with the fewest phones to choose from come first, and of those the ones that need most.
@@ -42,6 +49,10 @@ pub fn Host.receive(edit self, update: Update) -> List<Lease> {
 
   @snapshot = update.snapshot
   @casebook.catch_up(update.first_fact, update.facts)
+  if not update.facts.is_empty() {
+    @jobs_in_order.retain(job => @casebook.runs[job].first()?.outcome != :passed)
+  }
+
   leases = update.snapshot.leases
   @started.retain((job, run) => leases.get(job) == run.lease)
   fresh = leases.filter_map((job, lease) => {
@@ -72,35 +83,91 @@ pub fn Host.request(self, lab: Lab, now: Tick) -> Request {
 }
 
 // Each plan builds on those before it. Jobs that are waiting get the first pick of idle phones.
+// Places come free one at a time, so the jobs after the first unplaced one leave it those it needs.
 fn Host.plans(self, lab: Lab, snapshot: Snapshot, now: Tick) -> List<Plan> {
   var planner = Planner(lab, snapshot.states, snapshot.board), plans = List<Plan>()
+  var room = planner.room()
+  if room == 0 { return [] }
+
+  var unplaced = @first_unplaced(lab, snapshot, planner, @jobs_in_order, now)
   for job, booking in snapshot.board.bookings {
-    if booking.host == @id and planner.hurry(lab, job) is some(plan) { plans.push(plan) }
+    if booking.host != @id { continue }
+    ahead: [Slot] = if unplaced is some(first) and @ranks[first.job] < @ranks[job] {
+      first.slots
+    } else {
+      []
+    }
+
+    if planner.hurry(lab, job, ahead) is some(plan) { plans.push(plan) }
   }
 
-  var has_room = planner.room() > 0, unbookable = Set<List<Slot>>()
-  for job in @jobs_in_order {
-    if not has_room { break }
-    if not @should_plan(lab, snapshot, job, now) { continue }
-    slots =
-      retry.next_slots(lab, planner, job, @casebook.runs[job], @casebook.losses[job]) else continue
-    if unbookable.has(slots) { continue }
-    if planner.book(lab, job, @id, slots) is some(plan) {
-      plans.push(plan)
-      has_room = planner.room() > 0
+  var unbookable = Set<List<Slot>>()
+  for at, job in @jobs_in_order {
+    if room == 0 { break }
+    if @is_dealt(snapshot, job)
+        and @slots_due(lab, snapshot, planner, job, now) is some(slots)
+        and not unbookable.has(slots) {
+      if planner.book(lab, job, @id, slots) is some(plan) {
+        plans.push(plan)
+        room = planner.room()
+      } else {
+        unbookable.add(slots)
+      }
+    }
+
+    first = unplaced else continue
+    if first.job != job { continue }
+    if planner.board.bookings.has(job) {
+      unplaced = @first_unplaced(lab, snapshot, planner, @jobs_in_order[at + 1..], now)
     } else {
-      unbookable.add(slots)
+      planner.leave_room_for(lab, first.slots)
+      room = planner.room()
     }
   }
 
   plans
 }
 
+// The first of these jobs, whichever host's it is, that needs several phones, is due a run and
+// could have it on the phones in service.
+fn Host.first_unplaced(
+  self,
+  lab: Lab,
+  snapshot: Snapshot,
+  planner: Planner,
+  jobs: [JobId],
+  now: Tick,
+) -> Unplaced? {
+  var unmet = Set<List<List<Text>>>()
+  for job in jobs {
+    needs = lab.jobs[job].needs
+    if needs.size < 2 or unmet.has(needs) { continue }
+    slots = @slots_due(lab, snapshot, planner, job, now) else continue
+    if planner.can_fill(lab, slots) { return Unplaced { job, slots } }
+
+    // Slots are never narrowed to what can't be filled, so the needs are to blame.
+    unmet.add(needs)
+  }
+
+  none
+}
+
 // Jobs are dealt out among the hosts that the rack can hear. If two hosts disagree about who those
 // are, both may plan a job, and the rack takes the first.
-fn Host.should_plan(self, lab: Lab, snapshot: Snapshot, job: JobId, now: Tick) -> Bool {
+fn Host.is_dealt(self, snapshot: Snapshot, job: JobId) -> Bool {
   snapshot.live_hosts[job % snapshot.live_hosts.size] == @id
-    and lab.jobs[job].submitted_at <= now
-    and not snapshot.board.bookings.has(job)
-    and not snapshot.leases.has(job)
+}
+
+// The slots for the job's next run, if it's due one and has neither a place nor a lease.
+fn Host.slots_due(
+  self,
+  lab: Lab,
+  snapshot: Snapshot,
+  planner: Planner,
+  job: JobId,
+  now: Tick,
+) -> List<Slot>? {
+  if now < lab.jobs[job].submitted_at { return none }
+  if snapshot.board.bookings.has(job) or snapshot.leases.has(job) { return none }
+  retry.next_slots(lab, planner, job, @casebook.runs[job], @casebook.losses[job])
 }

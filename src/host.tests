@@ -70,3 +70,22 @@ test "a host that has rebooted doesn't start a lease from its last life" {
   var host = Host(small_lab, 0, 2)
   expect host.receive(news(3, [lease])).is_empty()
 }
+
+// What host 0 asks for when all phones are idle, and host 1 is dealt the jobs with even ids.
+fn odd_bookings(needs: [Str]) -> Text {
+  lab = lab_of("fold pixel pixel", needs)
+  var host = Host(lab, 0, 0)
+  _ = host.receive(news(1, live_hosts: [1, 0]))
+  host.asks_for(lab, 1)
+}
+
+test "places are left for one pair of another host's, and only by the jobs after it" {
+  expect odd_bookings(["pixel pixel", "pixel"]) == ""
+  expect odd_bookings(["fold pixel", "pixel", "fold pixel"]) == "1 on [2]"
+  expect odd_bookings(["fold fold", "fold|pixel", "pixel pixel"]) == "1 on [0]"
+  expect odd_bookings(["fold|pixel fold|pixel fold|pixel", "fold"]) == "1 on [0]"
+}
+
+test "once a host has booked the first pair, it leaves places for the next" {
+  expect odd_bookings(["pixel pixel", "fold pixel", "moto", "pixel"]) == "1 on [0, 1]"
+}

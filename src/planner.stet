@@ -12,6 +12,10 @@ data Seat { job: JobId, slot: Size }
 data Link { seat: Seat, leaves: Handover? }
 data Handover { phone: PhoneId, to_link: Size }
 
+// The most that some phones can do for a job's slots. One more phone would help only if a slot in
+// `lacking` accepts it.
+data Share { phones: List<PhoneId>, lacking: List<Slot> }
+
 // A copy of the board, which includes the plans that were made on it so far.
 pub type Planner {
   pub readonly states: List<State>,
@@ -21,6 +25,7 @@ pub type Planner {
   // Those of them that a chain may still pass through. If a search finds no free phone, then none
   // lies beyond any phone that it reached, and no later plan can change that.
   promising: List<PhoneId>,
+  left_empty: Size = 0,  // How many places are left for a job that has yet to be booked.
 }
 
 pub fn Planner.new(lab: Lab, take states: List<State>, take board: Board) -> Planner {
@@ -35,11 +40,11 @@ pub fn Planner.new(lab: Lab, take states: List<State>, take board: Board) -> Pla
   Planner { states, board, promising: preferred, preferred }
 }
 
-// How many phones have nobody in line. Every chain needs one at its end.
+// How many places may still be filled. Every chain needs one at its end.
 pub fn Planner.room(self) -> Int {
   var taken = 0
   for _, booking in @board.bookings { taken += booking.phones.size }
-  @preferred.size - taken
+  @preferred.size - taken - @left_empty
 }
 
 // Whether the phones in service could fill these slots if nobody else wanted them.
@@ -68,17 +73,47 @@ pub fn Planner.book(edit self, lab: Lab, job: JobId, host: HostId, slots: [Slot]
   @adopt(lab, Plan { newcomer, shifts: @shifts_to(seats, job) })
 }
 
+// From now on, books nobody into as many of the empty places as these slots can use. Nor does it
+// shift the jobs on the places that they lack, since that would only hand those to somebody else.
+pub fn Planner.leave_room_for(edit self, lab: Lab, slots: [Slot]) {
+  share = @share_of(lab, @vacancies(), slots)
+  var closed = Set.of(share.phones)
+  for _, booking in @board.bookings {
+    is_in_the_way =
+      booking.phones.any(phone => { share.lacking.any(slot => slot.accepts(lab, @states, phone)) })
+
+    if is_in_the_way { closed.extend(booking.phones) }
+  }
+
+  @promising.retain(phone => not closed.has(phone))
+  @left_empty += share.phones.size
+}
+
 // Moves a waiting job to idle phones that nobody else has booked, if that lets it start at once.
-pub fn Planner.hurry(edit self, lab: Lab, job: JobId) -> Plan? {
+// The move leaves no fewer empty places for the slots of a job that's `ahead` of it.
+pub fn Planner.hurry(edit self, lab: Lab, job: JobId, ahead: [Slot] = []) -> Plan? {
   booking = @board.bookings[job]
   if booking.phones.all(phone => @states[phone] is :ready) { return none }
   seats = @seats()
-  idle = @preferred.filter(phone => {
+  var idle = @preferred.filter(phone => {
     @states[phone] is :ready and (seats[phone] is none or booking.phones.has(phone))
   })
 
+  if not idle.is_empty() and not ahead.is_empty() {
+    spared = @places_to_spare(lab, booking, ahead)
+    idle.retain(phone => not spared.has(phone))
+  }
+
   to = try @fill_from(lab, idle, booking.slots)
   @adopt(lab, Plan { shifts: [Shift { job, from: booking.phones, to }] })
+}
+
+// As many places for the slots as are empty now. Those that the job would leave count first.
+fn Planner.places_to_spare(self, lab: Lab, mover: Booking, slots: [Slot]) -> List<PhoneId> {
+  vacancies = @vacancies()
+  leaving = mover.phones.filter(phone => @states[phone] is not :ready)
+  count = @share_of(lab, vacancies, slots).phones.size
+  @share_of(lab, leaving + vacancies, slots).phones[..count]
 }
 
 fn Planner.adopt(edit self, lab: Lab, take plan: Plan) -> Plan {
@@ -94,6 +129,30 @@ fn Planner.seats(self) -> List<Seat?> {
   }
 
   seats
+}
+
+// The phones in service that have nobody in line, the preferred ones first.
+fn Planner.vacancies(self) -> List<PhoneId> {
+  seats = @seats()
+  @preferred.filter(phone => seats[phone] is none)
+}
+
+// Fills as many of the slots as it can from these phones, and lists those it took in their order.
+fn Planner.share_of(self, lab: Lab, phones: [PhoneId], slots: [Slot]) -> Share {
+  var seats = List<Seat?>.filled(@states.size, none), open = copy phones
+  for slot in 0..slots.size {
+    _ = make_room(edit seats, edit open, Seat { job: 0, slot }, (seat, phone) => {
+      slots[seat.slot].accepts(lab, @states, phone)
+    })
+  }
+
+  // A slot that's seated at a dead end could give its phone to one that has none.
+  var lacking = List<Slot>()
+  for at, slot in slots {
+    if not open.any(phone => seats[phone]?.slot == at) { lacking.push(slot) }
+  }
+
+  Share { phones: phones.filter(phone => seats[phone] is not none), lacking }
 }
 
 // Fills the slots from just these phones, with no regard for the board.

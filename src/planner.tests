@@ -2,8 +2,12 @@ import ./samples { lab_of }
 
 fn idle_planner(lab: Lab) -> Planner { Planner(lab, lab.phones.map(_ => State.ready), Board.new()) }
 
+fn slots_of(lab: Lab, job: JobId) -> List<Slot> {
+  lab.jobs[job].needs.map(models => Slot { models })
+}
+
 fn Planner.book_job(edit self, lab: Lab, job: JobId) -> Plan? {
-  @book(lab, job, 0, lab.jobs[job].needs.map(models => Slot { models }))
+  @book(lab, job, 0, slots_of(lab, job))
 }
 
 test "a job that could use either leaves the rare model alone, unless only that is idle" {
@@ -44,6 +48,25 @@ test "a waiting pair moves only if it can then start" {
 
   var pixel_is_busy = Planner(lab, [:ready, :checking, :ready], planner.board)
   expect pixel_is_busy.hurry(lab, 0)?.shifts == [Shift { job: 0, from: [0, 1], to: [0, 2] }]
+}
+
+test "a place that a pair lacks isn't handed on by a shift" {
+  lab = lab_of("fold pixel moto", ["fold|moto", "fold pixel", "fold", "moto"])
+  var planner = idle_planner(lab)
+  expect planner.book_job(lab, 0)?.newcomer?.phones == [0]
+  planner.leave_room_for(lab, slots_of(lab, 1))
+  expect planner.room() == 1 and planner.book_job(lab, 2) is none
+  expect planner.book_job(lab, 3)?.newcomer?.phones == [2]
+}
+
+test "a job hurries into a pair's empty place only if it leaves one that's as good" {
+  model = each("pixel", "moto")
+  lab = lab_of("{model} pixel fold", ["pixel|moto", "fold pixel"])
+  var earlier = Planner(lab, [:ready, :checking, :ready], Board.new())
+  expect earlier.book_job(lab, 0)?.newcomer?.phones == [0]
+
+  var planner = Planner(lab, [:checking, :ready, :ready], earlier.board)
+  expect (planner.hurry(lab, 0, ahead: slots_of(lab, 1)) is not none) == (model == "pixel")
 }
 
 table Need | text: Str {
