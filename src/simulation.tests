@@ -1,6 +1,6 @@
 import ./casebook { Verdict }
 import ./faults { Broken, Bug, Spell }
-import ./lab { PhoneId }
+import ./lab { Job, PhoneId }
 import ./samples { lab_of }
 
 const storm = Weather { loss: 40, repeats: 30, max_delay: 6 }
@@ -104,6 +104,19 @@ test "when a phone vanishes, waiting jobs are reshuffled around the one that los
 
   expect shifts == [(52, 3, [2])]
   expect history.verdicts() == [:untested, :passed, :passed, :passed, :passed]
+}
+
+test "a waiting pair isn't shifted back and forth until the deadline" {
+  // The pixel and the moto come free in turn, each just after a later job has asked for it.
+  var lab = lab_of("fold pixel moto", ["fold pixel|moto", "pixel", "moto"])
+  lab.jobs[0].submitted_at = 5
+  lab.jobs[1].ticks = 10
+  for at in 1..=30 {
+    model = if at % 2 == 1 { "pixel" } else { "moto" }
+    lab.jobs.push(Job { name: "later", needs: [[model]], submitted_at: 10 * at })
+  }
+
+  expect play(Scenario { lab, deadline: 100 }, 1).verdicts()[0] == :passed
 }
 
 test "if no message gets through, all is untested at the deadline" {
