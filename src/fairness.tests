@@ -58,6 +58,34 @@ fn any_long_queue(edit rng: random.Rng) -> Lab {
   Lab { hosts, phones, jobs }
 }
 
+// Job 0 needs a rare phone and any other. Later jobs keep arriving for each of the others in turn.
+// In half of the labs, the last job in the order has got in line for the rare phone before it.
+fn any_steady_stream(edit rng: random.Rng) -> Lab {
+  hosts = List<Text>.filled_by(rng.between(1, 3), at => "h{at}")
+  others = List<Text>.filled_by(rng.between(2, 3), at => "m{at}")
+  phones = (others + ["rare", "busy"]).map(model => Phone { name: model, model })
+  var jobs: List<Job> = [Job { name: "first", needs: [["rare"], others], submitted_at: 40 }]
+  gap = rng.between(4, 7)
+  for at in 0..100 {
+    jobs.push(Job {
+      name: "later",
+      needs: [[others[at % others.size]]],
+      ticks: gap * others.size - rng.below(3),
+      submitted_at: gap * at,
+    })
+  }
+
+  if rng.below(2) == 0 {
+    for _ in 0..2 {
+      jobs.push(Job { name: "long", needs: [["busy"]], ticks: 1000 })
+    }
+
+    jobs.push(Job { name: "in the way", needs: [["rare", "busy"], others], submitted_at: 20 })
+  }
+
+  Lab { hosts, phones, jobs }
+}
+
 // Each run of job 0 gets this long, which is time for a few runs on each phone.
 const patience = 150
 
@@ -79,6 +107,13 @@ test "a job that needs several phones isn't put off by a long queue of later job
   set_time_limit(120s)
   var rng = random.new(each(0..200))
   lab = any_long_queue(edit rng)
+  expect_a_verdict_in_time(lab, edit rng)
+}
+
+test "a job that needs several phones isn't put off by a steady stream of later jobs" {
+  set_time_limit(120s)
+  var rng = random.new(each(0..200))
+  lab = any_steady_stream(edit rng)
   expect_a_verdict_in_time(lab, edit rng)
 }
 
