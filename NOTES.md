@@ -44,6 +44,8 @@
   test's place. A test before it in the order may fill one.
 - A test after it doesn't take a place that it lacks by shifting whoever waits there, and moves into
   one of its empty places only if it leaves another that will do.
+- Once a waiting test that needs several phones has been shifted, tests after it in the order don't
+  shift it again, or they could keep it from ever starting.
 - A waiting test moves to idle phones that nobody has booked, if that lets it start.
 - A waiting test that loses one phone loses its place on the others, and is planned anew.
 - The tests that a host booked lose their places if it reboots or goes silent, and are planned anew.

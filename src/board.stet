@@ -7,7 +7,13 @@ pub data Slot { models: List<Text>, avoid: List<PhoneId> = [] }
 
 // A waiting job's place in line, on one phone for each slot. It carries its slots so that any host
 // can find it substitutes.
-pub data Booking { job: JobId, host: HostId, slots: List<Slot>, phones: List<PhoneId> }
+pub data Booking {
+  job: JobId,
+  host: HostId,
+  slots: List<Slot>,
+  phones: List<PhoneId>,
+  was_shifted: Bool = false,
+}
 
 pub data Shift { job: JobId, from: List<PhoneId>, to: List<PhoneId> }
 
@@ -105,7 +111,7 @@ fn Board.bookings_changed_by(self, plan: Plan) -> Map<JobId, Booking>? {
   for shift in plan.shifts {
     booking = try @bookings.get(shift.job)
     if booking.phones != shift.from { return none }
-    changed[shift.job] = Booking { ..booking, phones: shift.to }
+    changed[shift.job] = Booking { ..booking, phones: shift.to, was_shifted: true }
   }
 
   changed

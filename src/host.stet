@@ -115,6 +115,13 @@ fn Host.plans(self, lab: Lab, snapshot: Snapshot, now: Tick) -> List<Plan> {
       }
     }
 
+    // If later jobs could keep shifting it, its phones might never all be ready at once.
+    if lab.jobs[job].needs.size > 1
+        and planner.board.bookings.get(job) is some(booking)
+        and booking.was_shifted {
+      planner.pin(booking)
+    }
+
     first = unplaced else continue
     if first.job != job { continue }
     if planner.board.bookings.has(job) {

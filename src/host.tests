@@ -1,4 +1,4 @@
-import ./board { Board }
+import ./board { Board, Booking }
 import ./casebook { Fact }
 import ./phone { State }
 import ./samples { lab_of }
@@ -11,12 +11,13 @@ fn news(
   leases: [Lease] = [],
   facts: [Fact] = [],
   live_hosts: [HostId] = [0],
+  board: Board = Board.new(),
 ) -> Update {
   snapshot = Snapshot {
     taken_at,
     live_hosts,
     states: small_lab.phones.map(_ => State.ready),
-    board: Board.new(),
+    board,
     leases: Map.of(leases, each_lease => (each_lease.job, each_lease)),
   }
 
@@ -88,4 +89,16 @@ test "places are left for one pair of another host's, and only by the jobs after
 
 test "once a host has booked the first pair, it leaves places for the next" {
   expect odd_bookings(["pixel pixel", "fold pixel", "moto", "pixel"]) == "1 on [0, 1]"
+}
+
+test "a waiting pair that has been shifted can be shifted again only by a job before it" {
+  (partner, is_pair_first) = each(("moto", true), ("moto|pixel", false))
+  was_shifted = each(false, true)
+  lab = lab_of("fold pixel moto", ["fold|pixel {partner}", "fold"])
+  slots = lab.jobs[0].needs.map(models => Slot { models })
+  booking = Booking { job: 0, host: 1, slots, phones: [0, 2], was_shifted }
+  var board = Board.new(), host = Host(lab, 0, 0)
+  expect board.apply(lab, lab.phones.map(_ => State.ready), Plan { newcomer: booking })
+  _ = host.receive(news(1, board: board))
+  expect host.asks_for(lab, 1) == if was_shifted and is_pair_first { "" } else { "1 on [0]" }
 }

@@ -73,6 +73,11 @@ pub fn Planner.book(edit self, lab: Lab, job: JobId, host: HostId, slots: [Slot]
   @adopt(lab, Plan { newcomer, shifts: @shifts_to(seats, job) })
 }
 
+// From now on, no chain shifts this waiting job.
+pub fn Planner.pin(edit self, booking: Booking) {
+  @promising.retain(phone => not booking.phones.has(phone))
+}
+
 // From now on, books nobody into as many of the empty places as these slots can use. Nor does it
 // shift the jobs on the places that they lack, since that would only hand those to somebody else.
 pub fn Planner.leave_room_for(edit self, lab: Lab, slots: [Slot]) {
