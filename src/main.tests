@@ -297,3 +297,28 @@ test "a pair's bug is found, though single tests would last past the deadline" w
     expect ran.exit_code == 1 and ran.stdout.contains("App failures (1)\n  pay [Pixel + Pixel]:\n")
   })
 }
+
+test "a dead host isn't reported as a short deadline" with scenarios {
+  scenario = `
+    {
+      "hosts": ["ada"],
+      "phones": [{"name": "fold", "model": "Fold"}, {"name": "px", "model": "Pixel"}],
+      "tests": [
+        {"name": "login", "needs": [["Fold", "Pixel"]]},
+        {"name": "tablet", "needs": [["iPad"]]}
+      ],
+      "faults": [{"kind": "crashed", "host": "ada", "from": 10}],
+      "deadline": 100
+    }
+    `
+
+  expect_report(scenario, 3, """
+    Untested (2)
+      login [Fold or Pixel]: no host is answering
+      tablet [iPad]: the rack doesn't have the phones for it
+
+    Ran out of time at tick 100. The network lost 0 of 50 messages.
+    INCOMPLETE: 0 of 2 combinations passed.
+
+    """)
+}
