@@ -1,4 +1,6 @@
+import random
 import ./faults { Broken, Bug, Faults, Spell }
+import ./network { Weather }
 import ./samples { lab_of }
 import ./simulation { Scenario, play }
 
@@ -77,4 +79,40 @@ test "time doesn't run out in a wait for a phone that can't return" {
 
   lab = lab_of("pixel", ["pixel"])
   expect report_on(lab, faults).contains("\nFinished at tick")
+}
+
+test "an untested job blames the hosts just when none has been heard for too long" {
+  var rng = random.new(each(0..1000))
+  var lab = lab_of("pixel", ["pixel"]), faults = Faults {}
+  lab.jobs[0].ticks = 100
+  lab.timing.silence = rng.between(1, 10)
+  for host in 0..lab.hosts.size {
+    for _ in 0..rng.between(1, 2) {
+      from = rng.below(1 + rng.below(20))
+      spell = Spell {
+        from,
+        until: if rng.below(2) == 0 { none } else { from + rng.between(1, 20) },
+      }
+
+      edit spells = if rng.below(2) == 0 { faults.crashed } else { faults.cut_off }
+      spells.push((host, spell))
+    }
+  }
+
+  // A host that's up and in touch speaks at every tick, and is heard at the next or never.
+  weather = Weather { loss: if rng.below(10) == 0 { 100 } else { 0 } }
+  deadline = rng.below(30)
+  var heard_at = 0
+  for tick in 0..deadline {
+    for host in 0..lab.hosts.size {
+      is_lost =
+        weather.loss == 100 or faults.is_crashed(host, tick) or faults.is_cut_off(host, tick)
+      if not is_lost { heard_at = tick + 1 }
+    }
+  }
+
+  is_silent = deadline - heard_at > lab.timing.silence
+  printed = write(lab, play(Scenario { lab, faults, weather, deadline }, 1))
+  expect printed.lines()[1]
+    == "  t0 [pixel]: " + (if is_silent { "no host is answering" } else { "time ran out" })
 }
