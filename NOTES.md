@@ -73,5 +73,8 @@
   unknown is refused, and so is a scenario with no tests.
 - The simulation ends at the deadline, or when nothing more can be learned. It waits for a phone
   that's unplugged and will be plugged in again, unless that phone is withdrawn, or every combination
-  has passed or is an app failure. It always waits for lost hosts, so if all of them are lost for good,
-  the report says that time ran out.
+  has passed or is an app failure. It always waits for lost hosts.
+- An untested entry that the phones in service could run says `no host is answering` if, at the
+  deadline, the rack has heard from no host for more than `silence` ticks, counting from tick 0 if it
+  never heard one. Otherwise it says `time ran out`. As for the timeout, a message that's repeated or
+  overtaken doesn't count as hearing from a host.

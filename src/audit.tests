@@ -277,6 +277,7 @@ test "a seed repeats its history" {
     History {
       ended_at,
       is_out_of_time,
+      are_hosts_silent,
       states,
       journal: _,
       casebook,
@@ -285,7 +286,8 @@ test "a seed repeats its history" {
       messages_lost,
     } = play(scenario, seed)
 
-    (ended_at, is_out_of_time, states, casebook.runs, timeline, messages_sent, messages_lost)
+    ending = (ended_at, is_out_of_time, are_hosts_silent)
+    (ending, states, casebook.runs, casebook.losses, timeline, messages_sent, messages_lost)
   })
 
   expect histories[0] == histories[1] and histories[0] != histories[2]

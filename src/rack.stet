@@ -256,6 +256,12 @@ pub fn Rack.tick(edit self, now: Tick, edit output: Output) -> List<Update> {
   @updates(now)
 }
 
+// Whether every host has been silent for too long, counting from tick 0 if none has ever spoken.
+pub fn Rack.hears_no_host(self, now: Tick) -> Bool {
+  last_heard_at = @contacts.map((_, contact) => contact.heard_at).max() else 0
+  now - last_heard_at > @pool.lab.timing.silence
+}
+
 fn Rack.live_hosts(self) -> List<HostId> {
   claim every host: HostId { result.has(host) == @is_in_touch_with(host) }
 

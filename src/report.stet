@@ -105,7 +105,10 @@ fn describe_run(lab: Lab, run: Run) -> Text {
 
 fn why_untested(lab: Lab, history: History, job: JobId) -> Text {
   slots = lab.jobs[job].needs.map(models => Slot { models })
-  if could_fill(lab, history.states, slots) { return "time ran out" }
+  if could_fill(lab, history.states, slots) {
+    return if history.are_hosts_silent { "no host is answering" } else { "time ran out" }
+  }
+
   if not could_fill(lab, lab.phones.map(_ => State.ready), slots) {
     return "the rack doesn't have the phones for it"
   }

@@ -29,6 +29,7 @@ pub type Event = happening(Happening) | order(Order) | note(Note) | booted(HostI
 pub data History {
   ended_at: Tick,
   is_out_of_time: Bool,
+  are_hosts_silent: Bool,
   states: List<State>,
   journal: ProofOnly<List<Fact>>,
   casebook: Casebook,
@@ -116,6 +117,7 @@ pub fn play(scenario: Scenario, seed: Int) -> History {
   History {
     ended_at: world.now,
     is_out_of_time: not world.is_settled(lab, faults),
+    are_hosts_silent: world.rack.hears_no_host(world.now),
     states: world.rack.pool.states,
     journal: proof_only(world.rack.pool.journal),
     casebook: world.casebook,
