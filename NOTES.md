@@ -1,20 +1,10 @@
 # Notes
 
 ## Open questions
-- **Where do the phones hang?** The spec doesn't say. Here they are all in one rack, which is a node
-  of its own. The hosts plan, and the rack accepts or refuses each plan whole, since two nodes on a
-  lossy network can't hand over two phones at the same instant. Hosts may crash. The rack doesn't.
-- **What is a test that fails once on a good phone, and then passes?** It could be a flaky app or a
-  flaky phone. It's reported apart, as inconclusive, and isn't a pass.
-- **What if there is no "elsewhere"?** A test is then retried on a phone that it failed on, after
-  that phone's known good test. So a phone that fails now and then, but passes the known good test
-  twice, is mistaken for an app failure. It can be the only phone of its model, even if the test
-  passes on a substitute, or one whose twin is unplugged as the retry is planned, or one of three
-  that a pair needs two of. Calling two failures that share a phone inconclusive would stop that, but
-  a real bug on the only Fold would then never be blamed.
-- **May a waiting test be shifted to a suspect?** Here it may, since a suspect is still in service.
-  If that phone is then withdrawn, the test loses its place. That counts as losing a phone, and not
-  as a breach of rule 7.
+- **Should a failure on a bad phone answer a lost run?** Here it does, since it's a recorded run on
+  those models. So a [Fold or Pixel] test may lose a run on one Fold, fail on another that turns out
+  to be broken, and pass on a Pixel, with no `no result on Fold`. Its entry does show the failure.
+  Counting only runs on good phones would add the line.
 
 ## Rules that must always hold
 1. A test gets all of the phones that it needs, or holds none.
@@ -31,6 +21,8 @@
    order.
 
 ## Other rules
+- All the phones are in one rack, which is a node of its own. The hosts plan, and the rack accepts or
+  refuses each plan whole. Hosts may crash. The rack doesn't.
 - A phone has at most one test running and one next in line. A waiting pair keeps its place on a
   phone that's idle.
 - The planning order is fewest phones to choose from, then most phones needed, then as listed.
@@ -47,6 +39,8 @@
 - Once a waiting test that needs several phones has been shifted, tests after it in the order don't
   shift it again, or they could keep it from ever starting.
 - A waiting test moves to idle phones that nobody has booked, if that lets it start.
+- A waiting test may be shifted to a suspect, which is still in service. If that phone is then
+  withdrawn, the test loses its place. That counts as losing a phone, and not as a breach of rule 7.
 - A waiting test that loses one phone loses its place on the others, and is planned anew.
 - The tests that a host booked lose their places if it reboots or goes silent, and are planned anew.
 - A failure is retried on another phone of the same model, or else on a substitute, or else on the
@@ -55,6 +49,10 @@
   of them, each of the others that has yet to pass is tried with substitutes for those.
 - Every phone of a failed run is reset, and then gets the known good test. That one result decides
   whether the failure is the phone's, whatever the phone does later.
+- A test that fails once on a good phone, and then passes, is inconclusive. It's reported apart, and
+  isn't a pass.
+- Two failures on the same phone blame the app, if it passed the known good test after each. So a
+  phone that fails now and then can be mistaken for an app failure.
 - A failure on a phone that vanishes before its known good test neither blames the app nor allows a
   pass.
 - A run is lost when the rack takes its phones back with no result, whatever the cause, and even if
@@ -65,7 +63,8 @@
   failure that no bad phone accounts for, the rules for retries decide.
 - Only a Passed entry has `no result on` lines. Each gives the models in the order of the needs, and
   each list comes once, in the order first lost.
-- A `silence` shorter than the gaps between a host's messages leaves tests untested.
+- `silence` is the user's to set, and never adapts. One that's shorter than the gaps between a host's
+  messages leaves tests untested.
 - A phone that's plugged in again is reset, even if it was idle. A withdrawn phone never returns.
 - The report's device faults are the phones that are withdrawn or unplugged at the end. A broken
   phone on which no test failed isn't found.
