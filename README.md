@@ -83,9 +83,10 @@ Proved of the rack's records, whatever messages and signals reach it:
 - A phone is withdrawn when its known good test is reported failed, and at no other time.
 - A waiting test keeps a place, whatever plans arrive, until it starts, one of its phones is
   unplugged or withdrawn, or its host reboots or goes silent.
-- The journal only grows. It gains the result of each known good test that the rack ordered, and the
-  first result that arrives for each lease that still stands, and nothing else. A request that's
-  been overtaken, or that shows a reboot, may have its results ignored.
+- The journal only grows. It gains the result of each known good test that the rack ordered, the
+  first result that arrives for each lease that still stands, and the loss of each run whose phones
+  are taken back without one, and nothing else. A request that's been overtaken, or that shows a
+  reboot, may have its results ignored.
 
 Proved of the rack's orders in every simulation's timeline, going only by the orders and signals
 that came before (src/wiring.stet):
@@ -101,24 +102,32 @@ Proved of the verdicts, in terms of the rack's whole journal:
   known good test that each of its phones had after it.
 - A combination is a pass exactly when it has a run that passed, and each run that failed used a
   phone that failed its next known good test.
+- Each lost run's models are those of one of its combination's recorded runs, or are on its list of
+  models with no result. That a Passed entry prints that list, and that it holds no more, is only tested.
 - The app is blamed exactly when two runs failed on phones that all passed their next one.
 - After a simulation, the exit code is 1 if the app is blamed, 0 if every combination is a pass, and
   otherwise 3. It's 2 instead only if printing the report failed.
 
 The proofs stop at the rack's edge, and cover only calls that return. They take "a full set" from
-`Lab.is_full_set`, which the code uses too. That function is only tested, and so are these:
+`Lab.is_full_set`, and a run's models from `Lab.models_of`, which the code uses too. Those functions
+are only tested, and so are these:
 - that the hardware does as it's ordered, and that hosts report what really happened
 - that the printed report follows the verdicts, and the trace's bookings and shifts follow the board
+- that a lost run is repeated on the same models, and which reason an untested entry gives
+- that places are left empty for a test that needs several phones, and later tests can't put it off
 - that a scenario is read as it's written
 - that a sound plan is accepted, that a test starts once its phones are ready, where retries go,
-  that a chain is found whenever there is one (against brute force), and that the work gets finished
+  that a chain is found whenever one is allowed (against brute force), and that the work gets finished
 
 That a planner's plan fits its own board is checked at run time.
 
 src/audit.tests plays random scenarios, some crowded and some cut short, and checks the rules in
 NOTES.md against what happened on the hardware and against the hidden faults. It follows who holds
-each place, and works out its own verdicts from the timeline to compare with the printed report.
-src/main.tests holds the real command's report and exit code to those verdicts too.
+each place and where a test goes after a lost run, and works out its own verdicts from the timeline to
+compare with the printed report. src/main.tests holds the real command's report and exit code to those
+verdicts too. src/fairness.tests puts long queues and steady streams of later tests behind one that
+needs several phones, which has to get its verdict in the time of a few runs.
 
 200 phones and 5,000 tests take about 4 seconds, and 500 phones and 10,000 tests about 30. The time
-grows with the ticks as well as the tests, so 4,000 tests that all queue for one phone take about 9.
+grows with the ticks as well as the tests, so 4,000 tests that ten hosts queue for one phone take
+about 1.
