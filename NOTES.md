@@ -1,24 +1,27 @@
 # Notes
 
 ## Open questions
-- **Should a failure on a bad phone answer a lost run?** Here it does, since it's a recorded run on
-  those models. So a [Fold or Pixel] test may lose a run on one Fold, fail on another that turns out
-  to be broken, and pass on a Pixel, with no `no result on Fold`. Its entry does show the failure.
-  Counting only runs on good phones would add the line.
+- **Should the simulation wait for an unplugged suspect that could take back an app failure?** Here
+  it doesn't. It ends once every combination has passed or is an app failure, with probation or
+  without. So a build may be FAILED on a phone that's due back, and that might then have failed its
+  known good test. The report does list the phone, with that test still to run.
 
 ## Rules that must always hold
 1. A test gets all of the phones that it needs, or holds none.
 2. No phone runs two tests at once.
 3. A phone that was interrupted is reset before anything else runs on it.
-4. A phone is withdrawn only after it fails the known good test.
+4. A phone is withdrawn only after it fails the known good test, however many strikes it has.
 5. A combination that didn't run and pass is never reported as a pass.
 6. The app is blamed only for a failure that happened twice, on phones that then passed the known
    good test.
 7. Shifting waiting tests to free a rare phone never costs one of them its place.
-8. A pass never hides a lost run: the test has a recorded run on those models, or its entry names
+8. A pass never hides a lost run: the test has a recorded pass on those models, or its entry names
    them.
 9. A test that needs several phones is never put off without end by tests after it in the planning
    order.
+10. A phone on probation is lent to no test until it has passed all of its rounds in a row.
+11. A failure in doubt never blames the app, and never allows a pass unless the combination has
+    passed on the same models.
 
 ## Other rules
 - All the phones are in one rack, which is a node of its own. The hosts plan, and the rack accepts or
@@ -47,12 +50,13 @@
   same phone. A test that needs several phones reuses as few of those that it failed on as it can.
 - After a pass on a substitute, the models of each failure are tried again. If the rack has lost some
   of them, each of the others that has yet to pass is tried with substitutes for those.
-- Every phone of a failed run is reset, and then gets the known good test. That one result decides
-  whether the failure is the phone's, whatever the phone does later.
+- Every phone of a failed run is reset, and then gets the known good test. Without probation, that
+  one result decides whether the failure is the phone's, whatever the phone does later.
 - A test that fails once on a good phone, and then passes, is inconclusive. It's reported apart, and
   isn't a pass.
-- Two failures on the same phone blame the app, if it passed the known good test after each. So a
-  phone that fails now and then can be mistaken for an app failure.
+- Two failures on the same phone blame the app, if it passed the known good test after each and
+  neither is in doubt. So a phone that fails now and then, and isn't caught, can be mistaken for an
+  app failure.
 - A failure on a phone that vanishes before its known good test neither blames the app nor allows a
   pass.
 - A run is lost when the rack takes its phones back with no result, whatever the cause, and even if
@@ -68,6 +72,9 @@
 - A phone that's plugged in again is reset, even if it was idle. A withdrawn phone never returns.
 - The report's device faults are the phones that are withdrawn or unplugged at the end. A broken
   phone on which no test failed isn't found.
+- From its `from` on, a `pattern` gives its next letter to each run or known good test that ends on
+  its phone, even one that began earlier, fails anyway or has its result lost. An interrupted one takes
+  none. Each pattern keeps its own place, through resets and unplugging. After an F, no chance is drawn.
 - A test that the rack lacks the phones for is untested. A fault that names something
   unknown is refused, and so is a scenario with no tests.
 - The simulation ends at the deadline, or when nothing more can be learned. It waits for a phone
@@ -77,3 +84,21 @@
   deadline, the rack has heard from no host for more than `silence` ticks, counting from tick 0 if it
   never heard one. Otherwise it says `time ran out`. As for the timeout, a message that's repeated or
   overtaken doesn't count as hearing from a host.
+
+### Only with `probation`
+- A phone's strikes are the recorded failures that used it, less those of any combination that has
+  also had a recorded failure without it. A failure that a bad partner accounts for still counts, and
+  passing a probation takes none away.
+- A suspect with at least `strikes` strikes when its reset ends goes on probation. It gets the known
+  good test `rounds` times, back to back, and is withdrawn at the first that it fails. The series is
+  that failure's known good test. Meanwhile the phone can be booked.
+- A phone that's unplugged on probation is reset on its return, and begins again at round 1, even if
+  its strikes have dropped. One that's unplugged during a single known good test has its strikes
+  counted again.
+- A failure is in doubt if no bad phone accounts for it, but one of its phones has since been
+  withdrawn, on probation or not. So an app failure can be taken back, and the test runs again.
+- A failure in doubt is cleared by a recorded pass of its combination, earlier or later, on the same
+  model for each need. It then counts as one that a bad phone accounts for. Until then, it counts as
+  one whose phone vanished before its known good test.
+- The line of a failure in doubt ends with `withdrawn later`, cleared or not. If another of its phones
+  goes on to fail that failure's own known good test, it's no longer in doubt, and has no such ending.
