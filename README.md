@@ -21,7 +21,7 @@ untested or inconclusive, and 2 if the command line or the scenario is wrong.
 A pass has one limit. A run is *lost* if the rack takes its phones back with no result, and the test
 then runs again on the same models. If those can't be had, a pass on a substitute still counts, and
 so does the exit code of 0, though the lost run may have met a bug. The entry says so, with a line for
-each list of models on which the test lost a run and has no recorded run:
+each list of models on which the test lost a run and has no recorded pass:
 
     login [Fold or Pixel]:
       passed on px (Pixel)
@@ -102,7 +102,7 @@ Proved of the verdicts, in terms of the rack's whole journal:
   known good test that each of its phones had after it.
 - A combination is a pass exactly when it has a run that passed, and each run that failed used a
   phone that failed its next known good test.
-- Each lost run's models are those of one of its combination's recorded runs, or are on its list of
+- Each lost run's models are those of one of its combination's recorded passes, or are on its list of
   models with no result. That a Passed entry prints that list, and that it holds no more, is only tested.
 - The app is blamed exactly when two runs failed on phones that all passed their next one.
 - After a simulation, the exit code is 1 if the app is blamed, 0 if every combination is a pass, and

@@ -99,13 +99,15 @@ fn line_for(lab: Lab, trial: Trial) -> Text {
   "failed on {phones}; known good test: {checks.join(", ")}"
 }
 
-// A line for each list of models that the job was lent, and that none of its trials was on.
+// A line for each list of models on which the job lost a run, and that none of its trials passed
+// on.
 fn gaps_in(lab: Lab, history: History, job: JobId, trials: [Trial]) -> List<Text> {
+  passes = trials.filter(trial => trial.outcome is :passed)
   var lines = List<Text>()
   for (_, event) in history.timeline {
-    :order(:disconnect(lease, _)) = event else continue
+    :order(:disconnect(lease, :interrupted)) = event else continue
     models = models_in(lab, lease.phones)
-    if lease.job != job or trials.any(trial => models_in(lab, trial.phones) == models) { continue }
+    if lease.job != job or passes.any(pass => models_in(lab, pass.phones) == models) { continue }
     lines.push_unique("no result on {models.join(" + ")}")
   }
 

@@ -34,6 +34,10 @@ pub fn Run.is_confirmed(self) -> Bool {
 // A failure that is confirmed, or may yet be.
 pub fn Run.is_unexplained(self) -> Bool { @outcome is :failed and not @is_excused() }
 
+pub fn models_passed_on(lab: Lab, runs: [Run]) -> List<List<Text>> {
+  runs.filter(run => run.outcome is :passed).map(run => lab.models_of(run.phones))
+}
+
 pub fn verdict_on(runs: [Run]) -> Verdict {
   // A pass takes a run that passed, and a bad phone behind each one that didn't.
   claim (result is :passed)
@@ -208,17 +212,18 @@ fn Casebook.record(edit self, fact: Fact) {
   }
 }
 
-// Each list of models on which the job lost a run and has no result, in the order first lost.
+// Each list of models on which the job lost a run and has no pass, in the order first lost.
 pub fn Casebook.models_without_result(self, lab: Lab, job: JobId) -> List<List<Text>> {
   // No lost run is hidden.
   claim every fact in @facts {
     if fact is :lost(lost, phones) and lost == job {
-      result.has(lab.models_of(phones))
-        or any run in @runs[job] { lab.models_of(run.phones) == lab.models_of(phones) }
+      result.has(lab.models_of(phones)) or any run in @runs[job] {
+        run.outcome is :passed and lab.models_of(run.phones) == lab.models_of(phones)
+      }
     }
   }
 
-  answered = @runs[job].map(run => lab.models_of(run.phones))
+  answered = models_passed_on(lab, @runs[job])
   var lists = List<List<Text>>()
   for loss in @losses[job] {
     models = lab.models_of(loss.phones)

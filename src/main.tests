@@ -322,3 +322,37 @@ test "a dead host isn't reported as a short deadline" with scenarios {
 
     """)
 }
+
+test "a failure on a bad phone doesn't answer a lost run" with scenarios {
+  scenario = `
+    {
+      "hosts": ["ada"],
+      "phones": [
+        {"name": "f1", "model": "Fold"},
+        {"name": "f2", "model": "Fold"},
+        {"name": "px", "model": "Pixel"}
+      ],
+      "tests": [{"name": "login", "needs": [["Fold", "Pixel"]]}],
+      "faults": [
+        {"kind": "unplugged", "phone": "f1", "from": 10},
+        {"kind": "broken", "phone": "f2"}
+      ]
+    }
+    `
+
+  expect_report(scenario, 0, """
+    Passed (1)
+      login [Fold or Pixel]:
+        failed on f2 (Fold); known good test: f2 failed
+        passed on px (Pixel)
+        no result on Fold
+
+    Device faults (2)
+      f1 (Fold): unplugged
+      f2 (Fold): withdrawn, after it failed the known good test
+
+    Finished at tick 58. The network lost 0 of 117 messages.
+    PASSED: 1 of 1 combinations passed.
+
+    """)
+}

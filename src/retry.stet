@@ -1,6 +1,6 @@
 // Decides whether a job has to run again, and on which phones.
 import ./board { Slot }
-import ./casebook { Loss, Run }
+import ./casebook { Loss, Run, models_passed_on }
 import ./lab { JobId, Lab, PhoneId }
 import ./phone { State }
 import ./planner { Planner }
@@ -24,7 +24,7 @@ pub fn next_slots(
   if failures.count(run => can_be_confirmed(run, planner.states)) >= 2 { return none }
 
   suspects = failures.flat_map(run => run.phones)
-  passes = runs.filter(run => run.outcome is :passed).map(run => lab.models_of(run.phones))
+  passes = models_passed_on(lab, runs)
   for failure in reverse failures {
     models = lab.models_of(failure.phones)
     slots = if passes.is_empty() {
