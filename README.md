@@ -52,13 +52,17 @@ Only `hosts`, `phones` and `tests` are required. Times are in ticks, and chances
 
 | A fault's `kind` | Its fields | What happens |
 |-|-|-|
-| `broken` | `phone`, `chance`?, `from`? | Tests fail on the phone, including the known good one |
+| `broken` | `phone`, `chance`? or `pattern`?, `from`? | Tests fail on the phone, including the known good one |
 | `bug` | `test`, `model`?, `chance`? | The test fails, on any phone or just on that model |
 | `unplugged` | `phone`, `from`?, `until`? | The phone vanishes |
 | `crashed` | `host`, `from`?, `until`? | The host stops its runs, and forgets everything |
 | `cut_off` | `host`, `from`?, `until`? | The host carries on, but its messages are lost |
 
 Without those marked `?`, a fault strikes every time, from the start, for good.
+
+A `pattern` such as `"FPPF"` makes a phone flaky in a way that you can replay. From `from` on, each run
+or known good test that reaches its end on the phone takes the next letter, going round and round. F
+fails it, and P leaves it to the other faults.
 
 ## How it works
 - **A host** (src/host.stet) plans its share of the tests on its latest copy of the rack's board,

@@ -132,7 +132,7 @@ fn audit_verdict(scenario: Scenario, history: History, id: JobId, verdict: Findi
 
   bugs = faults.bugs.filter(bug => bug.name == lab.jobs[id].name)
   met_a_flaky_phone = finished.any(((_, lease, _)) => {
-    faults.broken.any(fault => fault.chance < 100 and lease.phones.has(fault.phone))
+    faults.broken.any(fault => fault.habit != :chance(100) and lease.phones.has(fault.phone))
   })
 
   expect finished.all(((at, _, _)) => at > lab.jobs[id].submitted_at)

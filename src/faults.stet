@@ -5,8 +5,15 @@ import ./network { Percent }
 // From one tick until just before another, or for good.
 pub data Spell { from: Tick = 0, until: Tick? = none }
 
-// The phone fails this share of all that runs on it, including the known good test.
-pub data Broken { phone: PhoneId, chance: Percent = 100, from: Tick = 0 }
+// A letter for each run or known good test that ends on a phone, going round and round.
+pub type Pattern = Text
+  where not it.is_empty() and it.bytes.all(letter => letter is 'F' | 'P'),
+    "must be one or more of the letters F and P"
+
+pub type Habit = chance(Percent) | pattern(Pattern)
+
+// The phone fails some or all of what runs on it, including the known good test.
+pub data Broken { phone: PhoneId, habit: Habit = :chance(100), from: Tick = 0 }
 
 // The build fails this share of a test's runs: on any phones, or just where one is of this model.
 pub data Bug { name: Text, model: Text? = none, chance: Percent = 100 }

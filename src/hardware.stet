@@ -22,6 +22,8 @@ pub type Hardware {
   rng: random.Rng,
   devices: List<Device>,
   circuits: Map<JobId, Circuit> = Map(),
+  // Each pattern's place, by its position in `faults.broken`.
+  next_letters: Map<Size, Size> = Map(),
 }
 
 pub fn Hardware.new(take lab: Lab, take faults: Faults, take rng: random.Rng) -> Hardware {
@@ -78,7 +80,7 @@ fn Hardware.advance_phone(edit self, phone: PhoneId, now: Tick) -> Signal? {
 
   signal: Signal = match try @devices[phone].chore {
     :reset(ends_at) if ends_at == now => :reset_done
-    :check(ends_at) if ends_at == now => :checked(outcome_of(@misbehaves(phone, now)))
+    :check(ends_at) if ends_at == now => :checked(outcome_of(@misbehave([phone], now)))
     else => return none
   }
 
@@ -95,13 +97,33 @@ fn Hardware.advance_run(edit self, job: JobId, now: Tick) -> Happening? {
   @circuits[job].run_ends_at = none
   lease = copy @circuits[job].lease
   if is_cut_short { return :aborted(lease) }
-  has_failed = lease.phones.any(phone => @misbehaves(phone, now)) or @hits_bug(lease)
+  has_failed = @misbehave(lease.phones, now) or @hits_bug(lease)
   :finished(lease, outcome_of(has_failed))
 }
 
-fn Hardware.misbehaves(edit self, phone: PhoneId, now: Tick) -> Bool {
+// Whether one of these phones fails the run or known good test that's ending on them.
+fn Hardware.misbehave(edit self, phones: [PhoneId], now: Tick) -> Bool {
+  @take_letters(phones, now).has('F') or phones.any(phone => @is_unlucky(phone, now))
+}
+
+// The next letter of every pattern on these phones.
+fn Hardware.take_letters(edit self, phones: [PhoneId], now: Tick) -> List<u8> {
+  var letters = List<u8>()
+  for at, fault in @faults.broken {
+    :pattern(pattern) = fault.habit else continue
+    if not phones.has(fault.phone) or now < fault.from { continue }
+    edit next = @next_letters.get_or_insert(at, 0)
+    letters.push(pattern[next])
+    next = (next + 1) % pattern.size
+  }
+
+  letters
+}
+
+fn Hardware.is_unlucky(edit self, phone: PhoneId, now: Tick) -> Bool {
   @faults.broken.any(fault => {
-    fault.phone == phone and fault.from <= now and happens(edit @rng, fault.chance)
+    :chance(chance) = fault.habit else return false
+    fault.phone == phone and fault.from <= now and happens(edit @rng, chance)
   })
 }
 

@@ -1,4 +1,4 @@
-import ./faults { Broken, Bug, Spell }
+import ./faults { Broken, Bug, Pattern, Spell }
 import ./samples { lab_of }
 
 const lease = Lease { job: 0, host: 0, phones: [0, 1], granted_at: 0 }
@@ -63,4 +63,47 @@ test "the known good test fails only on a broken phone, and has no result on one
   for phone in 0..3 { _ = hardware.obey(:check(phone), 0) }
   expect hardware.watch().map(((_, happening)) => happening)
     == [:signal(0, :checked(:passed)), :signal(1, :checked(:failed)), :signal(2, :unplugged)]
+}
+
+// Begins a run (r) or phone 0's known good test (c) every 30 ticks, and spells out how they end.
+fn outcomes_of(steps: Str, faults: Faults) -> Text {
+  var hardware = hardware_with(faults), letters = ""
+  for at, step in steps.bytes {
+    start = 30 * at
+    _ = hardware.obey(if step == 'r' { :connect(lease) } else { :check(0) }, start)
+    if step == 'r' { _ = hardware.start(lease, start) }
+    for now in start + 1..=start + 30 {
+      for happening in hardware.advance(now) {
+        if happening is :finished(_, outcome) | :signal(_, :checked(outcome)) {
+          letters.add(if outcome is :failed { "F" } else { "P" })
+        }
+      }
+    }
+  }
+
+  letters
+}
+
+fn flaky(phone: PhoneId, pattern: Pattern, from: Tick = 0) -> Broken {
+  Broken { phone, habit: :pattern(pattern), from }
+}
+
+test "runs and known good tests take a pattern's letters in turn, once it has begun" {
+  expect outcomes_of("rcrrccr", Faults { broken: [flaky(0, "FPP"), flaky(2, "F")] }) == "FPPFPPF"
+  expect outcomes_of("rrrr", Faults { broken: [flaky(0, "FP", from: 50)] }) == "PFPF"
+  expect outcomes_of("rrrr", Faults { broken: [flaky(0, "FP", from: 51)] }) == "PPFP"
+}
+
+test "a run takes a letter from every pattern on its phones, even if it fails anyway" {
+  expect outcomes_of("rrrr", Faults { broken: [flaky(0, "FPPP"), flaky(each(0, 1), "FPF")] })
+    == "FPFF"
+  expect outcomes_of("rcc", Faults { broken: [Broken { phone: 1 }, flaky(0, "PF")] }) == "FFP"
+  expect outcomes_of("rcc", Faults { broken: [flaky(0, "PF")], bugs: [Bug { name: "t0" }] })
+    == "FFP"
+}
+
+test "a run or known good test that's interrupted takes no letter" {
+  (steps, from) = each(("rrr", 20), ("ccc", 5))
+  unplugged = [(Size(0), Spell { from, until: 25 })]
+  expect outcomes_of(steps, Faults { broken: [flaky(0, "FP")], unplugged }) == "FP"
 }

@@ -356,3 +356,20 @@ test "a failure on a bad phone doesn't answer a lost run" with scenarios {
 
     """)
 }
+
+test "a fault with both a pattern and a chance is refused" with scenarios {
+  scenario = `
+    {
+      "hosts": ["ada"],
+      "phones": [{"name": "px", "model": "Pixel"}],
+      "tests": [{"name": "login", "needs": [["Pixel"]]}],
+      "faults": [{"kind": "broken", "phone": "px", "pattern": "FP", "chance": 100}]
+    }
+    `
+
+  with_tool(() => {
+    scenarios.write_file("s.json", scenario)
+    stderr = "phone-rack: faults[0]: give a pattern or a chance, not both\n"
+    expect run_command("s.json") == CommandResult { exit_code: 2, stderr }
+  })
+}

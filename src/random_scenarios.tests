@@ -75,7 +75,7 @@ pub fn any_scenario_in(lab: Lab, edit rng: random.Rng) -> Scenario {
     name = lab.jobs[rng.below(lab.jobs.size)].name
     chance = if rng.below(4) == 0 { 50 } else { 100 }
     match rng.below(6) {
-      0 => faults.broken.push(Broken { phone, chance, from: rng.below(40) })
+      0 => faults.broken.push(Broken { phone, habit: :chance(chance), from: rng.below(40) })
       1 => faults.bugs.push(Bug { name, chance })
       2 => faults.bugs.push(Bug { name, chance, model: any_model(edit rng) })
       3 => faults.unplugged.push((phone, any_spell(edit rng, true)))
@@ -132,8 +132,13 @@ fn members_of(spell: Spell) -> Text {
 }
 
 fn fault_entries(lab: Lab, faults: Faults) -> List<Text> {
-  var entries = faults.broken.map(Broken { phone, chance, from } => {
-    "'kind': 'broken', 'phone': '{lab.phones[phone].name}', 'chance': {chance}, 'from': {from}"
+  var entries = faults.broken.map(Broken { phone, habit, from } => {
+    how = match habit {
+      :chance(chance) => "'chance': {chance}"
+      :pattern(pattern) => "'pattern': '{pattern}'"
+    }
+
+    "'kind': 'broken', 'phone': '{lab.phones[phone].name}', {how}, 'from': {from}"
   })
 
   for bug in faults.bugs {

@@ -1,6 +1,6 @@
 // Reads a scenario from JSON, which README.md describes.
 import json { Json }
-import ./faults { Broken, Bug, Faults, Spell }
+import ./faults { Broken, Bug, Faults, Habit, Pattern, Spell }
 import ./lab { Job, Lab, Phone, Tick, Ticks, Timing }
 import ./network { Percent, Weather }
 import ./simulation { Scenario }
@@ -35,7 +35,10 @@ type FaultEntry =
 
 FaultEntry is Json { tag = :member("kind") }
 
-data BrokenEntry { phone: Name, chance: Percent = 100, from: Tick = 0 }
+data BrokenEntry { phone: Name, chance: Percent? = none, pattern: Pattern? = none, from: Tick = 0 }
+
+BrokenEntry is Json { null_is_none = false }
+
 data BugEntry { test: Name, model: Name? = none, chance: Percent = 100 }
 data PhoneSpell { phone: Name, from: Tick = 0, until: Tick? = none }
 data HostSpell { host: Name, from: Tick = 0, until: Tick? = none }
@@ -87,8 +90,9 @@ fn refuse_repeats(kind: Str, names: [Text]) {
 // A fault that names nothing in the lab is refused, since a misspelled one would do nothing.
 fn add_fault(edit faults: Faults, lab: Lab, entry: FaultEntry) {
   match entry {
-    :broken(BrokenEntry { phone, chance, from }) => {
-      faults.broken.push(Broken { phone: phone_named(lab, phone), chance, from })
+    :broken(BrokenEntry { phone, chance, pattern, from }) => {
+      habit = habit_of(chance, pattern)
+      faults.broken.push(Broken { phone: phone_named(lab, phone), habit, from })
     }
     :bug(bug) => {
       if not lab.jobs.any(job => job.name == bug.test) { fail unknown("test", bug.test) }
@@ -108,6 +112,15 @@ fn add_fault(edit faults: Faults, lab: Lab, entry: FaultEntry) {
       faults.cut_off.push((host_named(lab, host), spell(from, until)))
     }
   }
+}
+
+fn habit_of(chance: Percent?, pattern: Pattern?) -> Habit {
+  letters = pattern else return :chance(chance else 100)
+  if chance is not none {
+    fail Invalid { message: "give a pattern or a chance, not both" }
+  }
+
+  :pattern(letters)
 }
 
 fn phone_named(lab: Lab, name: Str) -> Size {

@@ -8,7 +8,9 @@ const sample = """
       \{"kind": "bug", "test": "pay", "model": "fold"},
       \{"kind": "unplugged", "phone": "p0", "from": 4, "until": 9},
       \{"kind": "crashed", "host": "bo", "from": 5},
-      \{"kind": "cut_off", "host": "ada", "until": 6}
+      \{"kind": "cut_off", "host": "ada", "until": 6},
+      \{"kind": "broken", "phone": "p0", "pattern": "FPPF"},
+      \{"kind": "broken", "phone": "p0"}
     ],
     "network": \{"loss": 10, "repeats": 20, "max_delay": 3},
     "timing": \{"reset": 2},
@@ -25,7 +27,11 @@ test "every part of a scenario is read" {
       timing: Timing { reset: 2 },
     },
     faults: Faults {
-      broken: [Broken { phone: 1, chance: 50, from: 3 }],
+      broken: [
+        Broken { phone: 1, habit: :chance(50), from: 3 },
+        Broken { phone: 0, habit: :pattern("FPPF") },
+        Broken { phone: 0, habit: :chance(100) },
+      ],
       bugs: [Bug { name: "pay", model: "fold" }],
       unplugged: [(0, Spell { from: 4, until: 9 })],
       crashed: [(1, Spell { from: 5 })],
@@ -55,6 +61,11 @@ test complaint_after {
   `"name": "pay"`, `"name": "pay\npassed"`           => `"tests[0].name": must be printable, and not blank`
   `"ticks": 7`, `"ticks": 0`                         => `"tests[0].ticks": must be at least 1`
   `"loss": 10`, `"loss": 101`                        => `"network.loss": must be 0 to 100`
+  `"FPPF"`, `""`                                     => `"faults[5].pattern": must be one or more of the letters F and P`
+  `"FPPF"`, `"FPpF"`                                 => `"faults[5].pattern": must be one or more of the letters F and P`
+  `"FPPF"`, `"FP", "chance": 100`                    => "faults[5]: give a pattern or a chance, not both"
+  `"FPPF"`, `null`                                   => `"faults[5].pattern": is null`
+  `"chance": 50`, `"chance": null`                   => `"faults[0].chance": is null`
   `"faults"`, `"fualts"`                             => "line 5: fualts isn't allowed here. Did you mean faults?"
 }
 

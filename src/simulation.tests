@@ -129,3 +129,13 @@ test "messages to and from a host that's cut off count as lost" {
   faults = Faults { cut_off: [(1, Spell { from: 5, until: 15 })] }
   expect play(Scenario { lab: lab_of("a", ["a"]), faults, deadline: 99 }, 1).messages_lost == 20
 }
+
+test "a run whose result is lost has still taken its letter" {
+  faults = Faults {
+    broken: [Broken { phone: 0, habit: :pattern("FP") }],
+    cut_off: [(0, Spell { from: 10 })],
+  }
+
+  history = play(Scenario { lab: lab_of("a", ["a"]), faults, deadline: 500 }, 1)
+  expect history.casebook.losses[0].size == 1 and history.verdicts() == [:passed]
+}
