@@ -21,6 +21,34 @@ pub fn Fact.is_run_of(self, job: JobId) -> Bool {
   self is :ran(ran, _, _) | :lost(ran, _) and ran == job
 }
 
+// The failures that used the phone, less those of any job that has also failed without it.
+pub fn strikes_against(journal: [Fact], phone: PhoneId) -> Size {
+  claim result == journal.count(fact => {
+    fact is :ran(job, phones, :failed)
+      and phones.has(phone)
+      and not has_failed_without(journal, job, phone)
+  })
+
+  var failed_elsewhere = Set<JobId>()
+  for at, fact in journal {
+    invariant every job: JobId {
+      failed_elsewhere.has(job) == has_failed_without(journal[..at], job, phone)
+    }
+
+    if fact is :ran(job, phones, :failed) and not phones.has(phone) { failed_elsewhere.add(job) }
+  }
+
+  journal.count(fact => {
+    fact is :ran(job, phones, :failed) and phones.has(phone) and not failed_elsewhere.has(job)
+  })
+}
+
+spec fn has_failed_without(journal: [Fact], job: JobId, phone: PhoneId) -> Bool {
+  any fact in journal {
+    fact is :ran(ran, phones, :failed) and ran == job and not phones.has(phone)
+  }
+}
+
 // A failure that a bad phone accounts for.
 pub fn Run.is_excused(self) -> Bool {
   @outcome is :failed and @phones.any(phone => @checks.get(phone) == :failed)

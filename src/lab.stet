@@ -23,7 +23,19 @@ pub data Timing {
   silence: Ticks = 30,  // How long the rack waits for a word from a host before it gives up on it.
 }
 
-pub data Lab { hosts: List<Text>, phones: List<Phone>, jobs: List<Job>, timing: Timing = Timing {} }
+pub type Strikes = Int where it >= 1
+pub type Rounds = Int where it >= 2
+
+// A suspect with at least this many strikes gets this many known good tests in a row.
+pub data Probation { strikes: Strikes, rounds: Rounds }
+
+pub data Lab {
+  hosts: List<Text>,
+  phones: List<Phone>,
+  jobs: List<Job>,
+  timing: Timing = Timing {},
+  probation: Probation? = none,
+}
 
 // Whether these phones are all that the job needs: a different one for each need, in order, of a
 // model that the need lists.

@@ -1,7 +1,7 @@
 // Reads a scenario from JSON, which README.md describes.
 import json { Json }
 import ./faults { Broken, Bug, Faults, Habit, Pattern, Spell }
-import ./lab { Job, Lab, Phone, Tick, Ticks, Timing }
+import ./lab { Job, Lab, Phone, Probation, Tick, Ticks, Timing }
 import ./network { Percent, Weather }
 import ./simulation { Scenario }
 
@@ -13,15 +13,18 @@ type Needs = List<Names> where not it.is_empty(), "can't be empty"
 // With no tests, there would be nothing to keep the report from being a pass.
 type Tests = List<TestEntry> where not it.is_empty(), "can't be empty"
 
-data File is Json {
+data File {
   hosts: Names,
   phones: List<PhoneEntry>,
   tests: Tests,
   faults: List<FaultEntry> = [],
   network: Weather = Weather {},
   timing: Timing = Timing {},
+  probation: Probation? = none,
   deadline: Tick = 100_000,
 }
+
+File is Json { null_is_none = false }
 
 data PhoneEntry { name: Name, model: Name }
 data TestEntry { name: Name, needs: Needs, ticks: Ticks = 20, submitted_at: Tick = 0 }
@@ -64,6 +67,7 @@ pub fn read(source: [u8]) -> Scenario {
       }
     }),
     timing: file.timing,
+    probation: file.probation,
   }
 
   refuse_repeats("hosts", lab.hosts)

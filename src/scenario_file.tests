@@ -14,6 +14,7 @@ const sample = """
     ],
     "network": \{"loss": 10, "repeats": 20, "max_delay": 3},
     "timing": \{"reset": 2},
+    "probation": \{"strikes": 1, "rounds": 2},
     "deadline": 500
   }
   """
@@ -25,6 +26,7 @@ test "every part of a scenario is read" {
       phones: [Phone { name: "p0", model: "fold" }, Phone { name: "p1", model: "pixel" }],
       jobs: [Job { name: "pay", needs: [["fold", "pixel"], ["pixel"]], ticks: 7, submitted_at: 2 }],
       timing: Timing { reset: 2 },
+      probation: Probation { strikes: 1, rounds: 2 },
     },
     faults: Faults {
       broken: [
@@ -66,6 +68,14 @@ test complaint_after {
   `"FPPF"`, `"FP", "chance": 100`                    => "faults[5]: give a pattern or a chance, not both"
   `"FPPF"`, `null`                                   => `"faults[5].pattern": is null`
   `"chance": 50`, `"chance": null`                   => `"faults[0].chance": is null`
+  `"strikes": 1`, `"strikes": 0`                     => `"probation.strikes": must be at least 1`
+  `"rounds": 2`, `"rounds": 1`                       => `"probation.rounds": must be at least 2`
+  `"rounds": 2`, `"rounds": 2.5`                     => `"probation.rounds": must be a whole number`
+  `"rounds": 2`, `"rounds": "2"`                     => `"probation.rounds": must be a whole number`
+  `"strikes": 1, `, ""                               => `"probation.strikes": is needed`
+  `, "rounds": 2`, ""                                => `"probation.rounds": is needed`
+  `"rounds": 2`, `"rounds": 2, "days": 1`            => `"probation": line 16: the name at column 44 isn't allowed here`
+  `{"strikes": 1, "rounds": 2}`, `null`              => `"probation": is null`
   `"faults"`, `"fualts"`                             => "line 5: fualts isn't allowed here. Did you mean faults?"
 }
 
