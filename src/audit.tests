@@ -45,7 +45,7 @@ fn watch_phones(lab: Lab, event: Event, edit phones: [Watched]) {
       phones[id].connected_to = none
       phones[id].is_suspect = ending is :finished(:failed)
     }
-    :order(:check(id)) => expect phones[id].is_suspect and not phones[id].is_dirty
+    :order(:check(id, _)) => expect phones[id].is_suspect and not phones[id].is_dirty
     :order(:withdraw(id)) => expect phones[id].has_failed_check
     :happening(:started(lease)) => for id in lease.phones {
       expect phones[id].connected_to == lease and phones[id].is_fit_for_use()
@@ -162,7 +162,7 @@ fn audit_verdict(scenario: Scenario, history: History, id: JobId, verdict: Findi
     if is_provable { expect verdict is :app_failure }
   }
 
-  is_a_suspect_missing = history.states.has(:away(is_suspect: true))
+  is_a_suspect_missing = history.states.has(:away(:suspect))
   if bugs.is_empty() and not met_a_flaky_phone and not is_a_suspect_missing {
     expect verdict is :passed
   }

@@ -1,16 +1,19 @@
 // Weighs the evidence about each job, to tell a bad phone from a bad build.
-import ./lab { JobId, Lab, Outcome, PhoneId }
+import ./lab { JobId, Lab, Outcome, PhoneId, Round }
 
 part proofs/casebook
+
+// The result of a known good test. A whole probation counts as one, with the round that ended it.
+pub data Check { outcome: Outcome, round: Round? = none }
 
 // An entry in the rack's journal. A run is lost if the rack takes its phones back with no result.
 pub type Fact =
   | ran(job: JobId, phones: List<PhoneId>, outcome: Outcome)
   | lost(job: JobId, phones: List<PhoneId>)
-  | checked(phone: PhoneId, outcome: Outcome)
+  | checked(phone: PhoneId, check: Check)
 
 // After a failure, `checks` gains the result of each phone's next known good test.
-pub data Run { phones: List<PhoneId>, outcome: Outcome, checks: Map<PhoneId, Outcome> = Map() }
+pub data Run { phones: List<PhoneId>, outcome: Outcome, checks: Map<PhoneId, Check> = Map() }
 
 // A run that was lost, and how many of the job's runs had been recorded by then.
 pub data Loss { phones: List<PhoneId>, runs_before: Size }
@@ -51,12 +54,12 @@ spec fn has_failed_without(journal: [Fact], job: JobId, phone: PhoneId) -> Bool 
 
 // A failure that a bad phone accounts for.
 pub fn Run.is_excused(self) -> Bool {
-  @outcome is :failed and @phones.any(phone => @checks.get(phone) == :failed)
+  @outcome is :failed and @phones.any(phone => @checks.get(phone)?.outcome == :failed)
 }
 
 // A failure on phones that all turned out to be good.
 pub fn Run.is_confirmed(self) -> Bool {
-  @outcome is :failed and @phones.all(phone => @checks.get(phone) == :passed)
+  @outcome is :failed and @phones.all(phone => @checks.get(phone)?.outcome == :passed)
 }
 
 // A failure that is confirmed, or may yet be.
@@ -70,13 +73,14 @@ pub fn verdict_on(runs: [Run]) -> Verdict {
   // A pass takes a run that passed, and a bad phone behind each one that didn't.
   claim (result is :passed)
     == (runs.any(run => run.outcome is :passed) and every run in runs {
-      run.outcome is :passed or any phone in run.phones { run.checks.get(phone) == :failed }
+      run.outcome is :passed
+        or any phone in run.phones { run.checks.get(phone)?.outcome == :failed }
     })
 
   // The app is blamed for two failures on phones that passed the known good test, and no less.
   claim (result is :app_failure)
     == (runs.count(run => {
-      run.outcome is :failed and run.phones.all(phone => run.checks.get(phone) == :passed)
+      run.outcome is :failed and run.phones.all(phone => run.checks.get(phone)?.outcome == :passed)
     }) >= 2)
 
   if runs.count(run => run.is_confirmed()) >= 2 { return :app_failure }
@@ -94,11 +98,11 @@ pub spec fn positions_of(journal: [Fact], job: Int) -> [Int] {
 }
 
 // The result of the phone's first known good test after position `at`, if it has had one.
-pub spec fn next_check(journal: [Fact], at: Int, phone: PhoneId) -> Outcome? {
+pub spec fn next_check(journal: [Fact], at: Int, phone: PhoneId) -> Check? {
   last = try journal.last()
   if journal.size - 1 <= at { return none }
   if next_check(journal[..journal.size - 1], at, phone) is some(first) { return first }
-  if last is :checked(checked, outcome) and checked == phone { outcome } else { none }
+  if last is :checked(checked, check) and checked == phone { check } else { none }
 }
 
 // Whether a run has failed on the phone since its last known good test.
@@ -233,9 +237,9 @@ fn Casebook.record(edit self, fact: Fact) {
       @runs[job].push(Run { phones, outcome })
     }
     :lost(job, phones) => @losses[job].push(Loss { phones, runs_before: @runs[job].size })
-    :checked(phone, outcome) => {
+    :checked(phone, check) => {
       failure = @awaiting_check.swap_remove(phone) else panic("only a suspect is checked")
-      @runs[failure.job][failure.index].checks[phone] = outcome
+      @runs[failure.job][failure.index].checks[phone] = check
     }
   }
 }
@@ -268,13 +272,13 @@ spec fn is_pass(journal: [Fact], job: JobId, at: Int) -> Bool {
 spec fn is_failure_with_no_bad_phone(journal: [Fact], job: JobId, at: Int) -> Bool {
   journal.get(at) is some(:ran(ran, phones, :failed))
     and ran == job
-    and every phone in phones { next_check(journal, at, phone) != :failed }
+    and every phone in phones { next_check(journal, at, phone)?.outcome != :failed }
 }
 
 spec fn is_failure_on_good_phones(journal: [Fact], job: JobId, at: Int) -> Bool {
   journal.get(at) is some(:ran(ran, phones, :failed))
     and ran == job
-    and every phone in phones { next_check(journal, at, phone) == :passed }
+    and every phone in phones { next_check(journal, at, phone)?.outcome == :passed }
 }
 
 // This and the next two judge a verdict by the journal alone, and not by the casebook's marks.

@@ -8,8 +8,8 @@ fn verdict_after(facts: [Fact]) -> Verdict {
 
 fn passes(phones: [PhoneId]) -> Fact { :ran(job: 0, phones: phones, outcome: :passed) }
 fn fails_on(phones: [PhoneId]) -> Fact { :ran(job: 0, phones: phones, outcome: :failed) }
-fn good(phone: PhoneId) -> Fact { :checked(phone, :passed) }
-fn bad(phone: PhoneId) -> Fact { :checked(phone, :failed) }
+fn good(phone: PhoneId) -> Fact { :checked(phone, Check { outcome: :passed }) }
+fn bad(phone: PhoneId) -> Fact { :checked(phone, Check { outcome: :failed }) }
 
 test "a job that never ran on good phones is untested" {
   expect verdict_after([]) == :untested

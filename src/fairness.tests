@@ -144,14 +144,15 @@ test "a host leaves a job as many empty places as it can use, and fills the othe
   var rng = random.new(each(0..1000))
   lab = any_long_queue(edit rng)
   id = Size(rng.below(2))
-  states = lab.phones.map(_ => if rng.below(2) == 0 { State.ready } else { State.checking })
+  states = lab.phones.map(_ => if rng.below(2) == 0 { State.ready } else { State.checking(none) })
   var earlier = Planner(lab, states, Board.new())
   for job in 1..min(lab.jobs.size, rng.between(1, lab.phones.size)) {
     _ = earlier.book(lab, job, id, lab.jobs[job].needs.map(need => Slot { models: need }))
   }
 
   // Those jobs were booked when other phones were idle, so some can now hurry.
-  now_states = lab.phones.map(_ => if rng.below(2) == 0 { State.ready } else { State.checking })
+  now_states =
+    lab.phones.map(_ => if rng.below(2) == 0 { State.ready } else { State.checking(none) })
   snapshot = Snapshot {
     taken_at: 50,
     live_hosts: [0, 1],

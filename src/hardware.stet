@@ -38,7 +38,7 @@ pub fn Hardware.obey(edit self, order: Order, now: Tick) -> Happening? {
       if circuit.run_ends_at is not none { return :aborted(lease) }
     }
     :reset(phone) => @begin(phone, :reset(now + @lab.timing.reset))
-    :check(phone) => @begin(phone, :check(now + @lab.timing.check))
+    :check(phone, _) => @begin(phone, :check(now + @lab.timing.check))
     :withdraw(_) => {}
   }
 

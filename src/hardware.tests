@@ -60,7 +60,7 @@ test "the known good test fails only on a broken phone, and has no result on one
     unplugged: [(2, Spell { from: 5 })],
   })
 
-  for phone in 0..3 { _ = hardware.obey(:check(phone), 0) }
+  for phone in 0..3 { _ = hardware.obey(:check(phone, none), 0) }
   expect hardware.watch().map(((_, happening)) => happening)
     == [:signal(0, :checked(:passed)), :signal(1, :checked(:failed)), :signal(2, :unplugged)]
 }
@@ -70,7 +70,7 @@ fn outcomes_of(steps: Str, faults: Faults) -> Text {
   var hardware = hardware_with(faults), letters = ""
   for at, step in steps.bytes {
     start = 30 * at
-    _ = hardware.obey(if step == 'r' { :connect(lease) } else { :check(0) }, start)
+    _ = hardware.obey(if step == 'r' { :connect(lease) } else { :check(0, none) }, start)
     if step == 'r' { _ = hardware.start(lease, start) }
     for now in start + 1..=start + 30 {
       for happening in hardware.advance(now) {

@@ -25,6 +25,7 @@ pub data Timing {
 
 pub type Strikes = Int where it >= 1
 pub type Rounds = Int where it >= 2
+pub type Round = Int where it >= 1
 
 // A suspect with at least this many strikes gets this many known good tests in a row.
 pub data Probation { strikes: Strikes, rounds: Rounds }
@@ -49,4 +50,9 @@ pub fn Lab.is_full_set(self, job: JobId, phones: [PhoneId]) -> Bool {
 
 pub fn Lab.models_of(self, phones: [PhoneId]) -> List<Text> {
   phones.map(phone => @phones[phone].model)
+}
+
+// Whether a probation goes on after this round. A single known good test has no round.
+pub fn Lab.has_round_after(self, round: Round?) -> Bool {
+  round is some(number) and @probation is some(probation) and number < probation.rounds
 }

@@ -373,3 +373,82 @@ test "a fault with both a pattern and a chance is refused" with scenarios {
     expect run_command("s.json") == CommandResult { exit_code: 2, stderr }
   })
 }
+
+test "a flaky phone is withdrawn at the first round that it fails" with scenarios {
+  scenario = `
+    {
+      "hosts": ["ada"],
+      "phones": [
+        {"name": "px1", "model": "Pixel"},
+        {"name": "px2", "model": "Pixel"},
+        {"name": "ip", "model": "iPhone"}
+      ],
+      "tests": [{"name": "pay", "needs": [["Pixel"], ["iPhone"]]}],
+      "faults": [{"kind": "broken", "phone": "px1", "pattern": "FPPF"}],
+      "probation": {"strikes": 1, "rounds": 4}
+    }
+    `
+
+  expect_report(scenario, 0, """
+    Passed (1)
+      pay [Pixel + iPhone]:
+        failed on px1 (Pixel) + ip (iPhone); known good test: px1 failed round 3 of 4, ip passed 4 rounds
+        passed on px2 (Pixel) + ip (iPhone)
+
+    Device faults (1)
+      px1 (Pixel): withdrawn, after it failed the known good test
+
+    Finished at tick 72. The network lost 0 of 145 messages.
+    PASSED: 1 of 1 combinations passed.
+
+    """)
+}
+
+test "a probation that's cut short begins again" with scenarios {
+  scenario = `
+    {
+      "hosts": ["ada"],
+      "phones": [{"name": "fold", "model": "Fold"}],
+      "tests": [{"name": "split", "needs": [["Fold"]]}],
+      "faults": [
+        {"kind": "bug", "test": "split"},
+        {"kind": "unplugged", "phone": "fold", "from": 70, "until": 80}
+      ],
+      "probation": {"strikes": 2, "rounds": 4}
+    }
+    `
+
+  expect_report(scenario, 1, """
+    App failures (1)
+      split [Fold]:
+        failed on fold (Fold); known good test: fold passed
+        failed on fold (Fold); known good test: fold passed 4 rounds
+
+    Finished at tick 105. The network lost 0 of 211 messages.
+    FAILED: 0 of 1 combinations passed.
+
+    """)
+}
+
+test "a test that fails elsewhere too is no strike against a phone" with scenarios {
+  scenario = `
+    {
+      "hosts": ["ada"],
+      "phones": [{"name": "px1", "model": "Pixel"}, {"name": "px2", "model": "Pixel"}],
+      "tests": [{"name": "login", "needs": [["Pixel"]]}],
+      "faults": [{"kind": "bug", "test": "login"}],
+      "probation": {"strikes": 1, "rounds": 4}
+    }
+    `
+
+  expect_report(scenario, 1, """
+    App failures (1)
+      login [Pixel]:
+        failed on px1 (Pixel); known good test: px1 passed 4 rounds
+        failed on px2 (Pixel); known good test: px2 passed
+
+    Finished at tick 59. The network lost 0 of 119 messages.
+    FAILED: 0 of 1 combinations passed.
+
+    """)
+}

@@ -1,20 +1,24 @@
 // The life of one phone, as the rack sees it.
-import ./lab { JobId, Outcome }
+import ./lab { JobId, Outcome, Round }
 
-// A phone is a suspect from when a test fails on it until it has had the known good test.
+// A phone is a suspect from when a test fails on it until it has had the known good test. One
+// that's on probation has to pass that several times in a row.
+pub type Standing = trusted | suspect | on_probation
+
 pub type State =
   | ready
   | in_use(JobId)
-  | resetting(is_suspect: Bool)
-  | checking
-  | away(is_suspect: Bool)
+  | resetting(Standing)
+  | checking(round: Round?)  // It has a round only if it's on probation.
+  | away(Standing)
   | withdrawn
 
 pub type Change =
   | leased(JobId)
   | finished(Outcome)
   | interrupted
-  | reset_done
+  | reset_done(has_struck_out: Bool)
+  | passed_round  // Any but the last of a probation, which ends as a single known good test does.
   | checked(Outcome)
   | unplugged
   | plugged_in
@@ -26,15 +30,19 @@ pub fn State.after(self, change: Change) -> State {
     (:in_use(_), :finished(:passed)) => :ready
 
     // The reset comes first, so that what a bad build left behind can't fail the known good test.
-    (:in_use(_), :finished(:failed)) => :resetting(is_suspect: true)
-    (:in_use(_), :interrupted) => :resetting(is_suspect: false)
-    (:resetting(is_suspect), :reset_done) => if is_suspect { :checking } else { :ready }
-    (:checking, :checked(:passed)) => :ready
-    (:checking, :checked(:failed)) => :withdrawn
-    (:ready | :in_use(_), :unplugged) => :away(is_suspect: false)
-    (:resetting(is_suspect), :unplugged) => :away(is_suspect)
-    (:checking, :unplugged) => :away(is_suspect: true)
-    (:away(is_suspect), :plugged_in) => :resetting(is_suspect)
+    (:in_use(_), :finished(:failed)) => :resetting(:suspect)
+    (:in_use(_), :interrupted) => :resetting(:trusted)
+    (:resetting(:trusted), :reset_done(_)) => :ready
+    (:resetting(:suspect), :reset_done(false)) => :checking(round: none)
+    (:resetting(:suspect | :on_probation), :reset_done(_)) => :checking(round: 1)
+    (:checking(some(round)), :passed_round) => :checking(round: round + 1)
+    (:checking(_), :checked(:passed)) => :ready
+    (:checking(_), :checked(:failed)) => :withdrawn
+    (:ready | :in_use(_), :unplugged) => :away(:trusted)
+    (:resetting(standing), :unplugged) => :away(standing)
+    (:checking(none), :unplugged) => :away(:suspect)
+    (:checking(some(_)), :unplugged) => :away(:on_probation)
+    (:away(standing), :plugged_in) => :resetting(standing)
     else => self
   }
 }
@@ -42,7 +50,9 @@ pub fn State.after(self, change: Change) -> State {
 // Whether it's worth waiting for the phone.
 pub fn State.is_in_service(self) -> Bool { self is not :away(_) | :withdrawn }
 
-pub spec fn State.is_suspect(self) -> Bool { self is :resetting(true) | :checking | :away(true) }
+pub spec fn State.is_suspect(self) -> Bool {
+  self is :checking(_) or (self is :resetting(standing) | :away(standing) and standing != :trusted)
+}
 
 spec fn state_after(history: [Change]) -> State {
   last = history.last() else return :ready
@@ -54,7 +64,7 @@ spec fn is_dirty(history: [Change]) -> Bool {
   last = history.last() else return false
   earlier = history[..history.size - 1]
   match last {
-    :reset_done => is_dirty(earlier) and state_after(earlier) is not :resetting(_)
+    :reset_done(_) => is_dirty(earlier) and state_after(earlier) is not :resetting(_)
     :interrupted => is_dirty(earlier) or state_after(earlier) is :in_use(_)
     :unplugged => true
     else => is_dirty(earlier)
@@ -63,12 +73,14 @@ spec fn is_dirty(history: [Change]) -> Bool {
 
 // Whatever has happened to a phone, it's never offered, used or checked while it's dirty.
 pub proof fn interrupted_phones_are_reset(history: [Change]) {
-  claim if is_dirty(history) { state_after(history) is not :ready | :in_use(_) | :checking }
+  claim if is_dirty(history) {
+    state_after(history) is not :ready | :in_use(_) | :checking(_)
+  }
 
   if not history.is_empty() { interrupted_phones_are_reset(history[..history.size - 1]) }
 }
 
 pub proof fn only_the_known_good_test_withdraws(state: State, change: Change) {
   claim (state.after(change) is :withdrawn)
-    == (state is :withdrawn or (state is :checking and change is :checked(:failed)))
+    == (state is :withdrawn or (state is :checking(_) and change is :checked(:failed)))
 }

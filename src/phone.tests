@@ -6,20 +6,21 @@ fn live_through(changes: [Change]) -> State {
 
 test "a phone is reused at once after a pass, and after a reset if it was interrupted" {
   expect live_through([:leased(1), :finished(:passed), :leased(2)]) == :in_use(2)
-  expect live_through([:leased(1), :interrupted, :leased(2)]) == :resetting(is_suspect: false)
-  expect live_through([:leased(1), :interrupted, :reset_done, :leased(2)]) == :in_use(2)
-  expect live_through([:unplugged, :plugged_in]) == :resetting(is_suspect: false)
+  expect live_through([:leased(1), :interrupted, :leased(2)]) == :resetting(:trusted)
+  expect live_through([:leased(1), :interrupted, :reset_done(false), :leased(2)]) == :in_use(2)
+  expect live_through([:unplugged, :plugged_in]) == :resetting(:trusted)
 }
 
 test "a failure leads to a reset and then the known good test, which decides" {
-  suspect = live_through([:leased(1), :finished(:failed), :reset_done])
-  expect suspect == :checking
+  suspect = live_through([:leased(1), :finished(:failed), :reset_done(false)])
+  expect suspect == :checking(none)
   expect suspect.after(:checked(:passed)) == :ready
   expect suspect.after(:checked(:failed)) == :withdrawn
 }
 
 test "unplugging a phone neither clears its name nor brings it back from withdrawal" {
-  state = each(State.checking, State.resetting(is_suspect: true))
-  expect state.after(:unplugged).after(:plugged_in).after(:reset_done) == :checking
-  expect State.withdrawn.after(:unplugged).after(:plugged_in).after(:reset_done) == :withdrawn
+  state = each(State.checking(none), State.resetting(:suspect))
+  expect state.after(:unplugged).after(:plugged_in).after(:reset_done(false)) == :checking(none)
+  expect State.withdrawn.after(:unplugged).after(:plugged_in).after(:reset_done(false))
+    == :withdrawn
 }

@@ -15,7 +15,7 @@ test "a job that could use either leaves the rare model alone, unless only that 
   var idle = idle_planner(lab)
   expect idle.book_job(lab, 0)?.newcomer?.phones == [1]
 
-  var busy = Planner(lab, [:ready, :checking, :checking], Board.new())
+  var busy = Planner(lab, [:ready, :checking(none), :checking(none)], Board.new())
   expect busy.book_job(lab, 0)?.newcomer?.phones == [0]
 }
 
@@ -43,10 +43,10 @@ test "a waiting pair moves only if it can then start" {
   expect planner.book_job(lab, 0)?.newcomer?.phones == [0, 1]
   expect planner.hurry(lab, 0) is none
 
-  var fold_is_busy = Planner(lab, [:checking, :checking, :ready], planner.board)
+  var fold_is_busy = Planner(lab, [:checking(none), :checking(none), :ready], planner.board)
   expect fold_is_busy.hurry(lab, 0) is none
 
-  var pixel_is_busy = Planner(lab, [:ready, :checking, :ready], planner.board)
+  var pixel_is_busy = Planner(lab, [:ready, :checking(none), :ready], planner.board)
   expect pixel_is_busy.hurry(lab, 0)?.shifts == [Shift { job: 0, from: [0, 1], to: [0, 2] }]
 }
 
@@ -62,10 +62,10 @@ test "a place that a pair lacks isn't handed on by a shift" {
 test "a job hurries into a pair's empty place only if it leaves one that's as good" {
   model = each("pixel", "moto")
   lab = lab_of("{model} pixel fold", ["pixel|moto", "fold pixel"])
-  var earlier = Planner(lab, [:ready, :checking, :ready], Board.new())
+  var earlier = Planner(lab, [:ready, :checking(none), :ready], Board.new())
   expect earlier.book_job(lab, 0)?.newcomer?.phones == [0]
 
-  var planner = Planner(lab, [:checking, :ready, :ready], earlier.board)
+  var planner = Planner(lab, [:checking(none), :ready, :ready], earlier.board)
   expect (planner.hurry(lab, 0, ahead: slots_of(lab, 1)) is not none) == (model == "pixel")
 }
 

@@ -1,6 +1,6 @@
 // The rack's record of its phones: who is using each, and what has come of it.
-import ./casebook { Fact, is_orderly, is_owed_a_check }
-import ./lab { HostId, JobId, Lab, Outcome, PhoneId, Tick }
+import ./casebook { Check, Fact, is_orderly, is_owed_a_check, strikes_against }
+import ./lab { HostId, JobId, Lab, Outcome, PhoneId, Round, Tick }
 import ./phone { Change, State }
 import ./wiring { Cable }
 
@@ -18,7 +18,7 @@ pub type Order =
   | connect(Lease)
   | disconnect(Lease, Ending)
   | reset(PhoneId)
-  | check(PhoneId)
+  | check(PhoneId, Round?)
   | withdraw(PhoneId)
 
 pub type Pool {
@@ -82,9 +82,17 @@ pub spec fn Pool.cable(self, phone: PhoneId) -> Cable {
   match state {
     :ready => Cable {}
     :in_use(job) => Cable { lent_under: @leases.get(job) }
-    :resetting(needs_check) => Cable { chore: :reset, needs_reset: true, needs_check }
-    :checking => Cable { chore: :check, needs_check: true }
-    :away(needs_check) => Cable { is_unplugged: true, needs_reset: true, needs_check }
+    :resetting(standing) | :away(standing) => Cable {
+      chore: if state is :resetting(_) { :reset } else { :idle },
+      is_unplugged: state is :away(_),
+      needs_reset: true,
+      needs_check: standing != :trusted,
+      is_on_probation: standing == :on_probation,
+    }
+    :checking(none) => Cable { chore: :check, needs_check: true }
+    :checking(some(round)) => {
+      Cable { chore: :check, needs_check: true, is_on_probation: true, passes_in_a_row: round - 1 }
+    }
     :withdrawn => Cable { has_failed_check: true, is_withdrawn: true }
   }
 }
@@ -113,7 +121,7 @@ pub spec fn Pool.answers(
 ) -> Bool {
   every phone: PhoneId {
     was = earlier.cable(phone)
-    start = if phone == source { was.after_signal(signal) } else { was }
+    start = if phone == source { was.after_signal(@lab, signal) } else { was }
     start.after_orders(@lab, phone, orders) == @cable(phone)
   }
 }
@@ -208,12 +216,14 @@ pub fn Pool.sense(edit self, phone: PhoneId, signal: Signal, edit orders: List<O
   claim every other, was in old @states {
     (@states[other] is :withdrawn)
       == (was is :withdrawn
-        or (other == phone and was is :checking and signal is :checked(:failed)))
+        or (other == phone and was is :checking(_) and signal is :checked(:failed)))
   }
 
   // No signal makes a run count as finished.
-  claim if signal is :checked(outcome) and (old @states)[phone] is :checking {
-    @journal == old @journal + [Fact.checked(phone, outcome)]
+  claim if signal is :checked(outcome)
+      and (old @states)[phone] is :checking(round)
+      and (outcome is :failed or not @lab.has_round_after(round)) {
+    @journal == old @journal + [Fact.checked(phone, Check { outcome, round })]
   } else if signal is :unplugged and (old @states)[phone] is :in_use(job) {
     @journal == old @journal + [Fact.lost(job, (old @leases)[job].phones)]
   } else {
@@ -239,6 +249,17 @@ pub fn Pool.sense(edit self, phone: PhoneId, signal: Signal, edit orders: List<O
     }
   }
 
+  // A suspect goes on probation just when its reset ends with enough strikes against it.
+  claim if signal is :reset_done and (old @states)[phone] is :resetting(:suspect) {
+    @states[phone]
+      == if @lab.probation is some(probation)
+          and strikes_against(old @journal, phone) >= probation.strikes {
+            State.checking(round: 1)
+          } else {
+            State.checking(round: none)
+          }
+  }
+
   claim if (old orders).is_empty() { @answers(orders, old self, phone, signal) }
 
   if signal is :unplugged and @states[phone] is :in_use(job) {
@@ -251,18 +272,24 @@ pub fn Pool.sense(edit self, phone: PhoneId, signal: Signal, edit orders: List<O
     return
   }
 
-  if signal is :checked(outcome) and @states[phone] is :checking {
-    @journal.push(:checked(phone, outcome))
-  }
-
+  state = @states[phone]
   change: Change = match signal {
     :unplugged => :unplugged
     :plugged_in => :plugged_in
-    :reset_done => :reset_done
+    :reset_done => :reset_done(state is :resetting(:suspect) and @has_struck_out(phone))
+    :checked(:passed) if state is :checking(round) and @lab.has_round_after(round) => :passed_round
     :checked(outcome) => :checked(outcome)
   }
 
+  if change is :checked(outcome) and state is :checking(round) {
+    @journal.push(:checked(phone, Check { outcome, round }))
+  }
+
   change_one(edit @states, phone, change, edit orders)
+}
+
+fn Pool.has_struck_out(self, phone: PhoneId) -> Bool {
+  @lab.probation is some(probation) and strikes_against(@journal, phone) >= probation.strikes
 }
 
 fn change_all(edit states: [State], phones: [PhoneId], change: Change, edit orders: List<Order>) {
@@ -300,7 +327,7 @@ fn change_one(edit states: [State], phone: PhoneId, change: Change, edit orders:
 fn work_for(phone: PhoneId, state: State) -> Order? {
   match state {
     :resetting(_) => :reset(phone)
-    :checking => :check(phone)
+    :checking(round) => :check(phone, round)
     :withdrawn => :withdraw(phone)
     :ready | :in_use(_) | :away(_) => none
   }

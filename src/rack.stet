@@ -1,7 +1,7 @@
 // The rules that the rack's node follows. It makes no plans of its own. It settles races between
 // the hosts' plans, starts each job whose phones are ready, and clears up after lost hosts.
 import ./board { Board, Booking, Plan, Shift }
-import ./casebook { Fact }
+import ./casebook { Check, Fact }
 import ./lab { HostId, JobId, Lab, PhoneId, Tick }
 import ./messages { Request, RunResult, Snapshot, Update }
 import ./pool { Lease, Order, Pool, Signal }
@@ -166,8 +166,11 @@ pub fn Rack.sense(edit self, phone: PhoneId, signal: Signal, edit output: Output
   claim if (old output.orders).is_empty() { @pool.answers(output.orders, old @pool, phone, signal) }
 
   // A known good test is recorded as it came out, a vanished phone's run as lost, and nothing else.
-  claim if signal is :checked(outcome) and (old @pool.states).get(phone) == :checking {
-    @pool.journal == old @pool.journal + [Fact.checked(phone, outcome)]
+  // A probation is recorded once, at the round that ends it.
+  claim if signal is :checked(outcome)
+      and (old @pool.states).get(phone) is some(:checking(round))
+      and (outcome is :failed or not @pool.lab.has_round_after(round)) {
+    @pool.journal == old @pool.journal + [Fact.checked(phone, Check { outcome, round })]
   } else if signal is :unplugged and (old @pool.states).get(phone) is some(:in_use(job)) {
     @pool.journal == old @pool.journal + [Fact.lost(job, (old @pool.leases)[job].phones)]
   } else {

@@ -1,6 +1,6 @@
 // Words the end of a simulation. It goes by the rack's evidence, and never sees the hidden faults.
 import ./board { Board, Slot }
-import ./casebook { Run, Verdict, verdict_on }
+import ./casebook { Check, Run, Verdict, verdict_on }
 import ./lab { JobId, Lab, Phone, PhoneId }
 import ./phone { State }
 import ./planner { Planner }
@@ -97,10 +97,20 @@ fn describe_run(lab: Lab, run: Run) -> Text {
   what = "{run.outcome.name} on {run.phones.map(phone => describe_phone(lab, phone)).join(" + ")}"
   if run.outcome is :passed { return what }
   checks = run.phones.map(phone => {
-    "{lab.phones[phone].name} {run.checks.get(phone)?.name else "not run"}"
+    "{lab.phones[phone].name} {describe_check(lab, run.checks.get(phone))}"
   })
 
   "{what}; known good test: {checks.join(", ")}"
+}
+
+fn describe_check(lab: Lab, check: Check?) -> Text {
+  Check { outcome, round } = check else return "not run"
+  last = round else return outcome.name
+  probation = lab.probation else panic("only a probation has rounds")
+  match outcome {
+    :passed => "passed {last} rounds"
+    :failed => "failed round {last} of {probation.rounds}"
+  }
 }
 
 fn why_untested(lab: Lab, history: History, job: JobId) -> Text {
@@ -132,9 +142,9 @@ fn device_faults_in(lab: Lab, history: History) -> List<Text> {
   for phone, state in history.states {
     fault = match state {
       :withdrawn => "withdrawn, after it failed the known good test"
-      :away(true) => "unplugged, with its known good test still to run"
-      :away(false) => "unplugged"
-      :ready | :in_use(_) | :resetting(_) | :checking => continue
+      :away(:suspect | :on_probation) => "unplugged, with its known good test still to run"
+      :away(:trusted) => "unplugged"
+      :ready | :in_use(_) | :resetting(_) | :checking(_) => continue
     }
 
     entries.push(entry(describe_phone(lab, phone), [fault]))

@@ -1,5 +1,6 @@
 import random
 import ./faults { Broken, Bug, Faults, Spell }
+import ./lab { Probation }
 import ./network { Weather }
 import ./samples { lab_of }
 import ./simulation { Scenario, play }
@@ -115,4 +116,13 @@ test "an untested job blames the hosts just when none has been heard for too lon
   printed = write(lab, play(Scenario { lab, faults, weather, deadline }, 1))
   expect printed.lines()[1]
     == "  t0 [pixel]: " + (if is_silent { "no host is answering" } else { "time ran out" })
+}
+
+test "a probation that's unfinished counts as not run" {
+  lab = Lab { ..lab_of("pixel", ["pixel"]), probation: Probation { strikes: 1, rounds: 8 } }
+  faults = Faults { bugs: [Bug { name: "t0" }], unplugged: [(0, Spell { from: 60 })] }
+  unfinished = "Inconclusive (1)\n  t0 [pixel]: failed on p0 (pixel); known good test: p0 not run\n"
+  expect report_on(lab, faults, deadline: 59).starts_with(unfinished)
+  expect report_on(lab, faults)
+    .contains("unplugged, with its known good test still to run\n\n{unfinished}")
 }

@@ -1,5 +1,6 @@
 import random
 import ./board { Board }
+import ./casebook { Check }
 import ./lab { Outcome, PhoneId }
 import ./samples { lab_of }
 
@@ -13,7 +14,7 @@ fn next_phones(
 ) -> List<List<PhoneId>>? {
   lab = lab_of(models, [needs])
   ids = List<PhoneId>.filled_by(lab.phones.size, id => id)
-  states = ids.map(id => if away.has(id) { State.away(is_suspect: true) } else { State.ready })
+  states = ids.map(id => if away.has(id) { State.away(:suspect) } else { State.ready })
   slots = try next_slots(lab, Planner(lab, states, Board.new()), 0, runs, losses)
   slots.map(slot => ids.filter(id => slot.accepts(lab, states, id)))
 }
@@ -22,7 +23,7 @@ fn pass(phones: [PhoneId]) -> Run { Run { phones, outcome: :passed } }
 
 fn failure(phones: [PhoneId], check: Outcome? = none) -> Run {
   var run = Run { phones, outcome: :failed }
-  for phone in phones { run.checks[phone] = check else break }
+  for phone in phones { run.checks[phone] = Check { outcome: check else break } }
   run
 }
 

@@ -58,7 +58,7 @@ spec fn cable_after(lab: Lab, timeline: [(Tick, Event)], phone: PhoneId) -> Cabl
   before = cable_after(lab, timeline[..timeline.size - 1], phone)
   match event {
     :order(order) if concerns(order, phone) => before.after_order(lab, order)
-    :happening(:signal(source, signal)) if source == phone => before.after_signal(signal)
+    :happening(:signal(source, signal)) if source == phone => before.after_signal(lab, signal)
     else => before
   }
 }
@@ -224,7 +224,7 @@ fn World.record(edit self, take event: Event) { @timeline.push((@now, event)) }
 fn World.is_settled(self, lab: Lab, faults: Faults) -> Bool {
   states = @rack.pool.states
   if not @rack.board.bookings.is_empty() { return false }
-  if states.any(state => state is :in_use(_) | :resetting(_) | :checking) { return false }
+  if states.any(state => state is :in_use(_) | :resetting(_) | :checking(_)) { return false }
 
   is_worth_waiting = any phone in 0..states.size {
     states[phone] is :away(_) and faults.is_due_back(phone, @now)

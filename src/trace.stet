@@ -48,7 +48,7 @@ fn describe_order(lab: Lab, order: Order) -> Text {
     :disconnect(lease, :interrupted) =>
       "takes {names(lab, lease.phones)} back from {lab.hosts[lease.host]}"
     :reset(phone) => "resets {lab.phones[phone].name}"
-    :check(phone) => "gives {lab.phones[phone].name} the known good test"
+    :check(phone, _) => "gives {lab.phones[phone].name} the known good test"
     :withdraw(phone) => "withdraws {lab.phones[phone].name}"
   }
 }

@@ -1,6 +1,6 @@
 // The rules for the rack's orders, as someone would apply them who watched one phone's cable and
 // never saw the pool's records. Only claims use this module.
-import ./lab { Lab, PhoneId }
+import ./lab { Lab, Outcome, PhoneId }
 import ./pool { Lease, Order, Signal }
 
 pub type Chore = idle | reset | check
@@ -12,6 +12,8 @@ pub spec data Cable {
   is_unplugged: Bool = false,
   needs_reset: Bool = false,
   needs_check: Bool = false,
+  is_on_probation: Bool = false,  // From when a round is ordered, until it fails one or passes all.
+  passes_in_a_row: Int = 0,
   has_failed_check: Bool = false,
   is_withdrawn: Bool = false,
   was_misused: Bool = false,  // Some order broke a rule. Nothing clears this.
@@ -20,7 +22,7 @@ pub spec data Cable {
 pub spec fn concerns(order: Order, phone: PhoneId) -> Bool {
   match order {
     :connect(lease) | :disconnect(lease, _) => lease.phones.has(phone)
-    :reset(named) | :check(named) | :withdraw(named) => named == phone
+    :reset(named) | :check(named, _) | :withdraw(named) => named == phone
   }
 }
 
@@ -36,7 +38,10 @@ spec fn Cable.allows(self, lab: Lab, order: Order) -> Bool {
       lab.is_full_set(lease.job, lease.phones) and @is_free_and_clean() and not @needs_check
     :disconnect(lease, _) => @lent_under == lease
     :reset(_) => @lent_under is none and @needs_reset and not @is_unplugged
-    :check(_) => @is_free_and_clean() and @needs_check
+    :check(_, round) => @is_free_and_clean() and @needs_check and match round {
+      some(number) => number == @passes_in_a_row + 1
+      none => not @is_on_probation
+    }
     :withdraw(_) => @has_failed_check
   }
 }
@@ -52,22 +57,45 @@ pub spec fn Cable.after_order(self, lab: Lab, order: Order) -> Cable {
       needs_check: ending is :finished(:failed),
     }
     :reset(_) => Cable { ..judged, chore: :reset }
-    :check(_) => Cable { ..judged, chore: :check }
+    :check(_, round) => Cable { ..judged, chore: :check, is_on_probation: round is not none }
     :withdraw(_) => Cable { ..judged, is_withdrawn: true }
   }
 }
 
 // The end of a reset or a check counts only if one was ordered.
-pub spec fn Cable.after_signal(self, signal: Signal) -> Cable {
+pub spec fn Cable.after_signal(self, lab: Lab, signal: Signal) -> Cable {
   if @is_withdrawn { return self }
   match signal {
-    :unplugged => Cable { ..self, is_unplugged: true, needs_reset: true, chore: :idle }
+    :unplugged => Cable {
+      ..self,
+      is_unplugged: true,
+      needs_reset: true,
+      passes_in_a_row: 0,
+      chore: :idle,
+    }
     :plugged_in => Cable { ..self, is_unplugged: false }
     :reset_done if @chore is :reset => Cable { ..self, needs_reset: false, chore: :idle }
-    :checked(outcome) if @chore is :check => {
-      Cable { ..self, needs_check: false, has_failed_check: outcome is :failed, chore: :idle }
-    }
+    :checked(outcome) if @chore is :check => Cable { ..@after_check(lab, outcome), chore: :idle }
     :reset_done | :checked(_) => self
+  }
+}
+
+// A phone on probation is owed the known good test until it fails, or has passed all of its rounds.
+spec fn Cable.after_check(self, lab: Lab, outcome: Outcome) -> Cable {
+  passes_in_a_row = @passes_in_a_row + 1
+  if outcome is :passed
+      and @is_on_probation
+      and lab.probation is some(probation)
+      and passes_in_a_row < probation.rounds {
+    return Cable { ..self, passes_in_a_row }
+  }
+
+  Cable {
+    ..self,
+    needs_check: false,
+    is_on_probation: false,
+    passes_in_a_row: 0,
+    has_failed_check: outcome is :failed,
   }
 }
 
