@@ -174,7 +174,7 @@ fn audit_history(scenario: Scenario, history: History) {
   audit_places(history)
   audit_reruns(scenario.lab, history)
   printed = report.write(scenario.lab, history)
-  exit_code = report.conclusion_on(history.casebook.runs).exit_code
+  exit_code = report.conclusion_on(scenario.lab, history.casebook).exit_code
   findings = audit_report(scenario.lab, history, printed, exit_code)
   for job, finding in findings { audit_verdict(scenario, history, job, finding) }
   for (_, event) in history.timeline {

@@ -57,34 +57,64 @@ pub fn Run.is_excused(self) -> Bool {
   @outcome is :failed and @phones.any(phone => @checks.get(phone)?.outcome == :failed)
 }
 
-// A failure on phones that all turned out to be good.
-pub fn Run.is_confirmed(self) -> Bool {
-  @outcome is :failed and @phones.all(phone => @checks.get(phone)?.outcome == :passed)
+// With probation, a failure that no bad phone accounts for, though one of its phones is withdrawn.
+pub fn Run.is_in_doubt(self, lab: Lab, withdrawn: Set<PhoneId>) -> Bool {
+  lab.probation is not none
+    and @outcome is :failed
+    and not @is_excused()
+    and @phones.any(phone => withdrawn.has(phone))
 }
 
-// A failure that is confirmed, or may yet be.
-pub fn Run.is_unexplained(self) -> Bool { @outcome is :failed and not @is_excused() }
+// A failure in doubt, on models that one of the job's runs has passed on.
+fn Run.is_cleared(self, lab: Lab, runs: [Run], withdrawn: Set<PhoneId>) -> Bool {
+  @is_in_doubt(lab, withdrawn) and models_passed_on(lab, runs).has(lab.models_of(@phones))
+}
+
+// A failure on phones that all turned out to be good.
+fn Run.is_confirmed(self, lab: Lab, withdrawn: Set<PhoneId>) -> Bool {
+  @outcome is :failed
+    and @phones.all(phone => @checks.get(phone)?.outcome == :passed)
+    and not @is_in_doubt(lab, withdrawn)
+}
+
+// A failure that keeps the job with these runs from being a pass.
+pub fn Run.is_unexplained(self, lab: Lab, runs: [Run], withdrawn: Set<PhoneId>) -> Bool {
+  @outcome is :failed and not @is_excused() and not @is_cleared(lab, runs, withdrawn)
+}
 
 pub fn models_passed_on(lab: Lab, runs: [Run]) -> List<List<Text>> {
   runs.filter(run => run.outcome is :passed).map(run => lab.models_of(run.phones))
 }
 
-pub fn verdict_on(runs: [Run]) -> Verdict {
-  // A pass takes a run that passed, and a bad phone behind each one that didn't.
+pub fn Casebook.verdict_on(self, lab: Lab, job: JobId) -> Verdict {
+  require job < @runs.size
+
+  // A pass takes a run that passed, and a bad phone behind each one that didn't. With probation, a
+  // phone that was withdrawn later will do, if the job has passed on the same models.
   claim (result is :passed)
-    == (runs.any(run => run.outcome is :passed) and every run in runs {
+    == (@runs[job].any(run => run.outcome is :passed) and every run in @runs[job] {
       run.outcome is :passed
-        or any phone in run.phones { run.checks.get(phone)?.outcome == :failed }
+        or (any phone in run.phones { run.checks.get(phone)?.outcome == :failed })
+        or (lab.probation is not none
+          and (any phone in run.phones { @withdrawn.has(phone) })
+          and any pass in @runs[job] {
+            pass.outcome is :passed and lab.models_of(pass.phones) == lab.models_of(run.phones)
+          })
     })
 
-  // The app is blamed for two failures on phones that passed the known good test, and no less.
+  // The app is blamed for two failures on phones that passed the known good test, and no less. With
+  // probation, none of those phones may have been withdrawn.
   claim (result is :app_failure)
-    == (runs.count(run => {
-      run.outcome is :failed and run.phones.all(phone => run.checks.get(phone)?.outcome == :passed)
+    == (@runs[job].count(run => {
+      run.outcome is :failed and run.phones.all(phone => {
+        run.checks.get(phone)?.outcome == :passed
+          and (lab.probation is none or not @withdrawn.has(phone))
+      })
     }) >= 2)
 
-  if runs.count(run => run.is_confirmed()) >= 2 { return :app_failure }
-  if runs.any(run => run.is_unexplained()) { return :inconclusive }
+  runs = @runs[job]
+  if runs.count(run => run.is_confirmed(lab, @withdrawn)) >= 2 { return :app_failure }
+  if runs.any(run => run.is_unexplained(lab, runs, @withdrawn)) { return :inconclusive }
   if runs.any(run => run.outcome is :passed) { :passed } else { :untested }
 }
 
@@ -103,6 +133,12 @@ pub spec fn next_check(journal: [Fact], at: Int, phone: PhoneId) -> Check? {
   if journal.size - 1 <= at { return none }
   if next_check(journal[..journal.size - 1], at, phone) is some(first) { return first }
   if last is :checked(checked, check) and checked == phone { check } else { none }
+}
+
+pub spec fn has_failed_a_check(journal: [Fact], phone: PhoneId) -> Bool {
+  any fact in journal {
+    fact is :checked(checked, check) and checked == phone and check.outcome is :failed
+  }
 }
 
 // Whether a run has failed on the phone since its last known good test.
@@ -149,6 +185,7 @@ data RunId { job: JobId, index: Size }
 pub type Casebook {
   pub readonly runs: List<List<Run>>,
   pub readonly losses: List<List<Loss>>,
+  pub readonly withdrawn: Set<PhoneId> = Set(),
   pub readonly fact_count: Size = 0,
   pub readonly facts: ProofOnly<List<Fact>> = proof_only([]),
   awaiting_check: Map<PhoneId, RunId> = Map(),  // A suspect isn't reused, so it has one failure.
@@ -172,6 +209,8 @@ pub type Casebook {
       job < @losses.size and any loss in @losses[job] { loss.phones == phones }
     }
   }
+
+  claim every phone: PhoneId { @withdrawn.has(phone) == has_failed_a_check(@facts, phone) }
 
   // `awaiting_check` lists the marks that are still missing.
   claim every phone: PhoneId { @awaiting_check.has(phone) == is_owed_a_check(@facts, phone) }
@@ -240,6 +279,7 @@ fn Casebook.record(edit self, fact: Fact) {
     :checked(phone, check) => {
       failure = @awaiting_check.swap_remove(phone) else panic("only a suspect is checked")
       @runs[failure.job][failure.index].checks[phone] = check
+      if check.outcome is :failed { @withdrawn.add(phone) }
     }
   }
 }
@@ -269,60 +309,79 @@ spec fn is_pass(journal: [Fact], job: JobId, at: Int) -> Bool {
   journal.get(at) is some(:ran(ran, _, :passed)) and ran == job
 }
 
-spec fn is_failure_with_no_bad_phone(journal: [Fact], job: JobId, at: Int) -> Bool {
-  journal.get(at) is some(:ran(ran, phones, :failed))
-    and ran == job
-    and every phone in phones { next_check(journal, at, phone)?.outcome != :failed }
+// Whether probation is on, and one of these phones has failed a known good test at any time.
+spec fn has_doubted_phone(lab: Lab, journal: [Fact], phones: [PhoneId]) -> Bool {
+  lab.probation is not none and any phone in phones { has_failed_a_check(journal, phone) }
 }
 
-spec fn is_failure_on_good_phones(journal: [Fact], job: JobId, at: Int) -> Bool {
+spec fn has_pass_on_models_of(lab: Lab, journal: [Fact], job: JobId, phones: [PhoneId]) -> Bool {
+  any fact in journal {
+    fact is :ran(ran, others, :passed)
+      and ran == job
+      and lab.models_of(others) == lab.models_of(phones)
+  }
+}
+
+spec fn is_failure_with_no_bad_phone(lab: Lab, journal: [Fact], job: JobId, at: Int) -> Bool {
   journal.get(at) is some(:ran(ran, phones, :failed))
     and ran == job
-    and every phone in phones { next_check(journal, at, phone)?.outcome == :passed }
+    and (every phone in phones { next_check(journal, at, phone)?.outcome != :failed })
+    and not (has_doubted_phone(lab, journal, phones)
+      and has_pass_on_models_of(lab, journal, job, phones))
+}
+
+spec fn is_failure_on_good_phones(lab: Lab, journal: [Fact], job: JobId, at: Int) -> Bool {
+  journal.get(at) is some(:ran(ran, phones, :failed))
+    and ran == job
+    and (every phone in phones { next_check(journal, at, phone)?.outcome == :passed })
+    and not has_doubted_phone(lab, journal, phones)
 }
 
 // This and the next two judge a verdict by the journal alone, and not by the casebook's marks.
-pub proof fn a_pass_hides_no_failure(book: Casebook, job: JobId) {
+pub proof fn a_pass_hides_no_failure(lab: Lab, book: Casebook, job: JobId) {
   require is_orderly(book.facts), job < book.runs.size
-  claim (verdict_on(book.runs[job]) is :passed)
+  claim (book.verdict_on(lab, job) is :passed)
     == ((any at in 0..book.facts.size { is_pass(book.facts, job, at) })
-      and every at in 0..book.facts.size { not is_failure_with_no_bad_phone(book.facts, job, at) })
+      and every at in 0..book.facts.size {
+        not is_failure_with_no_bad_phone(lab, book.facts, job, at)
+      })
 
   each_run_has_one_position(book.facts, job)
 }
 
-pub proof fn blame_takes_two_failures_on_good_phones(book: Casebook, job: JobId) {
+pub proof fn blame_takes_two_failures_on_good_phones(lab: Lab, book: Casebook, job: JobId) {
   require is_orderly(book.facts), job < book.runs.size
-  claim if verdict_on(book.runs[job]) is :app_failure {
+  claim if book.verdict_on(lab, job) is :app_failure {
     any second in 0..book.facts.size {
-      is_failure_on_good_phones(book.facts, job, second)
-        and any first in 0..second { is_failure_on_good_phones(book.facts, job, first) }
+      is_failure_on_good_phones(lab, book.facts, job, second)
+        and any first in 0..second { is_failure_on_good_phones(lab, book.facts, job, first) }
     }
   }
 
   each_run_has_one_position(book.facts, job)
   prove every index, run in book.runs[job] {
-    if run.is_confirmed() {
-      is_failure_on_good_phones(book.facts, job, positions_of(book.facts, job)[index])
+    if run.is_confirmed(lab, book.withdrawn) {
+      is_failure_on_good_phones(lab, book.facts, job, positions_of(book.facts, job)[index])
     }
   }
 }
 
 pub proof fn two_failures_on_good_phones_are_blamed(
+  lab: Lab,
   book: Casebook,
   job: JobId,
   first: Size,
   second: Size,
 ) {
   require is_orderly(book.facts), job < book.runs.size, first < second
-  require is_failure_on_good_phones(book.facts, job, first)
-  require is_failure_on_good_phones(book.facts, job, second)
-  claim verdict_on(book.runs[job]) is :app_failure
+  require is_failure_on_good_phones(lab, book.facts, job, first)
+  require is_failure_on_good_phones(lab, book.facts, job, second)
+  claim book.verdict_on(lab, job) is :app_failure
 
   each_run_has_one_position(book.facts, job)
   prove every index, run in book.runs[job] {
-    if is_failure_on_good_phones(book.facts, job, positions_of(book.facts, job)[index]) {
-      run.is_confirmed()
+    if is_failure_on_good_phones(lab, book.facts, job, positions_of(book.facts, job)[index]) {
+      run.is_confirmed(lab, book.withdrawn)
     }
   }
 }

@@ -1,9 +1,13 @@
+import ./lab { Probation }
 import ./samples { lab_of }
 
-fn verdict_after(facts: [Fact]) -> Verdict {
-  var book = Casebook(lab_of("a a a a", ["a"]))
+const plain_lab = lab_of("a a a a b b", ["a"])
+const strict_lab = Lab { ..plain_lab, probation: Probation { strikes: 9, rounds: 2 } }
+
+fn verdict_after(facts: [Fact], lab: Lab = plain_lab) -> Verdict {
+  var book = Casebook(lab)
   book.catch_up(0, facts)
-  verdict_on(book.runs[0])
+  book.verdict_on(lab, 0)
 }
 
 fn passes(phones: [PhoneId]) -> Fact { :ran(job: 0, phones: phones, outcome: :passed) }
@@ -48,11 +52,11 @@ test "facts that arrive twice count once" {
 }
 
 test "a lost run is kept apart from the results, and changes no verdict" {
-  var book = Casebook(lab_of("a a", ["a"]))
+  var book = Casebook(plain_lab)
   book.catch_up(0, [:lost(0, [0]), passes([1]), :lost(0, [1])])
   expect book.losses[0]
     == [Loss { phones: [0], runs_before: 0 }, Loss { phones: [1], runs_before: 1 }]
-  expect book.runs[0].size == 1 and verdict_on(book.runs[0]) == :passed
+  expect book.runs[0].size == 1 and book.verdict_on(plain_lab, 0) == :passed
   expect verdict_after([:lost(0, [0]), :lost(0, [1])]) == :untested
 }
 
@@ -83,4 +87,28 @@ test "a phone's strikes leave out the jobs that have also failed without it" {
   expect strikes_against(struck, 0) == 3 and strikes_against(struck, 2) == 0
   expect strikes_against(struck + [passes([3, 4]), :lost(1, [3]), :ran(2, [3], :failed)], 0) == 3
   expect strikes_against(struck + [fails_on([3, 4])], 0) == 1
+}
+
+// Phone 0 passes the known good test after a failure on these phones, and fails it after the next.
+fn doubted(phones: [PhoneId]) -> List<Fact> {
+  [fails_on(phones)] + phones.map(phone => good(phone)) + [fails_on([0]), bad(0)]
+}
+
+test "a failure in doubt doesn't blame the app" {
+  facts = [fails_on([1]), good(1)] + doubted([0])
+  expect verdict_after(facts) == :app_failure
+  expect verdict_after(facts, strict_lab) == :inconclusive
+  expect verdict_after(facts + [passes([2])], strict_lab) == :inconclusive
+  expect verdict_after(facts + [fails_on([2]), good(2)], strict_lab) == :app_failure
+}
+
+test "a failure in doubt is cleared only by a pass on the same model for each need" {
+  expect verdict_after(doubted([0]), strict_lab) == :inconclusive
+  expect verdict_after(doubted([0]) + [passes([1])], strict_lab) == :passed
+  expect verdict_after([passes([1])] + doubted([0]), strict_lab) == :passed
+  expect verdict_after(doubted([0]) + [passes([4])], strict_lab) == :inconclusive
+  expect verdict_after(doubted([0, 4]) + [passes([1, 5])], strict_lab) == :passed
+  expect verdict_after(doubted([0, 4]) + [passes([5, 1])], strict_lab) == :inconclusive
+  expect verdict_after(doubted([0, 4]) + [passes([1, 2]), passes([5, 4])], strict_lab)
+    == :inconclusive
 }

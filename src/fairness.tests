@@ -1,7 +1,6 @@
 // A job that needs several phones gets them in good time, however long the queue behind it is.
 import random
 import ./board { Board, Slot }
-import ./casebook { verdict_on }
 import ./faults { Bug, Faults }
 import ./host { Host }
 import ./lab { Job, Lab, Phone }
@@ -100,7 +99,7 @@ fn expect_a_verdict_in_time(lab: Lab, edit rng: random.Rng) {
 
   deadline = lab.jobs[0].submitted_at + patience * (if has_bug { 2 } else { 1 })
   history = play(Scenario { lab, faults, weather, deadline }, 1)
-  expect verdict_on(history.casebook.runs[0]) == if has_bug { :app_failure } else { :passed }
+  expect history.casebook.verdict_on(lab, 0) == if has_bug { :app_failure } else { :passed }
 }
 
 test "a job that needs several phones isn't put off by a long queue of later jobs" {

@@ -176,5 +176,12 @@ fn Host.slots_due(
 ) -> List<Slot>? {
   if now < lab.jobs[job].submitted_at { return none }
   if snapshot.board.bookings.has(job) or snapshot.leases.has(job) { return none }
-  retry.next_slots(lab, planner, job, @casebook.runs[job], @casebook.losses[job])
+  retry.next_slots(
+    lab,
+    planner,
+    job,
+    @casebook.runs[job],
+    @casebook.losses[job],
+    @casebook.withdrawn,
+  )
 }

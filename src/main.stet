@@ -20,8 +20,8 @@ fn complain(message: Str) -> u8 { io.report(2, "phone-rack: {system.unquoted_lin
 
 fn main() -> u8 {
   // The verdicts decide the exit code, unless the report couldn't be printed.
-  claim after simulation.play(_, _) returned history {
-    report.is_exit_code_for(history.casebook.runs, result)
+  claim after simulation.play(played, _) returned history {
+    report.is_exit_code_for(played.lab, history.casebook, result)
       or (result == 2 and io.with_stdout failed _)
   }
 
@@ -40,5 +40,5 @@ fn main() -> u8 {
     return complain("the report is incomplete: {e}")
   }
 
-  report.conclusion_on(history.casebook.runs).exit_code
+  report.conclusion_on(scenario.lab, history.casebook).exit_code
 }

@@ -1,6 +1,6 @@
 // Words the end of a simulation. It goes by the rack's evidence, and never sees the hidden faults.
 import ./board { Board, Slot }
-import ./casebook { Check, Run, Verdict, verdict_on }
+import ./casebook { Casebook, Check, Run, Verdict }
 import ./lab { JobId, Lab, Phone, PhoneId }
 import ./phone { State }
 import ./planner { Planner }
@@ -13,28 +13,29 @@ pub table Conclusion | exit_code: u8 | words: Str {
 }
 
 // The exit codes that README.md promises.
-pub spec fn is_exit_code_for(runs: [List<Run>], code: u8) -> Bool {
-  if any own in runs { verdict_on(own) is :app_failure } { return code == 1 }
-  if any own in runs { verdict_on(own) is :untested | :inconclusive } {
+pub spec fn is_exit_code_for(lab: Lab, book: Casebook, code: u8) -> Bool {
+  if any job in 0..book.runs.size { book.verdict_on(lab, job) is :app_failure } { return code == 1 }
+  if any job in 0..book.runs.size { book.verdict_on(lab, job) is :untested | :inconclusive } {
     code == 3
   } else {
     code == 0
   }
 }
 
-// `runs` has a list for each job.
-pub fn conclusion_on(runs: [List<Run>]) -> Conclusion {
-  claim (result is :passed) == every own in runs { verdict_on(own) is :passed }
+pub fn conclusion_on(lab: Lab, book: Casebook) -> Conclusion {
+  claim (result is :passed)
+    == every job in 0..book.runs.size { book.verdict_on(lab, job) is :passed }
 
   // The build passes only if every combination ran and passed.
   claim if result.exit_code == 0 {
-    every own in runs { own.any(run => run.outcome is :passed) }
+    every own in book.runs { own.any(run => run.outcome is :passed) }
   }
 
-  claim is_exit_code_for(runs, result.exit_code)
+  claim is_exit_code_for(lab, book, result.exit_code)
 
-  if runs.all(own => verdict_on(own) is :passed) { return :passed }
-  if runs.any(own => verdict_on(own) is :app_failure) { :failed } else { :incomplete }
+  verdicts = List<Verdict>.filled_by(book.runs.size, job => book.verdict_on(lab, job))
+  if verdicts.all(verdict => verdict is :passed) { return :passed }
+  if verdicts.has(:app_failure) { :failed } else { :incomplete }
 }
 
 pub fn write(lab: Lab, history: History) -> Text {
@@ -51,7 +52,7 @@ pub fn write(lab: Lab, history: History) -> Text {
     section("Inconclusive", inconclusive),
     section("Untested", untested),
     "{ending} at tick {history.ended_at}. The network lost {history.messages_lost} of {history.messages_sent} messages.\n",
-    "{conclusion_on(history.casebook.runs).words}: {passed.size} of {lab.jobs.size} combinations passed.\n",
+    "{conclusion_on(lab, history.casebook).words}: {passed.size} of {lab.jobs.size} combinations passed.\n",
   ].join("")
 }
 
@@ -63,8 +64,8 @@ fn section(title: Str, entries: [Text]) -> Text {
 fn entries_for(lab: Lab, history: History, verdict: Verdict) -> List<Text> {
   var entries = List<Text>()
   for job, runs in history.casebook.runs {
-    if verdict_on(runs) != verdict { continue }
-    var lines = runs.map(run => describe_run(lab, run))
+    if history.casebook.verdict_on(lab, job) != verdict { continue }
+    var lines = runs.map(run => describe_run(lab, run, history.casebook.withdrawn))
     if verdict is :untested { lines.push(why_untested(lab, history, job)) }
     if verdict is :passed {
       for models in history.casebook.models_without_result(lab, job) {
@@ -93,14 +94,17 @@ fn describe_phone(lab: Lab, phone: PhoneId) -> Text {
   "{lab.phones[phone].name} ({lab.phones[phone].model})"
 }
 
-fn describe_run(lab: Lab, run: Run) -> Text {
+fn describe_run(lab: Lab, run: Run, withdrawn: Set<PhoneId>) -> Text {
   what = "{run.outcome.name} on {run.phones.map(phone => describe_phone(lab, phone)).join(" + ")}"
   if run.outcome is :passed { return what }
   checks = run.phones.map(phone => {
     "{lab.phones[phone].name} {describe_check(lab, run.checks.get(phone))}"
   })
 
-  "{what}; known good test: {checks.join(", ")}"
+  line = "{what}; known good test: {checks.join(", ")}"
+  if not run.is_in_doubt(lab, withdrawn) { return line }
+  later = run.phones.filter(phone => withdrawn.has(phone)).map(phone => lab.phones[phone].name)
+  "{line}; withdrawn later: {later.join(", ")}"
 }
 
 fn describe_check(lab: Lab, check: Check?) -> Text {

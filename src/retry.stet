@@ -12,16 +12,21 @@ pub fn next_slots(
   job: JobId,
   runs: [Run],
   losses: [Loss],
+  withdrawn: Set<PhoneId>,
 ) -> List<Slot>? {
   usual = lab.jobs[job].needs.map(models => Slot { models })
-  failures = runs.filter(run => run.is_unexplained())
+  failures = runs.filter(run => run.is_unexplained(lab, runs, withdrawn))
   if failures.is_empty() {
     if runs.any(run => run.outcome is :passed) { return none }
     return back_on_lost_models(lab, planner, runs, losses) else usual
   }
 
-  // Two failures are enough, unless a known good test excuses one, or can't be given.
-  if failures.count(run => can_be_confirmed(run, planner.states)) >= 2 { return none }
+  // Two failures are enough, unless one is in doubt, or a known good test excuses it or can't be
+  // given.
+  confirmable = failures.count(
+    run => not run.is_in_doubt(lab, withdrawn) and can_be_checked(run, planner.states)
+  )
+  if confirmable >= 2 { return none }
 
   suspects = failures.flat_map(run => run.phones)
   passes = models_passed_on(lab, runs)
@@ -107,6 +112,6 @@ fn try_narrowing(
   false
 }
 
-fn can_be_confirmed(failure: Run, states: [State]) -> Bool {
+fn can_be_checked(failure: Run, states: [State]) -> Bool {
   failure.phones.all(phone => failure.checks.has(phone) or states[phone].is_in_service())
 }

@@ -1,7 +1,7 @@
 import random
 import ./board { Board }
 import ./casebook { Check }
-import ./lab { Outcome, PhoneId }
+import ./lab { Outcome, PhoneId, Probation }
 import ./samples { lab_of }
 
 // The phones that each slot of the next run accepts, or none if there's to be no next run.
@@ -11,11 +11,14 @@ fn next_phones(
   runs: [Run],
   away: [PhoneId] = [],
   losses: [Loss] = [],
+  withdrawn: [PhoneId] = [],
+  probation: Probation? = none,
 ) -> List<List<PhoneId>>? {
-  lab = lab_of(models, [needs])
+  lab = Lab { ..lab_of(models, [needs]), probation }
   ids = List<PhoneId>.filled_by(lab.phones.size, id => id)
-  states = ids.map(id => if away.has(id) { State.away(:suspect) } else { State.ready })
-  slots = try next_slots(lab, Planner(lab, states, Board.new()), 0, runs, losses)
+  var states = ids.map(id => if away.has(id) { State.away(:suspect) } else { State.ready })
+  for id in withdrawn { states[id] = :withdrawn }
+  slots = try next_slots(lab, Planner(lab, states, Board.new()), 0, runs, losses, Set.of(withdrawn))
   slots.map(slot => ids.filter(id => slot.accepts(lab, states, id)))
 }
 
@@ -65,6 +68,17 @@ test "two failures are enough, unless one of the phones left before its known go
   expect next_phones("a a a", "a", [failure([0]), failure([1])]) is none
   expect next_phones("a a a", "a", [failure([0], :passed), failure([1])], away: [0]) is none
   expect next_phones("a a a", "a", [failure([0]), failure([1])], away: [0]) == [[2]]
+}
+
+test "a failure in doubt is retried like one whose phone vanished, until it's cleared" {
+  probation = Probation { strikes: 2, rounds: 2 }
+  twice: List<Run> = [failure([0], :passed), failure([0], :passed)]
+  expect next_phones("a a b", "a|b", twice, withdrawn: [0]) is none
+  expect next_phones("a a b", "a|b", twice, withdrawn: [0], probation: probation) == [[1]]
+  expect next_phones("a a b", "a|b", twice + [pass([2])], withdrawn: [0], probation: probation)
+    == [[1]]
+  expect next_phones("a a b", "a|b", twice + [pass([1])], withdrawn: [0], probation: probation)
+    is none
 }
 
 fn loss(phones: [PhoneId], runs_before: Size = 0) -> Loss { Loss { phones, runs_before } }

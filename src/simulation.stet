@@ -1,7 +1,7 @@
 // Runs the rack and the hosts a tick at a time, on the simulated network and hardware.
 import random
 import ./board { Board }
-import ./casebook { Casebook, Fact, is_orderly, verdict_on }
+import ./casebook { Casebook, Fact, is_orderly }
 import ./faults { Faults }
 import ./hardware { Happening, Hardware }
 import ./host { Host }
@@ -232,9 +232,10 @@ fn World.is_settled(self, lab: Lab, faults: Faults) -> Bool {
 
   planner = Planner(lab, states, Board.new())
   for job, runs in @casebook.runs {
-    if verdict_on(runs) is :passed | :app_failure { continue }
+    if @casebook.verdict_on(lab, job) is :passed | :app_failure { continue }
     if is_worth_waiting { return false }
-    slots = retry.next_slots(lab, planner, job, runs, @casebook.losses[job]) else continue
+    losses = @casebook.losses[job]
+    slots = retry.next_slots(lab, planner, job, runs, losses, @casebook.withdrawn) else continue
     if planner.can_fill(lab, slots) { return false }
   }
 

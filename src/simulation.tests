@@ -13,30 +13,37 @@ fn story(lab: Lab, faults: Faults = Faults {}) -> History {
   history
 }
 
-fn History.verdicts(self) -> List<Verdict> { @casebook.runs.map(runs => verdict_on(runs)) }
+fn History.verdicts(self, lab: Lab) -> List<Verdict> {
+  List<Verdict>.filled_by(lab.jobs.size, job => @casebook.verdict_on(lab, job))
+}
+
 fn History.phones_used(self) -> List<List<PhoneId>> { @casebook.runs[0].map(run => run.phones) }
 
 test "every job runs once, and one that no phone fits is untested" {
-  history = story(lab_of("fold pixel pixel", [
+  lab = lab_of("fold pixel pixel", [
     "fold", "fold|pixel", "pixel pixel", "fold pixel", "fold fold", "moto",
-  ]))
-  expect history.verdicts() == [:passed, :passed, :passed, :passed, :untested, :untested]
+  ])
+  history = story(lab)
+  expect history.verdicts(lab) == [:passed, :passed, :passed, :passed, :untested, :untested]
   expect history.casebook.fact_count == 4
 }
 
 test "a broken phone is withdrawn, and the job passes on another" {
-  history = story(lab_of("pixel pixel", ["pixel"]), Faults { broken: [Broken { phone: 0 }] })
-  expect history.verdicts() == [:passed] and history.states == [:withdrawn, :ready]
+  lab = lab_of("pixel pixel", ["pixel"])
+  history = story(lab, Faults { broken: [Broken { phone: 0 }] })
+  expect history.verdicts(lab) == [:passed] and history.states == [:withdrawn, :ready]
 }
 
 test "a job is untested if its only phone is broken" {
-  history = story(lab_of("fold pixel", ["fold pixel"]), Faults { broken: [Broken { phone: 0 }] })
-  expect history.verdicts() == [:untested] and history.states == [:withdrawn, :ready]
+  lab = lab_of("fold pixel", ["fold pixel"])
+  history = story(lab, Faults { broken: [Broken { phone: 0 }] })
+  expect history.verdicts(lab) == [:untested] and history.states == [:withdrawn, :ready]
 }
 
 test "a bad build fails on two phones, and costs the rack neither" {
-  history = story(lab_of("pixel pixel", ["pixel"]), Faults { bugs: [Bug { name: "t0" }] })
-  expect history.verdicts() == [:app_failure] and history.phones_used() == [[0], [1]]
+  lab = lab_of("pixel pixel", ["pixel"])
+  history = story(lab, Faults { bugs: [Bug { name: "t0" }] })
+  expect history.verdicts(lab) == [:app_failure] and history.phones_used() == [[0], [1]]
   expect history.states == [:ready, :ready]
 }
 
@@ -48,8 +55,9 @@ test "a pair is retried on two other phones, in whichever order its needs are li
 
 test "a bug on the rare model isn't hidden by a pass on its substitute" {
   faults = Faults { bugs: [Bug { name: "t0", model: "fold" }] }
-  history = story(lab_of("fold pixel", ["fold|pixel"]), faults)
-  expect history.verdicts() == [:app_failure] and history.phones_used() == [[0], [1], [0]]
+  lab = lab_of("fold pixel", ["fold|pixel"])
+  history = story(lab, faults)
+  expect history.verdicts(lab) == [:app_failure] and history.phones_used() == [[0], [1], [0]]
 }
 
 test "the model that failed is tried again, though a later failure's phone is gone" {
@@ -61,7 +69,7 @@ test "the model that failed is tried again, though a later failure's phone is go
   }
 
   history = play(Scenario { lab, faults, deadline: 500 }, 1)
-  expect history.verdicts() == [:app_failure] and history.phones_used() == [[0], [1], [2], [0]]
+  expect history.verdicts(lab) == [:app_failure] and history.phones_used() == [[0], [1], [2], [0]]
 }
 
 test "the model that failed is tried again, though its partner is gone" {
@@ -72,20 +80,23 @@ test "the model that failed is tried again, though its partner is gone" {
   }
 
   history = play(Scenario { lab, faults, deadline: 500 }, 1)
-  expect history.verdicts() == [:app_failure] and history.phones_used() == [[0, 1], [2, 3], [0, 3]]
+  expect history.verdicts(lab) == [:app_failure]
+    and history.phones_used() == [[0, 1], [2, 3], [0, 3]]
 }
 
 test "a job waits for a phone that comes back" {
   faults = Faults { unplugged: [(0, Spell { from: 10, until: 300 })] }
-  history = story(lab_of("fold pixel", ["fold pixel"]), faults)
-  expect history.verdicts() == [:passed] and history.ended_at > 300
+  lab = lab_of("fold pixel", ["fold pixel"])
+  history = story(lab, faults)
+  expect history.verdicts(lab) == [:passed] and history.ended_at > 300
 }
 
 test "another host takes over from one that's lost" {
   lost = [(Size(0), Spell { from: 15 })]
   faults = each(Faults { crashed: lost }, Faults { cut_off: lost })
-  history = story(lab_of("pixel pixel", ["pixel", "pixel", "pixel", "pixel"]), faults)
-  expect history.verdicts().all(verdict => verdict is :passed)
+  lab = lab_of("pixel pixel", ["pixel", "pixel", "pixel", "pixel"])
+  history = story(lab, faults)
+  expect history.verdicts(lab).all(verdict => verdict is :passed)
 }
 
 test "when a phone vanishes, waiting jobs are reshuffled around the one that lost its place" {
@@ -103,7 +114,7 @@ test "when a phone vanishes, waiting jobs are reshuffled around the one that los
   })
 
   expect shifts == [(52, 3, [2])]
-  expect history.verdicts() == [:untested, :passed, :passed, :passed, :passed]
+  expect history.verdicts(lab) == [:untested, :passed, :passed, :passed, :passed]
 }
 
 test "a waiting pair isn't shifted back and forth until the deadline" {
@@ -116,13 +127,13 @@ test "a waiting pair isn't shifted back and forth until the deadline" {
     lab.jobs.push(Job { name: "later", needs: [[model]], submitted_at: 10 * at })
   }
 
-  expect play(Scenario { lab, deadline: 100 }, 1).verdicts()[0] == :passed
+  expect play(Scenario { lab, deadline: 100 }, 1).verdicts(lab)[0] == :passed
 }
 
 test "if no message gets through, all is untested at the deadline" {
-  history =
-    play(Scenario { lab: lab_of("a", ["a"]), weather: Weather { loss: 100 }, deadline: 99 }, 1)
-  expect history.verdicts() == [:untested] and history.ended_at == 99
+  lab = lab_of("a", ["a"])
+  history = play(Scenario { lab, weather: Weather { loss: 100 }, deadline: 99 }, 1)
+  expect history.verdicts(lab) == [:untested] and history.ended_at == 99
 }
 
 test "messages to and from a host that's cut off count as lost" {
@@ -136,6 +147,7 @@ test "a run whose result is lost has still taken its letter" {
     cut_off: [(0, Spell { from: 10 })],
   }
 
-  history = play(Scenario { lab: lab_of("a", ["a"]), faults, deadline: 500 }, 1)
-  expect history.casebook.losses[0].size == 1 and history.verdicts() == [:passed]
+  lab = lab_of("a", ["a"])
+  history = play(Scenario { lab, faults, deadline: 500 }, 1)
+  expect history.casebook.losses[0].size == 1 and history.verdicts(lab) == [:passed]
 }
