@@ -1,6 +1,7 @@
 // Plays random scenarios, and holds each to the rules in NOTES.md. The audit goes by what happened
 // on the hardware and by the hidden faults, and not by what the nodes believe.
 import random
+import ./audit_checks { audit_checks }
 import ./audit_places { audit_places }
 import ./audit_report { Finding, audit_report }
 import ./audit_reruns { audit_reruns }
@@ -8,7 +9,8 @@ import ./faults { Spell }
 import ./lab { JobId, Lab, Phone, PhoneId }
 import ./pool { Lease }
 import ./random_scenarios {
-  any_crowded_lab, any_dwindling_scenario, any_harsh_scenario, any_scenario, any_scenario_in,
+  any_crowded_lab, any_dwindling_scenario, any_flaky_scenario, any_harsh_scenario, any_scenario,
+  any_scenario_in,
 }
 import ./report
 import ./simulation { Event, History, Scenario, play }
@@ -63,10 +65,7 @@ fn watch_phones(lab: Lab, event: Event, edit phones: [Watched]) {
       }
       :plugged_in => phones[id].is_plugged_in = true
       :reset_done => phones[id].is_dirty = false
-      :checked(outcome) => {
-        phones[id].is_suspect = false
-        phones[id].has_failed_check = outcome is :failed
-      }
+      :checked(outcome) => phones[id].has_failed_check = outcome is :failed
     }
     else => {}
   }
@@ -74,7 +73,12 @@ fn watch_phones(lab: Lab, event: Event, edit phones: [Watched]) {
 
 fn audit_phones(scenario: Scenario, history: History) {
   var phones = scenario.lab.phones.map(_ => Watched {})
-  for (_, event) in history.timeline { watch_phones(scenario.lab, event, edit phones) }
+  rulings = audit_checks(scenario.lab, history)
+  for at, (_, event) in history.timeline {
+    watch_phones(scenario.lab, event, edit phones)
+    if rulings.get(at) is some(ruling) { phones[ruling.phone].is_suspect = false }
+  }
+
   for id, phone in phones {
     expect (history.states[id] is :withdrawn) == phone.has_failed_check
     if phone.has_failed_check {
@@ -236,6 +240,26 @@ test "a bug on one model is found, whichever other phones are lost on the way" {
   history = play(scenario, seed)
   expect history.ended_at < scenario.deadline
   audit_history(scenario, history)
+}
+
+test "the rules hold with flaky phones and probation" {
+  set_time_limit(120s)
+  var printed = ""
+  for seed in 0..500 {
+    var rng = random.new(seed)
+    scenario = any_flaky_scenario(edit rng)
+    history = play(scenario, seed)
+    expect history.ended_at < scenario.deadline
+    audit_history(scenario, history)
+    printed.add(report.write(scenario.lab, history))
+
+    cut_short = Scenario { ..scenario, deadline: rng.below(1 + history.ended_at) }
+    audit_history(cut_short, play(cut_short, seed))
+  }
+
+  // The scenarios have to reach each kind of line.
+  for words in [" rounds", "failed round", "withdrawn later"] { expect printed.count(words) >= 100 }
+  expect printed.lines().any(line => line.cut_text("withdrawn later").1?.contains(", ") == true)
 }
 
 // The tick after which the rack had no more use of the phone: when it was withdrawn or unplugged

@@ -1,6 +1,7 @@
 // The part of the audit that reads the printed report, and holds it to what the hardware did. It
 // shares no code with the casebook or the report, since a slip there would then be made here too.
-import ./audit_reruns { models_in }
+import ./audit_checks { Ruling, audit_checks }
+import ./audit_reruns { can_supply, models_in }
 import ./lab { Job, JobId, Lab, Outcome, PhoneId }
 import ./pool { Lease }
 import ./simulation { History }
@@ -13,9 +14,16 @@ pub table Finding | title: Str {
 }
 
 // A run whose result reached the rack. `checks` has each phone's first known good test after it.
-data Trial { job: JobId, phones: List<PhoneId>, outcome: Outcome, checks: List<Outcome?> }
+data Trial {
+  job: JobId,
+  phones: List<PhoneId>,
+  outcome: Outcome,
+  checks: List<Ruling?>,
+  withdrawn_later: List<PhoneId> = [],  // It's empty unless this is a failure in doubt.
+}
 
-fn trials_in(history: History) -> List<Trial> {
+fn trials_in(lab: Lab, history: History) -> List<Trial> {
+  rulings = audit_checks(lab, history)
   events = history.timeline.map(((_, event)) => event)
   var trials = List<Trial>(), unrecorded = Map<Lease, (Size, Outcome)>()
   for at, event in events {
@@ -27,36 +35,64 @@ fn trials_in(history: History) -> List<Trial> {
     finished_at = unrecorded[lease].0
     _ = unrecorded.swap_remove(lease)
 
-    var checks = List<Outcome?>.filled(lease.phones.size, none)
-    for later in events[finished_at..] {
-      :happening(:signal(phone, :checked(outcome))) = later else continue
-      slot = lease.phones.find(phone) else continue
-      if checks[slot] is none { checks[slot] = outcome }
+    var checks = List<Ruling?>.filled(lease.phones.size, none)
+    for ruled_at, ruling in rulings {
+      slot = lease.phones.find(ruling.phone) else continue
+      if ruled_at > finished_at and checks[slot] is none { checks[slot] = ruling }
     }
 
-    trials.push(Trial { job: lease.job, phones: lease.phones, outcome: recorded, checks })
+    var trial = Trial { job: lease.job, phones: lease.phones, outcome: recorded, checks }
+    if lab.probation is not none and recorded is :failed and not trial.has_bad_phone() {
+      trial.withdrawn_later = lease.phones.filter(phone => events.has(:order(:withdraw(phone))))
+    }
+
+    trials.push(trial)
   }
 
   trials
 }
 
-fn finding_from(trials: [Trial]) -> Finding {
-  var passes = 0, on_good_phones = 0, unchecked = 0
+fn Trial.has_bad_phone(self) -> Bool { @checks.any(check => check?.outcome == :failed) }
+
+fn has_passed_like(lab: Lab, trials: [Trial], phones: [PhoneId]) -> Bool {
+  trials.any(
+    trial => trial.outcome is :passed and models_in(lab, trial.phones) == models_in(lab, phones)
+  )
+}
+
+fn finding_from(lab: Lab, trials: [Trial]) -> Finding {
+  var passes = 0, on_good_phones = 0, unsettled = 0
   for trial in trials {
     if trial.outcome is :passed {
       passes += 1
-    } else if trial.checks.all(check => check == :passed) {
+    } else if not trial.withdrawn_later.is_empty() {
+      if not has_passed_like(lab, trials, trial.phones) { unsettled += 1 }
+    } else if trial.checks.all(check => check?.outcome == :passed) {
       on_good_phones += 1
-    } else if trial.checks.all(check => check != :failed) {
-      unchecked += 1
+    } else if not trial.has_bad_phone() {
+      unsettled += 1
     }
   }
 
-  match (on_good_phones, unchecked, passes) {
+  match (on_good_phones, unsettled, passes) {
     (0, 0, 0) => :untested
     (0, 0, _) => :passed
     (0 | 1, _, _) => :inconclusive
     else => :app_failure
+  }
+}
+
+// Given the time, a failure is left in doubt only if its models can't be had.
+fn expect_doubts_were_retried(lab: Lab, history: History, trials: [Trial]) {
+  if history.is_out_of_time { return }
+  var gone = Set<PhoneId>()
+  for phone, state in history.states {
+    if state is :away(_) | :withdrawn { gone.add(phone) }
+  }
+
+  for trial in trials.filter(trial => not trial.withdrawn_later.is_empty()) {
+    expect has_passed_like(lab, trials, trial.phones)
+      or not can_supply(lab, gone, models_in(lab, trial.phones))
   }
 }
 
@@ -93,22 +129,22 @@ fn line_for(lab: Lab, trial: Trial) -> Text {
   phones = trial.phones.map(phone => label(lab, phone)).join(" + ")
   if trial.outcome is :passed { return "passed on {phones}" }
   checks = List<Text>.filled_by(trial.phones.size, at => {
-    "{lab.phones[trial.phones[at]].name} {trial.checks[at]?.name else "not run"}"
+    "{lab.phones[trial.phones[at]].name} {trial.checks[at]?.words else "not run"}"
   })
 
-  "failed on {phones}; known good test: {checks.join(", ")}"
+  later = trial.withdrawn_later.map(phone => lab.phones[phone].name).join(", ")
+  ending = if later.is_empty() { "" } else { "; withdrawn later: {later}" }
+  "failed on {phones}; known good test: {checks.join(", ")}{ending}"
 }
 
 // A line for each list of models on which the job lost a run, and that none of its trials passed
 // on.
 fn gaps_in(lab: Lab, history: History, job: JobId, trials: [Trial]) -> List<Text> {
-  passes = trials.filter(trial => trial.outcome is :passed)
   var lines = List<Text>()
   for (_, event) in history.timeline {
     :order(:disconnect(lease, :interrupted)) = event else continue
-    models = models_in(lab, lease.phones)
-    if lease.job != job or passes.any(pass => models_in(lab, pass.phones) == models) { continue }
-    lines.push_unique("no result on {models.join(" + ")}")
+    if lease.job != job or has_passed_like(lab, trials, lease.phones) { continue }
+    lines.push_unique("no result on {models_in(lab, lease.phones).join(" + ")}")
   }
 
   lines
@@ -145,7 +181,7 @@ fn device_faults(lab: Lab, history: History, trials: [Trial]) -> List<Entry> {
 pub fn audit_report(lab: Lab, history: History, printed: Str, exit_code: Int) -> List<Finding> {
   paragraphs = printed.split_text("\n\n").list()
   entries = paragraphs[..paragraphs.size - 1].flat_map(text => read_section(text))
-  trials = trials_in(history)
+  trials = trials_in(lab, history)
   faults = device_faults(lab, history, trials)
   expect entries.filter(entry => entry.section == "Device faults") == faults
   expect entries.size == lab.jobs.size + faults.size
@@ -153,7 +189,8 @@ pub fn audit_report(lab: Lab, history: History, printed: Str, exit_code: Int) ->
   var findings = List<Finding>()
   for id, job in lab.jobs {
     own = trials.filter(trial => trial.job == id)
-    finding = finding_from(own)
+    finding = finding_from(lab, own)
+    if finding is :inconclusive { expect_doubts_were_retried(lab, history, own) }
     listed = entries.filter(entry => entry.heading == heading_for(job))
     expect listed.map(entry => entry.section) == [finding.title]
 

@@ -18,7 +18,7 @@ pub fn models_in(lab: Lab, phones: [PhoneId]) -> List<Text> {
   phones.map(phone => lab.phones[phone].model)
 }
 
-fn can_supply(lab: Lab, gone: Set<PhoneId>, models: [Text]) -> Bool {
+pub fn can_supply(lab: Lab, gone: Set<PhoneId>, models: [Text]) -> Bool {
   models.all(model => {
     lost = gone.count(phone => lab.phones[phone].model == model)
     models.count(other => other == model) <= lab.phones.count(phone => phone.model == model) - lost

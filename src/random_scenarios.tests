@@ -1,7 +1,7 @@
 // Draws the scenarios that the audit plays.
 import random
-import ./faults { Broken, Bug, Faults, Spell }
-import ./lab { Job, Lab, Phone, Timing }
+import ./faults { Broken, Bug, Faults, Habit, Spell }
+import ./lab { Job, Lab, Phone, Probation, Timing }
 import ./network { Weather }
 import ./simulation { Scenario }
 
@@ -123,6 +123,27 @@ pub fn any_dwindling_scenario(edit rng: random.Rng) -> Scenario {
   Scenario { lab, faults, deadline: 5000 }
 }
 
+fn any_habit(edit rng: random.Rng) -> Habit {
+  if rng.below(3) == 0 { return :chance(30) }
+  letters = List<Text>.filled_by(rng.below(6), _ => if rng.below(3) == 0 { "F" } else { "P" })
+  :pattern("FP" + letters.join(""))
+}
+
+// Probation is on, and some phones fail now and then. They may be unplugged between rounds.
+pub fn any_flaky_scenario(edit rng: random.Rng) -> Scenario {
+  var scenario = any_scenario(edit rng)
+  scenario.lab.probation = Probation { strikes: rng.between(1, 3), rounds: rng.between(2, 6) }
+  for _ in 0..rng.between(1, 3) {
+    phone = rng.below(scenario.lab.phones.size)
+    scenario.faults.broken.push(Broken { phone, habit: any_habit(edit rng), from: rng.below(40) })
+    if rng.below(2) == 0 {
+      scenario.faults.unplugged.push((phone, any_spell(edit rng, true)))
+    }
+  }
+
+  scenario
+}
+
 fn array(items: [Text]) -> Text { "[{items.join(", ")}]" }
 fn names(items: [Text]) -> Text { array(items.map(name => "'{name}'")) }
 fn objects(items: [Text]) -> Text { array(items.map(members => "\{{members}}")) }
@@ -174,7 +195,7 @@ pub fn file_for(scenario: Scenario) -> Text {
     "'name': '{name}', 'needs': {choices}, 'ticks': {ticks}, 'submitted_at': {submitted_at}"
   })
 
-  members = [
+  var members: List<Text> = [
     "'hosts': {names(lab.hosts)}",
     "'phones': {objects(phones)}",
     "'tests': {objects(tests)}",
@@ -183,5 +204,9 @@ pub fn file_for(scenario: Scenario) -> Text {
     "'timing': \{'reset': {reset}, 'check': {check}, 'silence': {silence}}",
     "'deadline': {deadline}",
   ]
+  if lab.probation is some(Probation { strikes, rounds }) {
+    members.push("'probation': \{'strikes': {strikes}, 'rounds': {rounds}}")
+  }
+
   "\{{members.join(", ")}}".replace("'", "\"")
 }
