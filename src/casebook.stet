@@ -61,8 +61,8 @@ pub fn Run.is_excused(self) -> Bool {
 pub fn Run.is_in_doubt(self, lab: Lab, withdrawn: Set<PhoneId>) -> Bool {
   lab.probation is not none
     and @outcome is :failed
-    and not @is_excused()
     and @phones.any(phone => withdrawn.has(phone))
+    and not @is_excused()
 }
 
 // A failure in doubt, on models that one of the job's runs has passed on.
@@ -86,6 +86,12 @@ pub fn models_passed_on(lab: Lab, runs: [Run]) -> List<List<Text>> {
   runs.filter(run => run.outcome is :passed).map(run => lab.models_of(run.phones))
 }
 
+spec fn are_same_models(lab: Lab, phones: [PhoneId], others: [PhoneId]) -> Bool {
+  phones.size == others.size and every at, phone in phones {
+    lab.phones.get(phone)?.model == lab.phones.get(others[at])?.model
+  }
+}
+
 pub fn Casebook.verdict_on(self, lab: Lab, job: JobId) -> Verdict {
   require job < @runs.size
 
@@ -98,7 +104,7 @@ pub fn Casebook.verdict_on(self, lab: Lab, job: JobId) -> Verdict {
         or (lab.probation is not none
           and (any phone in run.phones { @withdrawn.has(phone) })
           and any pass in @runs[job] {
-            pass.outcome is :passed and lab.models_of(pass.phones) == lab.models_of(run.phones)
+            pass.outcome is :passed and are_same_models(lab, pass.phones, run.phones)
           })
     })
 
@@ -316,9 +322,7 @@ spec fn has_doubted_phone(lab: Lab, journal: [Fact], phones: [PhoneId]) -> Bool 
 
 spec fn has_pass_on_models_of(lab: Lab, journal: [Fact], job: JobId, phones: [PhoneId]) -> Bool {
   any fact in journal {
-    fact is :ran(ran, others, :passed)
-      and ran == job
-      and lab.models_of(others) == lab.models_of(phones)
+    fact is :ran(ran, others, :passed) and ran == job and are_same_models(lab, others, phones)
   }
 }
 
@@ -340,13 +344,34 @@ spec fn is_failure_on_good_phones(lab: Lab, journal: [Fact], job: JobId, at: Int
 // This and the next two judge a verdict by the journal alone, and not by the casebook's marks.
 pub proof fn a_pass_hides_no_failure(lab: Lab, book: Casebook, job: JobId) {
   require is_orderly(book.facts), job < book.runs.size
-  claim (book.verdict_on(lab, job) is :passed)
-    == ((any at in 0..book.facts.size { is_pass(book.facts, job, at) })
-      and every at in 0..book.facts.size {
-        not is_failure_with_no_bad_phone(lab, book.facts, job, at)
-      })
+  claim if book.verdict_on(lab, job) returns verdict {
+    (verdict is :passed)
+      == ((any at in 0..book.facts.size { is_pass(book.facts, job, at) })
+        and every at in 0..book.facts.size {
+          not is_failure_with_no_bad_phone(lab, book.facts, job, at)
+        })
+  }
 
   each_run_has_one_position(book.facts, job)
+  prove every run in book.runs[job] {
+    has_pass_on_models_of(lab, book.facts, job, run.phones) == any pass in book.runs[job] {
+      pass.outcome is :passed and are_same_models(lab, pass.phones, run.phones)
+    }
+  }
+
+  prove every index, run in book.runs[job] {
+    is_failure_with_no_bad_phone(lab, book.facts, job, positions_of(book.facts, job)[index])
+      == (run.outcome is :failed
+        and not run.is_excused()
+        and not (run.is_in_doubt(lab, book.withdrawn)
+          and has_pass_on_models_of(lab, book.facts, job, run.phones)))
+  }
+
+  prove if book.verdict_on(lab, job) returns :passed {
+    every at in positions_of(book.facts, job) {
+      not is_failure_with_no_bad_phone(lab, book.facts, job, at)
+    }
+  }
 }
 
 pub proof fn blame_takes_two_failures_on_good_phones(lab: Lab, book: Casebook, job: JobId) {
@@ -376,7 +401,7 @@ pub proof fn two_failures_on_good_phones_are_blamed(
   require is_orderly(book.facts), job < book.runs.size, first < second
   require is_failure_on_good_phones(lab, book.facts, job, first)
   require is_failure_on_good_phones(lab, book.facts, job, second)
-  claim book.verdict_on(lab, job) is :app_failure
+  claim if book.verdict_on(lab, job) returns verdict { verdict is :app_failure }
 
   each_run_has_one_position(book.facts, job)
   prove every index, run in book.runs[job] {

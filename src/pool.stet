@@ -293,6 +293,8 @@ fn Pool.has_struck_out(self, phone: PhoneId) -> Bool {
 }
 
 fn change_all(edit states: [State], phones: [PhoneId], change: Change, edit orders: List<Order>) {
+  proved require change is not :passed_round  // A phone that's listed twice would pass two.
+
   for at, phone in phones {
     invariant every other, was in old states {
       states[other] == if phones[..at].has(other) { was.after(change) } else { was }
