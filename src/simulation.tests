@@ -1,6 +1,6 @@
 import ./casebook { Verdict }
 import ./faults { Broken, Bug, Spell }
-import ./lab { Job, PhoneId }
+import ./lab { Job, PhoneId, Probation }
 import ./samples { lab_of }
 
 const storm = Weather { loss: 40, repeats: 30, max_delay: 6 }
@@ -150,4 +150,26 @@ test "a run whose result is lost has still taken its letter" {
   lab = lab_of("a", ["a"])
   history = play(Scenario { lab, faults, deadline: 500 }, 1)
   expect history.casebook.losses[0].size == 1 and history.verdicts(lab) == [:passed]
+}
+
+fn History.first_tick_of(self, is_wanted: fn(Event) -> Bool) -> Tick? {
+  @timeline.first_where(((_, event)) => is_wanted(event)).map(((at, _)) => at)
+}
+
+test "a phone on probation can be booked, and is lent after its last round" {
+  var lab = lab_of("a b", ["a|b", "a"])
+  lab.probation = Probation { strikes: 1, rounds: 8 }
+  lab.jobs[1].submitted_at = 35
+  faults = Faults { bugs: [Bug { name: "t0" }] }
+  history = play(Scenario { lab, faults, deadline: 500 }, 1)
+  expect history.first_tick_of(event => event == :order(:check(0, 1))) == 30
+  expect history.first_tick_of(event => event is :note(:booked(booking)) and booking.job == 1) == 36
+  expect history.first_tick_of(event => event is :order(:connect(lease)) and lease.job == 1) == 70
+}
+
+test "once every job is an app failure, nobody waits for a suspect that's due back" {
+  lab = Lab { ..lab_of("a a a", ["a"]), probation: Probation { strikes: 1, rounds: 8 } }
+  faults = Faults { bugs: [Bug { name: "t0" }], unplugged: [(0, Spell { from: 40, until: 400 })] }
+  history = play(Scenario { lab, faults, deadline: 500 }, 1)
+  expect history.verdicts(lab) == [:app_failure] and history.states[0] == :away(:on_probation)
 }

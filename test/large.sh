@@ -46,3 +46,13 @@ App failures ($((tests / 100)))
 Device faults ($((phones / 50)))
 END
 grep '^[A-Z].*)$' out | diff expected -
+
+# With probation, the findings are the same even if the broken phones fail only every other time.
+sed -e 's/"kind": "broken"/&, "pattern": "FP"/' \
+  -e 's/"network"/"probation": {"strikes": 1, "rounds": 8}, &/' large.json > flaky.json
+
+code=0
+"$PROGRAM" flaky.json > out || code=$?
+[ "$code" = 1 ]
+grep '^[A-Z].*)$' out | diff expected -
+grep -q 'failed round 2 of 8' out
