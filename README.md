@@ -27,6 +27,38 @@ each list of models on which the test lost a run and has no recorded pass:
       passed on px (Pixel)
       no result on Fold
 
+## Catching a flaky phone
+A phone that fails now and then usually passes its one known good test, so the build takes the blame.
+In scenarios/flaky.json, px1 fails every other time, which would leave both tests inconclusive. But
+that scenario has `"probation": {"strikes": 2, "rounds": 4}`:
+
+    Passed (2)
+      login [Pixel]:
+        failed on px1 (Pixel); known good test: px1 passed; withdrawn later: px1
+        passed on px2 (Pixel)
+      balance [Pixel]:
+        failed on px1 (Pixel); known good test: px1 failed round 2 of 4
+        passed on px2 (Pixel)
+
+    Device faults (1)
+      px1 (Pixel): withdrawn, after it failed the known good test
+
+A phone's *strikes* are the failures that used it, less those of any combination that has also failed
+without it. A suspect with at least `strikes` of them gets the known good test `rounds` times in a row,
+and is withdrawn at the first that it fails.
+
+With probation, a withdrawn phone's earlier failures are *in doubt*, unless a bad phone already accounts
+for them. They don't blame the app, so an app failure can be taken back and run again. A pass on the
+same models *clears* them, as it did for login. A pass on a substitute leaves the test inconclusive.
+
+More rounds cost time. A good phone on probation is lent to nobody for `rounds` times `timing.check`
+ticks, which for 8 rounds is 40 in place of 5. Passing takes no strikes away, so a real bug that shows
+on your only Fold can cost that after each failure.
+
+And a lucky phone can still pass them all. One that fails 30% of the time passes 4 rounds about one time
+in 4, and 8 rounds about one time in 17. Its failures then count against the build as before, and so do
+those of a phone that never gets enough strikes.
+
 ## A scenario
 ```json
 {
@@ -39,6 +71,7 @@ each list of models on which the test lost a run and has no recorded pass:
   "faults": [{"kind": "broken", "phone": "fold"}],
   "network": {"loss": 20, "repeats": 10, "max_delay": 3},
   "timing": {"reset": 5, "check": 5, "silence": 30},
+  "probation": {"strikes": 2, "rounds": 8},
   "deadline": 100000
 }
 ```
@@ -49,6 +82,7 @@ Only `hosts`, `phones` and `tests` are required. Times are in ticks, and chances
 - The network is perfect by default, with a delay of one tick.
 - `timing` is how long a reset and the known good test take, and how long the rack waits for a silent
   host. Its defaults, and the deadline's, are those above.
+- There's no `probation` by default. It needs both `strikes`, at least 1, and `rounds`, at least 2.
 
 | A fault's `kind` | Its fields | What happens |
 |-|-|-|
@@ -85,12 +119,13 @@ Proved of the rack's records, whatever messages and signals reach it:
 - When a host that the rack hasn't given up on reboots or goes silent, all of its phones are reset.
   The rack's timeout never takes phones from a host that it has heard from in time.
 - A phone is withdrawn when its known good test is reported failed, and at no other time.
+- A suspect goes on probation exactly when its reset ends with enough strikes in the journal.
 - A waiting test keeps a place, whatever plans arrive, until it starts, one of its phones is
   unplugged or withdrawn, or its host reboots or goes silent.
 - The journal only grows. It gains the result of each known good test that the rack ordered, the
   first result that arrives for each lease that still stands, and the loss of each run whose phones
   are taken back without one, and nothing else. A request that's been overtaken, or that shows a
-  reboot, may have its results ignored.
+  reboot, may have its results ignored. A whole probation counts as one known good test.
 
 Proved of the rack's orders in every simulation's timeline, going only by the orders and signals
 that came before (src/wiring.stet):
@@ -98,17 +133,21 @@ that came before (src/wiring.stet):
   found bad, or owed a reset or the known good test.
 - No phone is reset while it's connected or unplugged. It gets the known good test only after a
   failure and then a reset, and is withdrawn only if it fails that.
-- No order is left out. After each tick, the phones that the records show as lent, being reset,
+- A phone on probation is connected to no test until it has passed all of its rounds in a row. It's
+  reset between them only if it's unplugged, and then it begins again.
+ After each tick, the phones that the records show as lent, being reset,
   being checked or withdrawn are just those that have had that order.
 
 Proved of the verdicts, in terms of the rack's whole journal:
 - Every run in the journal is weighed, for its own combination. A failure is marked with the first
   known good test that each of its phones had after it.
 - A combination is a pass exactly when it has a run that passed, and each run that failed used a
-  phone that failed its next known good test.
+  phone that failed its next known good test. With probation, a phone that failed a later one will
+  do, but only if the combination has passed on the same models.
 - Each lost run's models are those of one of its combination's recorded passes, or are on its list of
   models with no result. That a Passed entry prints that list, and that it holds no more, is only tested.
-- The app is blamed exactly when two runs failed on phones that all passed their next one.
+- The app is blamed exactly when two runs failed on phones that all passed their next one. With
+  probation, none of those phones may have failed one since.
 - After a simulation, the exit code is 1 if the app is blamed, 0 if every combination is a pass, and
   otherwise 3. It's 2 instead only if printing the report failed.
 
@@ -119,18 +158,19 @@ are only tested, and so are these:
 - that the printed report follows the verdicts, and the trace's bookings and shifts follow the board
 - that a lost run is repeated on the same models, and which reason an untested entry gives
 - that places are left empty for a test that needs several phones, and later tests can't put it off
+- that a failure in doubt is retried, and that a pattern's letters are taken in turn
 - that a scenario is read as it's written
 - that a sound plan is accepted, that a test starts once its phones are ready, where retries go,
   that a chain is found whenever one is allowed (against brute force), and that the work gets finished
 
 That a planner's plan fits its own board is checked at run time.
 
-src/audit.tests plays random scenarios, some crowded and some cut short, and checks the rules in
-NOTES.md against what happened on the hardware and against the hidden faults. It follows who holds
-each place and where a test goes after a lost run, and works out its own verdicts from the timeline to
-compare with the printed report. src/main.tests holds the real command's report and exit code to those
-verdicts too. src/fairness.tests puts long queues and steady streams of later tests behind one that
-needs several phones, which has to get its verdict in the time of a few runs.
+src/audit.tests plays random scenarios, some crowded, some flaky and some cut short, and checks the
+rules in NOTES.md against what happened on the hardware and against the hidden faults. It follows who
+holds each place and where a test goes after a lost run, and works out its own strikes, rounds and
+verdicts from the timeline to compare with the printed report. src/main.tests holds the real command's
+report and exit code to those verdicts too. src/fairness.tests puts long queues and steady streams of
+later tests behind one that needs several phones, which has to get its verdict in the time of a few runs.
 
 200 phones and 5,000 tests take about 4 seconds, and 500 phones and 10,000 tests about 30. The time
 grows with the ticks as well as the tests, so 4,000 tests that ten hosts queue for one phone take

@@ -6,6 +6,7 @@ import ./random_scenarios { any_flaky_scenario, any_harsh_scenario, any_scenario
 
 const bank: [u8] = embed "../scenarios/bank.json"
 const chain: [u8] = embed "../scenarios/chain.json"
+const flaky: [u8] = embed "../scenarios/flaky.json"
 const no_ipad = `{"hosts": ["ada"], "phones": [], "tests": [{"name": "a", "needs": [["iPad"]]}]}`
 
 fn with_tool(scene: fn()) {
@@ -461,20 +462,7 @@ test "a test that fails elsewhere too is no strike against a phone" with scenari
 }
 
 test "an earlier failure is cleared when its phone is withdrawn" with scenarios {
-  scenario = `
-    {
-      "hosts": ["ada"],
-      "phones": [{"name": "px1", "model": "Pixel"}, {"name": "px2", "model": "Pixel"}],
-      "tests": [
-        {"name": "login", "needs": [["Pixel"]]},
-        {"name": "balance", "needs": [["Pixel"]], "submitted_at": 60}
-      ],
-      "faults": [{"kind": "broken", "phone": "px1", "pattern": "FP"}],
-      "probation": {"strikes": 2, "rounds": 4}
-    }
-    `
-
-  expect_report(scenario, 0, """
+  expect_report(flaky.utf8_lossy(), 0, """
     Passed (2)
       login [Pixel]:
         failed on px1 (Pixel); known good test: px1 passed; withdrawn later: px1
