@@ -1,10 +1,9 @@
 # Notes
 
 ## Open questions
-- **Should the simulation wait for an unplugged suspect that could take back an app failure?** Here
-  it doesn't. It ends once every combination has passed or is an app failure, with probation or
-  without. So a build may be FAILED on a phone that's due back, and that might then have failed its
-  known good test. The report does list the phone, with that test still to run.
+- **Should a blip spare the reset of a phone that wasn't idle?** Here it doesn't. The ticket for `blip`
+  makes no exception, but SPEC.md and rule 3 have an interrupted phone reset before reuse. So a
+  two-tick drop in the middle of a run, a reset or a known good test still costs a whole reset.
 
 ## Rules that must always hold
 1. A test gets all of the phones that it needs, or holds none.
@@ -22,6 +21,8 @@
 10. A phone on probation is lent to no test until it has passed all of its rounds in a row.
 11. A failure in doubt never blames the app, and never allows a pass unless the combination has
     passed on the same models.
+12. A phone that was away for more than `blip` ticks is reset before it's lent.
+13. With `blip` at 0 or left out, every trace and report is as it was before there was a `blip`.
 
 ## Other rules
 - All the phones are in one rack, which is a node of its own. The hosts plan, and the rack accepts or
@@ -69,7 +70,11 @@
   each list comes once, in the order first lost.
 - `silence` is the user's to set, and never adapts. One that's shorter than the gaps between a host's
   messages leaves tests untested.
-- A phone that's plugged in again is reset, even if it was idle. A withdrawn phone never returns.
+- A phone that was idle when it was unplugged, and is back within `blip` ticks, can be booked and lent
+  from that tick, with no reset. Any other is reset on its return. A withdrawn phone never returns.
+- A phone is idle unless it's lent, being reset or having the known good test. One that's only booked
+  is idle. One that's lent isn't, even if its run hasn't begun or its result is on the way, since the
+  rack can't tell.
 - The report's device faults are the phones that are withdrawn or unplugged at the end. A broken
   phone on which no test failed isn't found.
 - From its `from` on, a `pattern` gives its next letter to each run or known good test that ends on
@@ -79,7 +84,8 @@
   unknown is refused, and so is a scenario with no tests.
 - The simulation ends at the deadline, or when nothing more can be learned. It waits for a phone
   that's unplugged and will be plugged in again, unless that phone is withdrawn, or every combination
-  has passed or is an app failure. It always waits for lost hosts.
+  has passed or is an app failure. Then it doesn't wait even for a suspect whose known good test could
+  take an app failure back. It always waits for lost hosts.
 - An untested entry that the phones in service could run says `no host is answering` if, at the
   deadline, the rack has heard from no host for more than `silence` ticks, counting from tick 0 if it
   never heard one. Otherwise it says `time ran out`. As for the timeout, a message that's repeated or
