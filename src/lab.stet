@@ -17,10 +17,13 @@ pub data Phone { name: Text, model: Text }
 // `needs` stands for one phone, and lists the models that may fill it.
 pub data Job { name: Text, needs: List<List<Text>>, ticks: Ticks = 20, submitted_at: Tick = 0 }
 
+pub type Blip = Int where it >= 0
+
 pub data Timing {
   reset: Ticks = 5,
   check: Ticks = 5,     // How long the known good test takes.
   silence: Ticks = 30,  // How long the rack waits for a word from a host before it gives up on it.
+  blip: Blip = 0,       // How long an idle phone may be unplugged, and still need no reset.
 }
 
 pub type Strikes = Int where it >= 1

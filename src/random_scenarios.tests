@@ -188,7 +188,7 @@ fn fault_entries(lab: Lab, faults: Faults) -> List<Text> {
 pub fn file_for(scenario: Scenario) -> Text {
   Scenario { lab, faults, weather, deadline } = scenario
   Weather { loss, repeats, max_delay } = weather
-  Timing { reset, check, silence } = lab.timing
+  Timing { reset, check, silence, blip } = lab.timing
   phones = lab.phones.map(phone => "'name': '{phone.name}', 'model': '{phone.model}'")
   tests = lab.jobs.map(Job { name, needs, ticks, submitted_at } => {
     choices = array(needs.map(need => names(need)))
@@ -201,7 +201,7 @@ pub fn file_for(scenario: Scenario) -> Text {
     "'tests': {objects(tests)}",
     "'faults': {objects(fault_entries(lab, faults))}",
     "'network': \{'loss': {loss}, 'repeats': {repeats}, 'max_delay': {max_delay}}",
-    "'timing': \{'reset': {reset}, 'check': {check}, 'silence': {silence}}",
+    "'timing': \{'reset': {reset}, 'check': {check}, 'silence': {silence}, 'blip': {blip}}",
     "'deadline': {deadline}",
   ]
   if lab.probation is some(Probation { strikes, rounds }) {

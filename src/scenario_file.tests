@@ -13,7 +13,7 @@ const sample = """
       \{"kind": "broken", "phone": "p0"}
     ],
     "network": \{"loss": 10, "repeats": 20, "max_delay": 3},
-    "timing": \{"reset": 2},
+    "timing": \{"reset": 2, "blip": 8},
     "probation": \{"strikes": 1, "rounds": 2},
     "deadline": 500
   }
@@ -25,7 +25,7 @@ test "every part of a scenario is read" {
       hosts: ["ada", "bo"],
       phones: [Phone { name: "p0", model: "fold" }, Phone { name: "p1", model: "pixel" }],
       jobs: [Job { name: "pay", needs: [["fold", "pixel"], ["pixel"]], ticks: 7, submitted_at: 2 }],
-      timing: Timing { reset: 2 },
+      timing: Timing { reset: 2, blip: 8 },
       probation: Probation { strikes: 1, rounds: 2 },
     },
     faults: Faults {
@@ -63,6 +63,12 @@ test complaint_after {
   `"name": "pay"`, `"name": "pay\npassed"`           => `"tests[0].name": must be printable, and not blank`
   `"ticks": 7`, `"ticks": 0`                         => `"tests[0].ticks": must be at least 1`
   `"loss": 10`, `"loss": 101`                        => `"network.loss": must be 0 to 100`
+  `"blip": 8`, `"blip": 0`                           => "none"
+  `"blip": 8`, `"blip": -1`                          => `"timing.blip": must be at least 0`
+  `"blip": 8`, `"blip": 2.5`                         => `"timing.blip": must be a whole number`
+  `"blip": 8`, `"blip": "8"`                         => `"timing.blip": must be a whole number`
+  `"blip": 8`, `"blip": true`                        => `"timing.blip": must be a whole number`
+  `"blip": 8`, `"blip": null`                        => `"timing.blip": is null`
   `"FPPF"`, `""`                                     => `"faults[5].pattern": must be one or more of the letters F and P`
   `"FPPF"`, `"FPpF"`                                 => `"faults[5].pattern": must be one or more of the letters F and P`
   `"FPPF"`, `"FP", "chance": 100`                    => "faults[5]: give a pattern or a chance, not both"
