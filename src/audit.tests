@@ -166,7 +166,7 @@ fn audit_verdict(scenario: Scenario, history: History, id: JobId, verdict: Findi
     if is_provable { expect verdict is :app_failure }
   }
 
-  is_a_suspect_missing = history.states.has(:away(:suspect))
+  is_a_suspect_missing = history.states.has(:away(:interrupted(:suspect)))
   if bugs.is_empty() and not met_a_flaky_phone and not is_a_suspect_missing {
     expect verdict is :passed
   }

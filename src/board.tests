@@ -45,7 +45,7 @@ test "a busy phone can be booked, but not one that's gone or that the slot avoid
   var board = Board.new()
   plan = Plan { newcomer: booking_of(1, [0]) }
   expect not board.apply(rack, [:withdrawn, :ready, :ready], plan)
-  expect not board.apply(rack, [:away(:trusted), :ready, :ready], plan)
+  expect not board.apply(rack, [:away(:interrupted(:trusted)), :ready, :ready], plan)
 
   avoiding = Booking { ..booking_of(1, [0]), slots: [Slot { models: ["fold"], avoid: [0] }] }
   expect not board.apply(rack, all_ready, Plan { newcomer: avoiding })

@@ -1,16 +1,20 @@
 // The life of one phone, as the rack sees it.
-import ./lab { JobId, Outcome, Round }
+import ./lab { JobId, Outcome, Round, Tick }
 
 // A phone is a suspect from when a test fails on it until it has had the known good test. One
 // that's on probation has to pass that several times in a row.
 pub type Standing = trusted | suspect | on_probation
+
+// A phone that vanishes in a run, a reset or a known good test needs a reset however soon it's
+// back.
+pub type Absence = idle(since: Tick) | interrupted(Standing)
 
 pub type State =
   | ready
   | in_use(JobId)
   | resetting(Standing)
   | checking(round: Round?)  // It has a round only if it's on probation.
-  | away(Standing)
+  | away(Absence)
   | withdrawn
 
 pub type Change =
@@ -20,8 +24,8 @@ pub type Change =
   | reset_done(has_struck_out: Bool)
   | passed_round  // Any but the last of a probation, which ends as a single known good test does.
   | checked(Outcome)
-  | unplugged
-  | plugged_in
+  | unplugged(at: Tick)
+  | plugged_in(is_after_blip: Bool)
 
 // A change that makes no sense in a state leaves it as it is.
 pub fn State.after(self, change: Change) -> State {
@@ -38,11 +42,14 @@ pub fn State.after(self, change: Change) -> State {
     (:checking(some(round)), :passed_round) => :checking(round: round + 1)
     (:checking(_), :checked(:passed)) => :ready
     (:checking(_), :checked(:failed)) => :withdrawn
-    (:ready | :in_use(_), :unplugged) => :away(:trusted)
-    (:resetting(standing), :unplugged) => :away(standing)
-    (:checking(none), :unplugged) => :away(:suspect)
-    (:checking(some(_)), :unplugged) => :away(:on_probation)
-    (:away(standing), :plugged_in) => :resetting(standing)
+    (:ready, :unplugged(at)) => :away(:idle(since: at))
+    (:in_use(_), :unplugged(_)) => :away(:interrupted(:trusted))
+    (:resetting(standing), :unplugged(_)) => :away(:interrupted(standing))
+    (:checking(none), :unplugged(_)) => :away(:interrupted(:suspect))
+    (:checking(some(_)), :unplugged(_)) => :away(:interrupted(:on_probation))
+    (:away(:idle(_)), :plugged_in(true)) => :ready
+    (:away(:idle(_)), :plugged_in(false)) => :resetting(:trusted)
+    (:away(:interrupted(standing)), :plugged_in(_)) => :resetting(standing)
     else => self
   }
 }
@@ -51,7 +58,8 @@ pub fn State.after(self, change: Change) -> State {
 pub fn State.is_in_service(self) -> Bool { self is not :away(_) | :withdrawn }
 
 pub spec fn State.is_suspect(self) -> Bool {
-  self is :checking(_) or (self is :resetting(standing) | :away(standing) and standing != :trusted)
+  self is :checking(_)
+    or (self is :resetting(standing) | :away(:interrupted(standing)) and standing != :trusted)
 }
 
 spec fn state_after(history: [Change]) -> State {
@@ -59,14 +67,16 @@ spec fn state_after(history: [Change]) -> State {
   state_after(history[..history.size - 1]).after(last)
 }
 
-// Whether the phone was cut off in the middle of something, and hasn't been reset since.
+// Whether the phone was cut off in the middle of something, or was away for more than a blip, and
+// hasn't been reset since.
 spec fn is_dirty(history: [Change]) -> Bool {
   last = history.last() else return false
   earlier = history[..history.size - 1]
   match last {
     :reset_done(_) => is_dirty(earlier) and state_after(earlier) is not :resetting(_)
     :interrupted => is_dirty(earlier) or state_after(earlier) is :in_use(_)
-    :unplugged => true
+    :unplugged(_) => is_dirty(earlier) or state_after(earlier) is not :ready | :away(_)
+    :plugged_in(false) => is_dirty(earlier) or state_after(earlier) is :away(_)
     else => is_dirty(earlier)
   }
 }
@@ -74,7 +84,7 @@ spec fn is_dirty(history: [Change]) -> Bool {
 // Whatever has happened to a phone, it's never offered, used or checked while it's dirty.
 pub proof fn interrupted_phones_are_reset(history: [Change]) {
   claim if is_dirty(history) {
-    state_after(history) is not :ready | :in_use(_) | :checking(_)
+    state_after(history) is not :ready | :in_use(_) | :checking(_) | :away(:idle(_))
   }
 
   if not history.is_empty() { interrupted_phones_are_reset(history[..history.size - 1]) }

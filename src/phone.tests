@@ -8,7 +8,7 @@ test "a phone is reused at once after a pass, and after a reset if it was interr
   expect live_through([:leased(1), :finished(:passed), :leased(2)]) == :in_use(2)
   expect live_through([:leased(1), :interrupted, :leased(2)]) == :resetting(:trusted)
   expect live_through([:leased(1), :interrupted, :reset_done(false), :leased(2)]) == :in_use(2)
-  expect live_through([:unplugged, :plugged_in]) == :resetting(:trusted)
+  expect live_through([:unplugged(0), :plugged_in(false)]) == :resetting(:trusted)
 }
 
 test "a failure leads to a reset and then the known good test, which decides" {
@@ -20,7 +20,13 @@ test "a failure leads to a reset and then the known good test, which decides" {
 
 test "unplugging a phone neither clears its name nor brings it back from withdrawal" {
   state = each(State.checking(none), State.resetting(:suspect))
-  expect state.after(:unplugged).after(:plugged_in).after(:reset_done(false)) == :checking(none)
-  expect State.withdrawn.after(:unplugged).after(:plugged_in).after(:reset_done(false))
-    == :withdrawn
+  back = Change.plugged_in(each(false, true))
+  expect state.after(:unplugged(0)).after(back).after(:reset_done(false)) == :checking(none)
+  expect State.withdrawn.after(:unplugged(0)).after(back).after(:reset_done(false)) == :withdrawn
+}
+
+test "a blip spares the reset of an idle phone, and of no other" {
+  expect live_through([:unplugged(0), :plugged_in(true)]) == :ready
+  busy = each(State.in_use(1), :resetting(:trusted), :checking(none), :checking(2))
+  expect busy.after(:unplugged(0)).after(:plugged_in(true)) is :resetting(_)
 }

@@ -82,7 +82,8 @@ pub spec fn Pool.cable(self, phone: PhoneId) -> Cable {
   match state {
     :ready => Cable {}
     :in_use(job) => Cable { lent_under: @leases.get(job) }
-    :resetting(standing) | :away(standing) => Cable {
+    :away(:idle(since)) => Cable { is_unplugged: true, left_idle_at: since, needs_reset: true }
+    :resetting(standing) | :away(:interrupted(standing)) => Cable {
       chore: if state is :resetting(_) { :reset } else { :idle },
       is_unplugged: state is :away(_),
       needs_reset: true,
@@ -118,10 +119,11 @@ pub spec fn Pool.answers(
   earlier: Pool,
   source: PhoneId,
   signal: Signal,
+  now: Tick,
 ) -> Bool {
   every phone: PhoneId {
     was = earlier.cable(phone)
-    start = if phone == source { was.after_signal(@lab, signal) } else { was }
+    start = if phone == source { was.after_signal(@lab, signal, now) } else { was }
     start.after_orders(@lab, phone, orders) == @cable(phone)
   }
 }
@@ -209,7 +211,7 @@ pub fn Pool.end(edit self, lease: Lease, ending: Ending, edit orders: List<Order
   true
 }
 
-pub fn Pool.sense(edit self, phone: PhoneId, signal: Signal, edit orders: List<Order>) {
+pub fn Pool.sense(edit self, phone: PhoneId, signal: Signal, now: Tick, edit orders: List<Order>) {
   require phone < @states.size
 
   // A phone is withdrawn when it fails the known good test, and at no other time.
@@ -243,9 +245,23 @@ pub fn Pool.sense(edit self, phone: PhoneId, signal: Signal, edit orders: List<O
 
   // A phone that's waiting for a reset is good for nothing until it has had one.
   claim every other, was in old @states {
-    if was is :resetting(_) | :away(_)
+    if was is :resetting(_) | :away(:interrupted(_))
         and not (other == phone and was is :resetting(_) and signal is :reset_done) {
-      @states[other] is :resetting(_) | :away(_)
+      @states[other] is :resetting(_) | :away(:interrupted(_))
+    }
+  }
+
+  // One that left idle stays away until it's plugged in, and is ready then only after a blip.
+  claim every other, was in old @states {
+    if was is :away(:idle(since)) {
+      @states[other]
+        == if other != phone or signal is not :plugged_in {
+          was
+        } else if now - since <= @lab.timing.blip {
+          State.ready
+        } else {
+          State.resetting(:trusted)
+        }
     }
   }
 
@@ -260,12 +276,12 @@ pub fn Pool.sense(edit self, phone: PhoneId, signal: Signal, edit orders: List<O
           }
   }
 
-  claim if (old orders).is_empty() { @answers(orders, old self, phone, signal) }
+  claim if (old orders).is_empty() { @answers(orders, old self, phone, signal, now) }
 
   if signal is :unplugged and @states[phone] is :in_use(job) {
     // The phone is marked as away first, so that only the job's other phones are reset.
     lease = @leases.swap_remove(job) else panic("a phone that's in use has a lease")
-    @states[phone] = @states[phone].after(:unplugged)
+    @states[phone] = @states[phone].after(:unplugged(at: now))
     orders.push(:disconnect(lease, :interrupted))
     change_all(edit @states, lease.phones, :interrupted, edit orders)
     @journal.push(:lost(job, lease.phones))
@@ -274,8 +290,8 @@ pub fn Pool.sense(edit self, phone: PhoneId, signal: Signal, edit orders: List<O
 
   state = @states[phone]
   change: Change = match signal {
-    :unplugged => :unplugged
-    :plugged_in => :plugged_in
+    :unplugged => :unplugged(at: now)
+    :plugged_in => :plugged_in(state is :away(:idle(since)) and now - since <= @lab.timing.blip)
     :reset_done => :reset_done(state is :resetting(:suspect) and @has_struck_out(phone))
     :checked(:passed) if state is :checking(round) and @lab.has_round_after(round) => :passed_round
     :checked(outcome) => :checked(outcome)

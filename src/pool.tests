@@ -20,8 +20,8 @@ test "a pair gets neither phone while one is busy" {
 
 test "when one of a pair vanishes, the other is reset and a late result is ignored" {
   var pool = pool_with(pair), orders = List<Order>()
-  pool.sense(0, :unplugged, edit orders)
-  expect pool.states == [:away(:trusted), :resetting(:trusted)]
+  pool.sense(0, :unplugged, 0, edit orders)
+  expect pool.states == [:away(:interrupted(:trusted)), :resetting(:trusted)]
   expect orders.first() == :disconnect(pair, :interrupted) and orders.has(:reset(1))
   expect not pool.end(pair, :finished(:passed), edit orders)
   expect pool.journal == [:lost(0, [0, 1])]
@@ -29,9 +29,9 @@ test "when one of a pair vanishes, the other is reset and a late result is ignor
 
 test "a phone that vanishes in the middle of a run isn't reset until it's back" {
   var pool = pool_with(pair), orders = List<Order>()
-  pool.sense(0, :unplugged, edit orders)
+  pool.sense(0, :unplugged, 0, edit orders)
   expect orders == [:disconnect(pair, :interrupted), :reset(1)]
-  pool.sense(0, :plugged_in, edit orders)
+  pool.sense(0, :plugged_in, 0, edit orders)
   expect orders[2..] == [:reset(0)]
 }
 
@@ -43,9 +43,9 @@ test "a result from an earlier lease doesn't end a later one" {
 test "both phones of a failed pair get the known good test, and the bad one is withdrawn" {
   var pool = pool_with(pair), orders = List<Order>()
   expect pool.end(pair, :finished(:failed), edit orders)
-  for phone in 0..2 { pool.sense(phone, :reset_done, edit orders) }
-  pool.sense(0, :checked(:passed), edit orders)
-  pool.sense(1, :checked(:failed), edit orders)
+  for phone in 0..2 { pool.sense(phone, :reset_done, 0, edit orders) }
+  pool.sense(0, :checked(:passed), 0, edit orders)
+  pool.sense(1, :checked(:failed), 0, edit orders)
   expect orders[1..] == [:reset(0), :reset(1), :check(0, none), :check(1, none), :withdraw(1)]
   expect pool.states == [:ready, :withdrawn]
   expect pool.journal == [
@@ -72,7 +72,7 @@ fn Pool.fail_on(edit self, phone: PhoneId) {
 
 fn orders_after(edit pool: Pool, signals: [Signal]) -> List<Order> {
   var orders = List<Order>()
-  for signal in signals { pool.sense(0, signal, edit orders) }
+  for signal in signals { pool.sense(0, signal, 0, edit orders) }
   orders
 }
 

@@ -162,8 +162,10 @@ fn Rack.consider(edit self, plan: Plan, facts_known: Size, edit output: Output) 
   if plan.newcomer is some(booking) { output.notes.push(:booked(booking)) }
 }
 
-pub fn Rack.sense(edit self, phone: PhoneId, signal: Signal, edit output: Output) {
-  claim if (old output.orders).is_empty() { @pool.answers(output.orders, old @pool, phone, signal) }
+pub fn Rack.sense(edit self, phone: PhoneId, signal: Signal, now: Tick, edit output: Output) {
+  claim if (old output.orders).is_empty() {
+    @pool.answers(output.orders, old @pool, phone, signal, now)
+  }
 
   // A known good test is recorded as it came out, a vanished phone's run as lost, and nothing else.
   // A probation is recorded once, at the round that ends it.
@@ -183,7 +185,7 @@ pub fn Rack.sense(edit self, phone: PhoneId, signal: Signal, edit output: Output
       or (booking.phones.has(phone) and @pool.states[phone] is :away(_) | :withdrawn)
   }
 
-  @pool.sense(phone, signal, edit output.orders)
+  @pool.sense(phone, signal, now, edit output.orders)
 
   // The job that was waiting for a lost phone gives up its other places too, and is planned anew.
   if not @pool.states[phone].is_in_service() {

@@ -92,6 +92,18 @@ test "a host that reboots loses its phones at once" {
 test "a waiting pair gives up both places when one phone vanishes" {
   var rack = busy_rack(), output = Output {}
   rack.step(2, [asking(1, 1, 0, [0, 1])])
-  rack.sense(0, :unplugged, edit output)
+  rack.sense(0, :unplugged, 3, edit output)
   expect output.notes == [:unbooked(0)] and rack.board.bookings.is_empty()
+}
+
+test "a phone can be booked and lent at the tick that ends its blip" {
+  var lab = small_lab
+  lab.timing.blip = 3
+  var rack = Rack(lab), output = Output {}
+  rack.sense(1, :unplugged, 10, edit output)
+  expect rack.step(12, [asking(0, 11, 1, [1])]).notes.is_empty()
+  rack.sense(1, :plugged_in, 13, edit output)
+  expect output.orders.is_empty()
+  expect rack.step(13, [asking(0, 12, 1, [1])]).orders
+    == [:connect(Lease { ..first_lease, granted_at: 13 })]
 }

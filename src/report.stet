@@ -146,8 +146,9 @@ fn device_faults_in(lab: Lab, history: History) -> List<Text> {
   for phone, state in history.states {
     fault = match state {
       :withdrawn => "withdrawn, after it failed the known good test"
-      :away(:suspect | :on_probation) => "unplugged, with its known good test still to run"
-      :away(:trusted) => "unplugged"
+      :away(:interrupted(:suspect | :on_probation)) =>
+        "unplugged, with its known good test still to run"
+      :away(:idle(_) | :interrupted(:trusted)) => "unplugged"
       :ready | :in_use(_) | :resetting(_) | :checking(_) => continue
     }
 

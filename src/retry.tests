@@ -16,7 +16,8 @@ fn next_phones(
 ) -> List<List<PhoneId>>? {
   lab = Lab { ..lab_of(models, [needs]), probation }
   ids = List<PhoneId>.filled_by(lab.phones.size, id => id)
-  var states = ids.map(id => if away.has(id) { State.away(:suspect) } else { State.ready })
+  var states =
+    ids.map(id => if away.has(id) { State.away(:interrupted(:suspect)) } else { State.ready })
   for id in withdrawn { states[id] = :withdrawn }
   slots = try next_slots(lab, Planner(lab, states, Board.new()), 0, runs, losses, Set.of(withdrawn))
   slots.map(slot => ids.filter(id => slot.accepts(lab, states, id)))

@@ -54,11 +54,11 @@ type World {
   }
 
 spec fn cable_after(lab: Lab, timeline: [(Tick, Event)], phone: PhoneId) -> Cable {
-  (_, event) = timeline.last() else return Cable {}
+  (at, event) = timeline.last() else return Cable {}
   before = cable_after(lab, timeline[..timeline.size - 1], phone)
   match event {
     :order(order) if concerns(order, phone) => before.after_order(lab, order)
-    :happening(:signal(source, signal)) if source == phone => before.after_signal(lab, signal)
+    :happening(:signal(source, signal)) if source == phone => before.after_signal(lab, signal, at)
     else => before
   }
 }
@@ -156,7 +156,7 @@ fn World.pass_on(edit self, happening: Happening) {
   match happening {
     :signal(phone, signal) => {
       var output = Output {}
-      @rack.sense(phone, signal, edit output)
+      @rack.sense(phone, signal, @now, edit output)
       @carry_out(output)
     }
     :finished(lease, outcome) => {

@@ -171,5 +171,51 @@ test "once every job is an app failure, nobody waits for a suspect that's due ba
   lab = Lab { ..lab_of("a a a", ["a"]), probation: Probation { strikes: 1, rounds: 8 } }
   faults = Faults { bugs: [Bug { name: "t0" }], unplugged: [(0, Spell { from: 40, until: 400 })] }
   history = play(Scenario { lab, faults, deadline: 500 }, 1)
-  expect history.verdicts(lab) == [:app_failure] and history.states[0] == :away(:on_probation)
+  expect history.verdicts(lab) == [:app_failure]
+    and history.states[0] == :away(:interrupted(:on_probation))
+}
+
+// What the rack does with its only phone, and when, if that's unplugged for these spells. The job
+// is lent it at 3 and runs from 4 to 24, and a failure's reset runs from 25 to 30.
+fn orders_despite_blips(spells: [(Tick, Tick)], broken: [Broken] = []) -> Text {
+  var lab = Lab { ..lab_of("a", ["a"]), probation: Probation { strikes: 1, rounds: 2 } }
+  lab.timing.blip = 3
+  unplugged = spells.map(((from, until)) => (Size(0), Spell { from, until }))
+  history = play(Scenario { lab, faults: Faults { broken, unplugged }, deadline: 500 }, 1)
+  orders = history.timeline.filter_map(((at, event)) => match event {
+    :order(:connect(_)) => "lend {at}"
+    :order(:reset(_)) => "reset {at}"
+    :order(:check(_, round)) => "round {try round} {at}"
+    :order(:withdraw(_)) => "withdraw {at}"
+    else => none
+  })
+
+  orders.join(", ")
+}
+
+test "a phone that's lent is reset after a blip, even before or after the run itself" {
+  expect orders_despite_blips([(10, 12)]) == "lend 3, reset 12, lend 17"
+  expect orders_despite_blips([(4, 6)]) == "lend 3, reset 6, lend 11"
+  expect orders_despite_blips([(25, 27)]) == "lend 3, reset 27, lend 32"
+}
+
+test "a blip doesn't cut short the reset that a long absence called for" {
+  expect orders_despite_blips([(0, 3)]) == "lend 5"  // The host has to hear, and answer.
+  expect orders_despite_blips([(0, 4)]) == "reset 4, lend 9"
+  expect orders_despite_blips([(0, 3), (2, 4)]) == "reset 4, lend 9"
+  expect orders_despite_blips([(0, 4), (5, 6)]) == "reset 4, reset 6, lend 11"
+}
+
+test "a blip lets no suspect off, and brings no withdrawn phone back" {
+  broken = [Broken { phone: 0, habit: :pattern("FPF") }]
+  expect orders_despite_blips([(26, 28)], broken)
+    == "lend 3, reset 25, reset 28, round 1 33, round 2 38, withdraw 43"
+  expect orders_despite_blips([(36, 38)], broken)
+    == "lend 3, reset 25, round 1 30, round 2 35, reset 38, round 1 43, withdraw 48"
+
+  var lab = lab_of("a b", ["a", "b"])
+  lab.timing.blip = 3
+  lab.jobs[1].submitted_at = 60
+  faults = Faults { broken: [Broken { phone: 0 }], unplugged: [(0, Spell { from: 50, until: 52 })] }
+  expect play(Scenario { lab, faults, deadline: 500 }, 1).states == [:withdrawn, :ready]
 }

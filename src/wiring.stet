@@ -1,6 +1,6 @@
 // The rules for the rack's orders, as someone would apply them who watched one phone's cable and
 // never saw the pool's records. Only claims use this module.
-import ./lab { Lab, Outcome, PhoneId }
+import ./lab { Lab, Outcome, PhoneId, Tick }
 import ./pool { Lease, Order, Signal }
 
 pub type Chore = idle | reset | check
@@ -10,6 +10,7 @@ pub spec data Cable {
   lent_under: Lease? = none,
   chore: Chore = :idle,
   is_unplugged: Bool = false,
+  left_idle_at: Tick? = none,  // When it was unplugged, if it was free and clean until then.
   needs_reset: Bool = false,
   needs_check: Bool = false,
   is_on_probation: Bool = false,  // From when a round is ordered, until it fails one or passes all.
@@ -63,17 +64,27 @@ pub spec fn Cable.after_order(self, lab: Lab, order: Order) -> Cable {
 }
 
 // The end of a reset or a check counts only if one was ordered.
-pub spec fn Cable.after_signal(self, lab: Lab, signal: Signal) -> Cable {
+pub spec fn Cable.after_signal(self, lab: Lab, signal: Signal, now: Tick) -> Cable {
   if @is_withdrawn { return self }
   match signal {
+    :unplugged if @is_unplugged => self
     :unplugged => Cable {
       ..self,
       is_unplugged: true,
+      left_idle_at: if @is_free_and_clean() { now } else { none },
       needs_reset: true,
       passes_in_a_row: 0,
       chore: :idle,
     }
-    :plugged_in => Cable { ..self, is_unplugged: false }
+    :plugged_in => {
+      is_spared = @left_idle_at is some(left_at) and now - left_at <= lab.timing.blip
+      Cable {
+        ..self,
+        is_unplugged: false,
+        left_idle_at: none,
+        needs_reset: @needs_reset and not is_spared,
+      }
+    }
     :reset_done if @chore is :reset => Cable { ..self, needs_reset: false, chore: :idle }
     :checked(outcome) if @chore is :check => Cable { ..@after_check(lab, outcome), chore: :idle }
     :reset_done | :checked(_) => self
