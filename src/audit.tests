@@ -6,19 +6,21 @@ import ./audit_places { audit_places }
 import ./audit_report { Finding, audit_report }
 import ./audit_reruns { audit_reruns }
 import ./faults { Spell }
-import ./lab { JobId, Lab, Phone, PhoneId }
+import ./lab { JobId, Lab, Phone, PhoneId, Tick }
 import ./pool { Lease }
 import ./random_scenarios {
-  any_crowded_lab, any_dwindling_scenario, any_flaky_scenario, any_harsh_scenario, any_scenario,
-  any_scenario_in,
+  any_crowded_lab, any_dwindling_scenario, any_flaky_scenario, any_harsh_scenario,
+  any_loose_scenario, any_scenario, any_scenario_in,
 }
 import ./report
 import ./simulation { Event, History, Scenario, play }
 
 data Watched {
   is_plugged_in: Bool = true,
+  unplugged_at: Tick = 0,
   connected_to: Lease? = none,
   is_running: Bool = false,
+  is_being_checked: Bool = false,
   is_dirty: Bool = false,
   is_suspect: Bool = false,
   has_failed_check: Bool = false,
@@ -34,7 +36,7 @@ fn expect_all_phones(lab: Lab, job: JobId, phones: [PhoneId]) {
   for at, phone in phones { expect needs[at].has(lab.phones[phone].model) }
 }
 
-fn watch_phones(lab: Lab, event: Event, edit phones: [Watched]) {
+fn watch_phones(lab: Lab, now: Tick, event: Event, edit phones: [Watched]) {
   match event {
     :order(:connect(lease)) => {
       expect_all_phones(lab, lease.job, lease.phones)
@@ -46,8 +48,13 @@ fn watch_phones(lab: Lab, event: Event, edit phones: [Watched]) {
     :order(:disconnect(lease, ending)) => for id in lease.phones {
       phones[id].connected_to = none
       phones[id].is_suspect = ending is :finished(:failed)
+      if ending is not :finished(:passed) { phones[id].is_dirty = true }
     }
-    :order(:check(id, _)) => expect phones[id].is_suspect and not phones[id].is_dirty
+    :order(:reset(id)) => expect phones[id].is_dirty
+    :order(:check(id, _)) => {
+      expect phones[id].is_suspect and not phones[id].is_dirty
+      phones[id].is_being_checked = true
+    }
     :order(:withdraw(id)) => expect phones[id].has_failed_check
     :happening(:started(lease)) => for id in lease.phones {
       expect phones[id].connected_to == lease and phones[id].is_fit_for_use()
@@ -61,11 +68,19 @@ fn watch_phones(lab: Lab, event: Event, edit phones: [Watched]) {
     :happening(:signal(id, signal)) => match signal {
       :unplugged => {
         phones[id].is_plugged_in = false
-        phones[id].is_dirty = true
+        phones[id].unplugged_at = now
+        if phones[id].is_being_checked { phones[id].is_dirty = true }
+        phones[id].is_being_checked = false
       }
-      :plugged_in => phones[id].is_plugged_in = true
+      :plugged_in => {
+        phones[id].is_plugged_in = true
+        if now - phones[id].unplugged_at > lab.timing.blip { phones[id].is_dirty = true }
+      }
       :reset_done => phones[id].is_dirty = false
-      :checked(outcome) => phones[id].has_failed_check = outcome is :failed
+      :checked(outcome) => {
+        phones[id].is_being_checked = false
+        phones[id].has_failed_check = outcome is :failed
+      }
     }
     else => {}
   }
@@ -74,8 +89,8 @@ fn watch_phones(lab: Lab, event: Event, edit phones: [Watched]) {
 fn audit_phones(scenario: Scenario, history: History) {
   var phones = scenario.lab.phones.map(_ => Watched {})
   rulings = audit_checks(scenario.lab, history)
-  for at, (_, event) in history.timeline {
-    watch_phones(scenario.lab, event, edit phones)
+  for at, (now, event) in history.timeline {
+    watch_phones(scenario.lab, now, event, edit phones)
     if rulings.get(at) is some(ruling) { phones[ruling.phone].is_suspect = false }
   }
 
@@ -260,6 +275,33 @@ test "the rules hold with flaky phones and probation" {
   // The scenarios have to reach each kind of line.
   for words in [" rounds", "failed round", "withdrawn later"] { expect printed.count(words) >= 100 }
   expect printed.lines().any(line => line.cut_text("withdrawn later").1?.contains(", ") == true)
+}
+
+test "the rules hold with loose cables" {
+  set_time_limit(120s)
+  var spared = 0, reset_after_a_blip = 0
+  for seed in 0..400 {
+    var rng = random.new(seed)
+    scenario = any_loose_scenario(edit rng)
+    history = play(scenario, seed)
+    expect history.ended_at < scenario.deadline
+    audit_history(scenario, history)
+
+    for at, (now, event) in history.timeline {
+      :happening(:signal(phone, :plugged_in)) = event else continue
+      if history.states[phone] is :withdrawn { continue }
+      was_brief = any tick in now - 1 - scenario.lab.timing.blip..now {
+        tick < 0 or not scenario.faults.is_unplugged(phone, tick)
+      }
+
+      is_reset = history.timeline.get(at + 1) == (now, Event.order(:reset(phone)))
+      expect is_reset or was_brief
+      if not is_reset { spared += 1 } else if was_brief { reset_after_a_blip += 1 }
+    }
+  }
+
+  // The scenarios have to reach both kinds of return.
+  expect spared >= 200 and reset_after_a_blip >= 200
 }
 
 // The tick after which the rack had no more use of the phone: when it was withdrawn or unplugged

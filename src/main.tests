@@ -2,7 +2,9 @@
 import random
 import server/scenarios { CommandResult, run_command, start_command }
 import ./audit_report { audit_report }
-import ./random_scenarios { any_flaky_scenario, any_harsh_scenario, any_scenario, file_for }
+import ./random_scenarios {
+  any_flaky_scenario, any_harsh_scenario, any_loose_scenario, any_scenario, file_for,
+}
 
 const bank: [u8] = embed "../scenarios/bank.json"
 const chain: [u8] = embed "../scenarios/chain.json"
@@ -31,9 +33,11 @@ test "the printed report and the exit code match what the hardware did" with sce
   set_time_limit(120s)
   with_tool(() => {
     var exit_codes = Set<Int>()
-    for seed in 0..90 {
+    for seed in 0..110 {
       var rng = random.new(seed)
-      scenario = if seed >= 60 {
+      scenario = if seed >= 90 {
+        any_loose_scenario(edit rng)
+      } else if seed >= 60 {
         any_flaky_scenario(edit rng)
       } else if seed % 2 == 0 {
         any_scenario(edit rng)

@@ -144,6 +144,29 @@ pub fn any_flaky_scenario(edit rng: random.Rng) -> Scenario {
   scenario
 }
 
+// Cables come loose for about as long as a blip, often several times in a row, and whatever their
+// phones are doing.
+pub fn any_loose_scenario(edit rng: random.Rng) -> Scenario {
+  var scenario = if rng.below(2) == 0 {
+    any_scenario(edit rng)
+  } else {
+    any_flaky_scenario(edit rng)
+  }
+
+  scenario.lab.timing.blip = rng.below(5)
+  for _ in 0..rng.between(2, 8) {
+    phone = rng.below(scenario.lab.phones.size)
+    var from = rng.below(100)
+    for _ in 0..rng.between(1, 4) {
+      until = from + rng.between(1, 5)
+      scenario.faults.unplugged.push((phone, Spell { from, until }))
+      from += rng.below(10)
+    }
+  }
+
+  scenario
+}
+
 fn array(items: [Text]) -> Text { "[{items.join(", ")}]" }
 fn names(items: [Text]) -> Text { array(items.map(name => "'{name}'")) }
 fn objects(items: [Text]) -> Text { array(items.map(members => "\{{members}}")) }
