@@ -56,3 +56,24 @@ code=0
 [ "$code" = 1 ]
 grep '^[A-Z].*)$' out | diff expected -
 grep -q 'failed round 2 of 8' out
+
+# They're also the same if every phone's cable comes loose, at the start and again when it's busy.
+awk -v phones="$phones" '
+/"network"/ {
+  for (i = 0; i < 2 * phones; i++) {
+    from = i < phones ? 0 : 100 + i % 97
+    printf ",{\"kind\": \"unplugged\", \"phone\": \"p%d\", ", i % phones
+    printf "\"from\": %d, \"until\": %d}\n", from, from + 2
+  }
+  sub(/"network"/, "\"timing\": {\"blip\": 2}, &")
+}
+{ print }' large.json > loose.json
+
+code=0
+"$PROGRAM" loose.json --trace > out || code=$?
+[ "$code" = 1 ]
+grep '^[A-Z].*)$' out | diff expected -
+
+# Every phone was idle at the start, so none is reset on that return.
+[ "$(grep -c '^ *2  .* is plugged in' out)" = "$phones" ]
+[ "$(grep -c '^ *2  rack resets' out)" = 0 ]
