@@ -70,7 +70,7 @@ those of a phone that never gets enough strikes.
   ],
   "faults": [{"kind": "broken", "phone": "fold"}],
   "network": {"loss": 20, "repeats": 10, "max_delay": 3},
-  "timing": {"reset": 5, "check": 5, "silence": 30},
+  "timing": {"reset": 5, "check": 5, "silence": 30, "blip": 0},
   "probation": {"strikes": 2, "rounds": 8},
   "deadline": 100000
 }
@@ -82,6 +82,11 @@ Only `hosts`, `phones` and `tests` are required. Times are in ticks, and chances
 - The network is perfect by default, with a delay of one tick.
 - `timing` is how long a reset and the known good test take, and how long the rack waits for a silent
   host. Its defaults, and the deadline's, are those above.
+- `timing.blip`, 0 or more, rides out a loose cable. An idle phone that's plugged in again at most that
+  many ticks after it was unplugged goes straight back into service. Any other is reset on its return:
+  one that was away for longer, or that was lent, being reset or having the known good test.
+  `"from": 10, "until": 13` is 3 ticks. Faults that overlap or touch make one absence, and separate ones
+  are each judged alone. However short the absence, a test that was waiting for the phone loses its place.
 - There's no `probation` by default. It needs both `strikes`, at least 1, and `rounds`, at least 2.
 
 | A fault's `kind` | Its fields | What happens |
@@ -115,7 +120,8 @@ fails it, and P leaves it to the other faults.
 Proved of the rack's records, whatever messages and signals reach it:
 - A test has all of its phones or none, both while it waits and while it runs. No phone is lent to
   two tests, no two are next in line for one, and none waits for a phone that's gone.
-- A phone that's interrupted or unplugged isn't lent again until its reset is reported done.
+- A phone that's interrupted, or unplugged for more than `blip` ticks, isn't lent again until its reset
+  is reported done. One that left idle and is back within `blip` ticks is ready at once.
 - When a host that the rack hasn't given up on reboots or goes silent, all of its phones are reset.
   The rack's timeout never takes phones from a host that it has heard from in time.
 - A phone is withdrawn when its known good test is reported failed, and at no other time.
@@ -130,9 +136,10 @@ Proved of the rack's records, whatever messages and signals reach it:
 Proved of the rack's orders in every simulation's timeline, going only by the orders and signals
 that came before (src/wiring.stet):
 - A test is connected to a full set of phones, none of which is connected already, unplugged,
-  found bad, or owed a reset or the known good test.
-- No phone is reset while it's connected or unplugged. It gets the known good test only after a
-  failure and then a reset, and is withdrawn only if it fails that.
+  found bad, or owed a reset or the known good test. A phone that was unplugged is owed a reset,
+  unless it was idle and came back within `blip` ticks.
+- No phone is reset while it's connected or unplugged, or when it's owed none. It gets the known good
+  test only after a failure and then a reset, and is withdrawn only if it fails that.
 - A phone on probation is connected to no test until it has passed all of its rounds in a row. It's
   reset between them only if it's unplugged, and then it begins again.
  After each tick, the phones that the records show as lent, being reset,
@@ -159,18 +166,19 @@ are only tested, and so are these:
 - that a lost run is repeated on the same models, and which reason an untested entry gives
 - that places are left empty for a test that needs several phones, and later tests can't put it off
 - that a failure in doubt is retried, and that a pattern's letters are taken in turn
-- that a scenario is read as it's written
+- that a scenario is read as it's written, and that faults that overlap or touch make one absence
 - that a sound plan is accepted, that a test starts once its phones are ready, where retries go,
   that a chain is found whenever one is allowed (against brute force), and that the work gets finished
 
 That a planner's plan fits its own board is checked at run time.
 
-src/audit.tests plays random scenarios, some crowded, some flaky and some cut short, and checks the
-rules in NOTES.md against what happened on the hardware and against the hidden faults. It follows who
-holds each place and where a test goes after a lost run, and works out its own strikes, rounds and
-verdicts from the timeline to compare with the printed report. src/main.tests holds the real command's
-report and exit code to those verdicts too. src/fairness.tests puts long queues and steady streams of
-later tests behind one that needs several phones, which has to get its verdict in the time of a few runs.
+src/audit.tests plays random scenarios, some crowded, some flaky, some with loose cables and some cut
+short, and checks the rules in NOTES.md against what happened on the hardware and against the hidden
+faults. It follows who holds each place and where a test goes after a lost run, and works out its own
+strikes, rounds and verdicts from the timeline to compare with the printed report. src/main.tests
+holds the real command's report and exit code to those verdicts too. src/fairness.tests puts long
+queues and steady streams of later tests behind one that needs several phones, which has to get its
+verdict in the time of a few runs.
 
 200 phones and 5,000 tests take about 4 seconds, and 500 phones and 10,000 tests about 30. The time
 grows with the ticks as well as the tests, so 4,000 tests that ten hosts queue for one phone take
