@@ -18,7 +18,7 @@ In the last, two waiting tests move along a chain of substitutes to free the onl
 It exits with 0 if every combination passed, 1 if the app failed, 3 if it didn't but something is
 untested or inconclusive, and 2 if the command line or the scenario is wrong.
 
-A pass has one limit. A run is *lost* if the rack takes its phones back with no result, and the test
+A pass can hide a bug. A run is *lost* if the rack takes its phones back with no result, and the test
 then runs again on the same models. If those can't be had, a pass on a substitute still counts, and
 so does the exit code of 0, though the lost run may have met a bug. The entry says so, with a line for
 each list of models on which the test lost a run and has no recorded pass:
@@ -117,58 +117,63 @@ fails it, and P leaves it to the other faults.
   src/simulation.stet runs them on the simulated network and hardware.
 
 ## What's proved, and what's tested
-Proved of the rack's records, whatever messages and signals reach it:
+Proved of the rack's records, whatever it hears from hosts and phones:
 - A test has all of its phones or none, both while it waits and while it runs. No phone is lent to
   two tests, no two are next in line for one, and none waits for a phone that's gone.
 - A phone that's interrupted, or unplugged for more than `blip` ticks, isn't lent again until its reset
   is reported done. One that left idle and is back within `blip` ticks is ready at once.
-- When a host that the rack hasn't given up on reboots or goes silent, all of its phones are reset.
-  The rack's timeout never takes phones from a host that it has heard from in time.
+- When a host that the rack counts as live reboots or goes silent, all of its phones are reset. That
+  every host with phones is counted as live is only tested.
+- The rack's timeout never takes phones from a host that it has heard from in time.
 - A phone is withdrawn when its known good test is reported failed, and at no other time.
 - A suspect goes on probation exactly when its reset ends with enough strikes in the journal.
 - A waiting test keeps a place, whatever plans arrive, until it starts, one of its phones is
-  unplugged or withdrawn, or its host reboots or goes silent.
-- The journal only grows. It gains the result of each known good test that the rack ordered, the
-  first result that arrives for each lease that still stands, and the loss of each run whose phones
-  are taken back without one, and nothing else. A request that's been overtaken, or that shows a
-  reboot, may have its results ignored. A whole probation counts as one known good test.
+  unplugged or withdrawn, or its host reboots or goes silent. Its place may move to other phones, and
+  it isn't proved ever to start.
+- The journal only grows. It gains the result of each known good test or whole probation, the first
+  result of each run that still has its phones, the loss of each lost run, and nothing else. Results
+  may be ignored in a message that a newer one has overtaken, or that shows that its host rebooted.
 
-Proved of the rack's orders in every simulation's timeline, going only by the orders and signals
-that came before (src/wiring.stet):
-- A test is connected to a full set of phones, none of which is connected already, unplugged,
-  found bad, or owed a reset or the known good test. A phone that was unplugged is owed a reset,
-  unless it was idle and came back within `blip` ticks.
-- No phone is reset while it's connected or unplugged, or when it's owed none. It gets the known good
-  test only after a failure and then a reset, and is withdrawn only if it fails that.
-- A phone on probation is connected to no test until it has passed all of its rounds in a row. It's
+Proved of the orders that the rack gives its phones, in every simulation (src/wiring.stet):
+- A test is lent a full set of phones, none of which is lent already, unplugged, found bad, or owed a
+  reset or the known good test. A phone that was unplugged is owed a reset, unless it was idle and
+  came back within `blip` ticks.
+- No phone is reset while it's lent or unplugged, or when it's owed no reset. It gets the known good
+  test only after a failure and then a reset, and is withdrawn only if it fails that test.
+- A phone on probation is lent to no test until it has passed all of its rounds in a row. It's
   reset between them only if it's unplugged, and then it begins again.
- After each tick, the phones that the records show as lent, being reset,
-  being checked or withdrawn are just those that have had that order.
+- After each tick, the records match the orders: a phone shows as lent, being reset, having the known
+  good test or withdrawn exactly when the rack has ordered that.
 
-Proved of the verdicts, in terms of the rack's whole journal:
-- Every run in the journal is weighed, for its own combination. A failure is marked with the first
-  known good test that each of its phones had after it.
-- A combination is a pass exactly when it has a run that passed, and each run that failed used a
-  phone that failed its next known good test. With probation, a phone that failed a later one will
-  do, but only if the combination has passed on the same models.
-- Each lost run's models are those of one of its combination's recorded passes, or are on its list of
-  models with no result. That a Passed entry prints that list, and that it holds no more, is only tested.
-- The app is blamed exactly when two runs failed on phones that all passed their next one. With
-  probation, none of those phones may have failed one since.
+Proved of the verdicts, going by the rack's whole journal:
+- Every run in the journal counts, for its own combination. A failure is judged by the next known good
+  test of each of its phones.
+- A combination is a pass exactly when one of its runs passed, and each run that failed used a phone
+  that failed its next known good test. With probation, a phone that failed a later one will do, but
+  only if the combination has passed on the same models.
+- No lost run is forgotten: its combination has passed on the same models, or those models are listed
+  as having no result. That a Passed entry prints that list, and that it holds no more, is only tested.
+- The app is blamed exactly when a combination failed at least twice on phones that all passed their
+  next known good test. With probation, none of those phones may have been withdrawn since.
 - After a simulation, the exit code is 1 if the app is blamed, 0 if every combination is a pass, and
   otherwise 3. It's 2 instead only if printing the report failed.
 
-The proofs stop at the rack's edge, and cover only calls that return. They take "a full set" from
-`Lab.is_full_set`, and a run's models from `Lab.models_of`, which the code uses too. Those functions
-are only tested, and so are these:
+So one bad phone excuses a pair's whole failure. The pair may then pass on substitutes, and the build
+with it, though there's a bug on the good phone's model (REVIEWS.md, bug 1).
+
+The proofs don't rule out that the program crashes or never ends. These are only tested:
+- which phones make a full set for a test, and which models a run used (`Lab.is_full_set` and
+  `Lab.models_of`, which both the code and the proofs rely on)
 - that the hardware does as it's ordered, and that hosts report what really happened
 - that the printed report follows the verdicts, and the trace's bookings and shifts follow the board
-- that a lost run is repeated on the same models, and which reason an untested entry gives
-- that places are left empty for a test that needs several phones, and later tests can't put it off
-- that a failure in doubt is retried, and that a pattern's letters are taken in turn
-- that a scenario is read as it's written, and that faults that overlap or touch make one absence
-- that a sound plan is accepted, that a test starts once its phones are ready, where retries go,
-  that a chain is found whenever one is allowed (against brute force), and that the work gets finished
+- the report's device faults, whether an entry is untested or inconclusive, and why it's untested
+- where retries go, that a failure in doubt is retried, and that a lost run is repeated on the same models
+- that a scenario is read as it's written, that a pattern's letters are taken in turn, and that faults
+  that overlap or touch make one absence
+- that a sound plan is accepted, that a test starts once its phones are ready, that a chain is found
+  whenever one is allowed (against brute force), and that the work gets finished
+- that places are left empty for a test that needs several phones. Later tests should never put it off
+  without end, but in two known cases they do (REVIEWS.md, bugs 2 and 3).
 
 That a planner's plan fits its own board is checked at run time.
 
