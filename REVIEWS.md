@@ -97,3 +97,70 @@ and a Pixel, listed in that order.
 - **README.md's timings are the good cases.** Its 4,000 tests for one phone take 18 s, not 1, if the
   rack also has an idle phone of another model. 2,000 blips take a quiet run of 90,000 ticks on 200
   phones from 3 s to 22.
+
+## 2027-01-08, a second review, of ed1fe40
+The code is the same, so bugs 1 to 4 still stand. Tried, all through the built command:
+- 80,000 random scenarios against a separate checker of where retries go, and of whether the simulation
+  ends with something still to learn. They showed bugs 1 and 5, but no panic, and no early or late end.
+  In at most 168, a retry missed a better phone after phones had come or gone. I didn't count those as bugs.
+- Rule 13: 14,112 of those, with no `blip`, give the same trace and report as a build of 7ce325a.
+- 8,000 long queues behind a test with a bug, which has to get its retries too, with up to five hosts,
+  lossy networks and lost phones. No pair was starved.
+- 33 large racks, with long delays, 100 hosts, late tests, a lost rare model or a bug in every test.
+- The 24 given cases, extreme seeds, wrong and repeated flags, links, pipes, a folder and a byte order
+  mark. Nothing wrong.
+
+### Bugs, worst first
+**5. A failure on a broken phone is retried on a substitute though its model has another phone, and a
+bad build passes.**
+```json
+{"hosts": ["ada"],
+ "phones": [{"name": "fold1", "model": "Fold"}, {"name": "fold2", "model": "Fold"},
+            {"name": "px1", "model": "Pixel"}, {"name": "px2", "model": "Pixel"}],
+ "tests": [{"name": "login", "needs": [["Fold", "Pixel"]]},
+           {"name": "split", "needs": [["Fold"]], "submitted_at": 20},
+           {"name": "unfold", "needs": [["Fold"]], "submitted_at": 20},
+           {"name": "rotate", "needs": [["Fold"]], "submitted_at": 20}],
+ "faults": [{"kind": "bug", "test": "login", "model": "Fold"}, {"kind": "broken", "phone": "fold1"}]}
+```
+- Right: FAILED, exit 1, as it is without the three other tests. NOTES.md says "A failure is retried on
+  another phone of the same model, or else on a substitute", and fold2 is good and in service throughout.
+- Got: PASSED, exit 0. login fails on fold1 and passes on px1. It never runs on fold2, and no line says
+  that the Fold has no result.
+- fold2 needn't be busy. With login alone, `"network": {"loss": 50, "max_delay": 3}` and `--seed 61`, it
+  stays idle and the build passes. With README.md's sample network, and a `reset` and `check` of 1, 50 of
+  the seeds from 1 to 200 give PASSED, and the rest FAILED.
+- This is close to bug 1, but needs no pair, and breaks a different rule. If an excused failure is meant
+  to be retried anywhere, NOTES.md has to say so.
+
+**6. A day of tests takes two minutes to simulate if the only Fold is broken.**
+```python
+import json
+def needs(i):
+  if i % 10: return [[f"m{i % 10}"]]
+  return [[f"m{i // 10 % 10}", f"m{i // 100 % 10}"], ["Fold"]]
+print(json.dumps({"hosts": [f"h{i}" for i in range(10)],
+  "phones": [{"name": f"p{i}", "model": f"m{i % 10}" if i else "Fold"} for i in range(200)],
+  "tests": [{"name": f"t{i}", "needs": needs(i), "submitted_at": 17 * i} for i in range(5000)],
+  "faults": [{"kind": "broken", "phone": "p0"}]}))
+```
+- Right: about the 18 s that it takes without the fault, which has the same 85,006 ticks, as many
+  messages, and more runs.
+- Got: the right verdicts, after 123 s. Unlike bug 4, it needs no lost host.
+- A bad build is slow too. On 200 phones, 5,000 one-phone tests, of which the last is submitted at tick
+  86,400, take 10 s if they pass, and 108 s if each has a bug.
+
+### For the owner to decide
+These follow the written rules, but could hurt. Unless it says otherwise, each has one host and two Pixels.
+- **Two flaky phones cancel each other's strikes, so probation catches neither.** Of three Pixels, the
+  first two have the pattern `FP`. With `strikes` 2 and `rounds` 8, 20 good tests submitted 100 ticks apart
+  are all app failures. No phone goes on probation or is a device fault, and the third is never used.
+- **A pair's retry can reuse the flaky phone, and fail a good build.** pay [Pixel + Pixel] has three
+  Pixels, and px1 has the pattern `FP`. It fails on px1 + px2 and on px3 + px1, and never tries px2 + px3.
+- **A host that keeps rebooting keeps its tests.** Of the hosts ada and bo, ada crashes for 5 ticks in
+  every 90. A 100-tick test is untested at a deadline of 5,000, with bo idle, and the report says only
+  `time ran out`. With bo listed first, it's over at tick 105.
+- **A test stays booked behind a long run while later ones go by.** List a 1,990-tick test, login, balance
+  and 100 more. At a deadline of 2,000, balance is untested, though 89 tests after it have passed on px2.
+- **So does a retry, with its own phone idle.** With a 1,000-tick test on px1, login's bug shows on px2 at
+  tick 24. At a deadline of 900 it's inconclusive, exit 3, and the entry doesn't say that a retry is waiting.
