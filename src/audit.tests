@@ -5,12 +5,13 @@ import ./audit_checks { audit_checks }
 import ./audit_places { audit_places }
 import ./audit_report { Finding, audit_report }
 import ./audit_reruns { audit_reruns }
+import ./audit_retries { audit_retries }
 import ./faults { Spell }
 import ./lab { JobId, Lab, Phone, PhoneId, Tick }
 import ./pool { Lease }
 import ./random_scenarios {
-  any_crowded_lab, any_dwindling_scenario, any_flaky_scenario, any_harsh_scenario,
-  any_loose_scenario, any_scenario, any_scenario_in,
+  any_broken_scenario, any_crowded_lab, any_dwindling_scenario, any_flaky_scenario,
+  any_harsh_scenario, any_loose_scenario, any_scenario, any_scenario_in,
 }
 import ./report
 import ./simulation { Event, History, Scenario, play }
@@ -116,19 +117,12 @@ fn can_seat(needs: [List<Text>], free: [Text]) -> Bool {
   false
 }
 
-// Whether a failure that the rack recorded, and that no phone could take the blame for, met this
-// model in a role that the sound phones can still give it.
-fn can_repeat_a_failure(
-  scenario: Scenario,
-  history: History,
-  id: JobId,
-  model: Str,
-  sound: [Text],
-) -> Bool {
-  Scenario { lab, faults, .. } = scenario
+// Whether a failure that the rack recorded, even on a bad phone, met this model in a role that the
+// sound phones can still give it.
+fn can_repeat_a_failure(lab: Lab, history: History, id: JobId, model: Str, sound: [Text]) -> Bool {
   for (_, event) in history.timeline {
     :order(:disconnect(lease, :finished(:failed))) = event else continue
-    if lease.job != id or faults.broken.any(fault => lease.phones.has(fault.phone)) { continue }
+    if lease.job != id { continue }
     for at, phone in lease.phones {
       var needs = copy lab.jobs[id].needs
       needs[at] = [model]
@@ -173,7 +167,7 @@ fn audit_verdict(scenario: Scenario, history: History, id: JobId, verdict: Findi
   expect verdict is not :untested
   for bug in bugs.filter(bug => bug.chance == 100) {
     is_provable = if bug.model is some(model) {
-      can_repeat_a_failure(scenario, history, id, model, sound)
+      can_repeat_a_failure(lab, history, id, model, sound)
     } else {
       true
     }
@@ -192,6 +186,7 @@ fn audit_history(scenario: Scenario, history: History) {
   audit_phones(scenario, history)
   audit_places(history)
   audit_reruns(scenario.lab, history)
+  audit_retries(scenario.lab, history)
   printed = report.write(scenario.lab, history)
   exit_code = report.conclusion_on(scenario.lab, history.casebook).exit_code
   findings = audit_report(scenario.lab, history, printed, exit_code)
@@ -255,6 +250,25 @@ test "a bug on one model is found, whichever other phones are lost on the way" {
   history = play(scenario, seed)
   expect history.ended_at < scenario.deadline
   audit_history(scenario, history)
+}
+
+test "a bug on one model is found or named, whichever phones are broken" {
+  set_time_limit(120s)
+  var printed = ""
+  for seed in 0..400 {
+    var rng = random.new(seed)
+    scenario = any_broken_scenario(edit rng)
+    history = play(scenario, seed)
+    expect history.ended_at < scenario.deadline
+    audit_history(scenario, history)
+    printed.add(report.write(scenario.lab, history))
+
+    cut_short = Scenario { ..scenario, deadline: rng.below(1 + history.ended_at) }
+    audit_history(cut_short, play(cut_short, seed))
+  }
+
+  // The scenarios have to reach both endings.
+  for words in ["App failures", "no result on"] { expect printed.count(words) >= 100 }
 }
 
 test "the rules hold with flaky phones and probation" {

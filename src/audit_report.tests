@@ -82,15 +82,15 @@ fn finding_from(lab: Lab, trials: [Trial]) -> Finding {
   }
 }
 
-// Given the time, a failure is left in doubt only if its models can't be had.
-fn expect_doubts_were_retried(lab: Lab, history: History, trials: [Trial]) {
+// Given the time, a failure is left with no pass on its models only if those can't be had.
+fn expect_failures_were_retried(lab: Lab, history: History, trials: [Trial]) {
   if history.is_out_of_time { return }
   var gone = Set<PhoneId>()
   for phone, state in history.states {
     if state is :away(_) | :withdrawn { gone.add(phone) }
   }
 
-  for trial in trials.filter(trial => not trial.withdrawn_later.is_empty()) {
+  for trial in trials.filter(trial => trial.outcome is :failed) {
     expect has_passed_like(lab, trials, trial.phones)
       or not can_supply(lab, gone, models_in(lab, trial.phones))
   }
@@ -137,12 +137,12 @@ fn line_for(lab: Lab, trial: Trial) -> Text {
   "failed on {phones}; known good test: {checks.join(", ")}{ending}"
 }
 
-// A line for each list of models on which the job lost a run, and that none of its trials passed
-// on.
+// A line for each list of models on which the job failed or lost a run, and that none of its trials
+// passed on.
 fn gaps_in(lab: Lab, history: History, job: JobId, trials: [Trial]) -> List<Text> {
   var lines = List<Text>()
   for (_, event) in history.timeline {
-    :order(:disconnect(lease, :interrupted)) = event else continue
+    :order(:disconnect(lease, :interrupted | :finished(:failed))) = event else continue
     if lease.job != job or has_passed_like(lab, trials, lease.phones) { continue }
     lines.push_unique("no result on {models_in(lab, lease.phones).join(" + ")}")
   }
@@ -190,7 +190,7 @@ pub fn audit_report(lab: Lab, history: History, printed: Str, exit_code: Int) ->
   for id, job in lab.jobs {
     own = trials.filter(trial => trial.job == id)
     finding = finding_from(lab, own)
-    if finding is :inconclusive { expect_doubts_were_retried(lab, history, own) }
+    if finding is not :app_failure { expect_failures_were_retried(lab, history, own) }
     listed = entries.filter(entry => entry.heading == heading_for(job))
     expect listed.map(entry => entry.section) == [finding.title]
 

@@ -301,6 +301,13 @@ pub fn Casebook.models_without_result(self, lab: Lab, job: JobId) -> List<List<T
     }
   }
 
+  // Nor is a failure, whichever phone it's put down to.
+  claim every run in @runs[job] {
+    result.has(lab.models_of(run.phones)) or any pass in @runs[job] {
+      pass.outcome is :passed and lab.models_of(pass.phones) == lab.models_of(run.phones)
+    }
+  }
+
   answered = models_passed_on(lab, @runs[job])
   var lists = List<List<Text>>()
   for loss in @losses[job] {

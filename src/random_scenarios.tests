@@ -123,6 +123,32 @@ pub fn any_dwindling_scenario(edit rng: random.Rng) -> Scenario {
   Scenario { lab, faults, deadline: 5000 }
 }
 
+// Many phones are broken, and every job has substitutes. Half of the jobs have a bug on one model.
+pub fn any_broken_scenario(edit rng: random.Rng) -> Scenario {
+  var lab = any_lab(edit rng)
+  lab.phones = List<Phone>.filled_by(rng.between(4, 8), at => Phone {
+    name: "p{at}",
+    model: any_model(edit rng),
+  })
+
+  for edit job in lab.jobs {
+    for edit need in job.needs { need.push(any_model(edit rng)) }
+  }
+
+  var scenario = any_scenario_in(lab, edit rng)
+  for phone in 0..lab.phones.size {
+    if rng.below(3) == 0 { scenario.faults.broken.push(Broken { phone }) }
+  }
+
+  for job in lab.jobs {
+    if rng.below(2) == 0 {
+      scenario.faults.bugs.push(Bug { name: job.name, model: any_model(edit rng) })
+    }
+  }
+
+  scenario
+}
+
 fn any_habit(edit rng: random.Rng) -> Habit {
   if rng.below(3) == 0 { return :chance(30) }
   letters = List<Text>.filled_by(rng.below(6), _ => if rng.below(3) == 0 { "F" } else { "P" })
