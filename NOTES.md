@@ -1,9 +1,7 @@
 # Notes
 
 ## Open questions
-- **Should a blip spare the reset of a phone that wasn't idle?** Here it doesn't. The ticket for `blip`
-  makes no exception, but SPEC.md and rule 3 have an interrupted phone reset before reuse. So a
-  two-tick drop in the middle of a run, a reset or a known good test still costs a whole reset.
+None.
 
 ## Rules that must always hold
 1. A test gets all of the phones that it needs, or holds none.
@@ -14,15 +12,14 @@
 6. The app is blamed only for a failure that happened twice, on phones that then passed the known
    good test.
 7. Shifting waiting tests to free a rare phone never costs one of them its place.
-8. A pass never hides a lost run: the test has a recorded pass on those models, or its entry names
-   them.
+8. A pass never hides a lost run, or a failure that was put down to a bad phone: the test has a
+   recorded pass on those models, or its entry names them.
 9. A test that needs several phones is never put off without end by tests after it in the planning
    order.
 10. A phone on probation is lent to no test until it has passed all of its rounds in a row.
 11. A failure in doubt never blames the app, and never allows a pass unless the combination has
     passed on the same models.
 12. A phone that was away for more than `blip` ticks is reset before it's lent.
-13. With `blip` at 0 or left out, every trace and report is as it was before there was a `blip`.
 
 ## Other rules
 - All the phones are in one rack, which is a node of its own. The hosts plan, and the rack accepts or
@@ -47,10 +44,13 @@
   withdrawn, the test loses its place. That counts as losing a phone, and not as a breach of rule 7.
 - A waiting test that loses one phone loses its place on the others, and is planned anew.
 - The tests that a host booked lose their places if it reboots or goes silent, and are planned anew.
-- A failure is retried on another phone of the same model, or else on a substitute, or else on the
-  same phone. A test that needs several phones reuses as few of those that it failed on as it can.
+- A failure is retried on another phone of the same model, even a busy one, or else on a substitute,
+  or else on the same phone. A test that needs several phones reuses as few of those that it failed on
+  as it can.
 - After a pass on a substitute, the models of each failure are tried again. If the rack has lost some
   of them, each of the others that has yet to pass is tried with substitutes for those.
+- Those two rules also cover a failure that a bad phone accounts for, so a test that counts as passed
+  may still be due a retry. Such a failure never blames the app or prevents a pass.
 - Every phone of a failed run is reset, and then gets the known good test. Without probation, that
   one result decides whether the failure is the phone's, whatever the phone does later.
 - A test that fails once on a good phone, and then passes, is inconclusive. It's reported apart, and
@@ -64,14 +64,16 @@
   it hadn't begun. Its late result is dropped, and the test runs again.
 - After a lost run, the test next runs on the same model for each need. It waits for any phone of
   that model, even if a substitute is idle, and is never shifted to a substitute. If the phones in
-  service can't supply all of those models as it's planned, it may take any that fit. While it has a
-  failure that no bad phone accounts for, the rules for retries decide.
-- Only a Passed entry has `no result on` lines. Each gives the models in the order of the needs, and
-  each list comes once, in the order first lost.
+  service can't supply all of those models as it's planned, it goes where it would have without the
+  loss. While it has a failure that no bad phone accounts for, the rules for retries decide. Otherwise
+  the lost run is repeated before any retry.
+- Only a Passed entry has `no result on` lines, even at the deadline. Each gives the models in the order
+  of the needs, and each list comes once, in the order in which those runs were lost or recorded.
 - `silence` is the user's to set, and never adapts. One that's shorter than the gaps between a host's
   messages leaves tests untested.
 - A phone that was idle when it was unplugged, and is back within `blip` ticks, can be booked and lent
-  from that tick, with no reset. Any other is reset on its return. A withdrawn phone never returns.
+  from that tick, with no reset. Any other is reset on its return, however short its absence. A
+  withdrawn phone never returns.
 - A phone is idle unless it's lent, being reset or having the known good test. One that's only booked
   is idle. One that's lent isn't, even if its run hasn't begun or its result is on the way, since the
   rack can't tell.
@@ -82,9 +84,10 @@
   none. Each pattern keeps its own place, through resets and unplugging. After an F, no chance is drawn.
 - A test that the rack lacks the phones for is untested. A fault that names something
   unknown is refused, and so is a scenario with no tests.
-- The simulation ends at the deadline, or when nothing more can be learned. It waits for a phone
-  that's unplugged and will be plugged in again, unless that phone is withdrawn, or every combination
-  has passed or is an app failure. Then it doesn't wait even for a suspect whose known good test could
+- The simulation ends at the deadline, or when nothing more can be learned. It goes on while any retry
+  could run on the phones in service. It waits for a phone that's unplugged and will be plugged in
+  again, unless that phone is withdrawn, or every combination has passed or is an app failure. Then it
+  doesn't wait even for a phone that a retry could use, or for a suspect whose known good test could
   take an app failure back. It always waits for lost hosts.
 - An untested entry that the phones in service could run says `no host is answering` if, at the
   deadline, the rack has heard from no host for more than `silence` ticks, counting from tick 0 if it

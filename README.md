@@ -18,10 +18,11 @@ In the last, two waiting tests move along a chain of substitutes to free the onl
 It exits with 0 if every combination passed, 1 if the app failed, 3 if it didn't but something is
 untested or inconclusive, and 2 if the command line or the scenario is wrong.
 
-A pass can hide a bug. A run is *lost* if the rack takes its phones back with no result, and the test
-then runs again on the same models. If those can't be had, a pass on a substitute still counts, and
-so does the exit code of 0, though the lost run may have met a bug. The entry says so, with a line for
-each list of models on which the test lost a run and has no recorded pass:
+A pass can hide a bug. A run is *lost* if the rack takes its phones back with no result, and a failure
+that a bad phone accounts for says no more about the app. After either, the test runs again on the same
+models. If those can't be had, or time runs out, a pass on a substitute still counts, and so does the
+exit code of 0, though the first run may have met a bug. The entry says so, with a line for each list of
+models on which the test had such a run and has no recorded pass:
 
     login [Fold or Pixel]:
       passed on px (Pixel)
@@ -151,15 +152,13 @@ Proved of the verdicts, going by the rack's whole journal:
 - A combination is a pass exactly when one of its runs passed, and each run that failed used a phone
   that failed its next known good test. With probation, a phone that failed a later one will do, but
   only if the combination has passed on the same models.
-- No lost run is forgotten: its combination has passed on the same models, or those models are listed
-  as having no result. That a Passed entry prints that list, and that it holds no more, is only tested.
+- No lost run is forgotten, and no failure, even one that's put down to a bad phone: its combination
+  has passed on the same models, or those models are listed as having no result. That a Passed entry
+  prints that list, in order, and that it holds no more, is only tested.
 - The app is blamed exactly when a combination failed at least twice on phones that all passed their
   next known good test. With probation, none of those phones may have been withdrawn since.
 - After a simulation, the exit code is 1 if the app is blamed, 0 if every combination is a pass, and
   otherwise 3. It's 2 instead only if printing the report failed.
-
-So one bad phone excuses a pair's whole failure. The pair may then pass on substitutes, and the build
-with it, though there's a bug on the good phone's model (REVIEWS.md, bug 1).
 
 The proofs don't rule out that the program crashes or never ends. These are only tested:
 - which phones make a full set for a test, and which models a run used (`Lab.is_full_set` and
@@ -167,7 +166,8 @@ The proofs don't rule out that the program crashes or never ends. These are only
 - that the hardware does as it's ordered, and that hosts report what really happened
 - that the printed report follows the verdicts, and the trace's bookings and shifts follow the board
 - the report's device faults, whether an entry is untested or inconclusive, and why it's untested
-- where retries go, that a failure in doubt is retried, and that a lost run is repeated on the same models
+- where retries go, that a failure is retried even if it's in doubt or a bad phone accounts for it, and
+  that a lost run is repeated on the same models
 - that a scenario is read as it's written, that a pattern's letters are taken in turn, and that faults
   that overlap or touch make one absence
 - that a sound plan is accepted, that a test starts once its phones are ready, that a chain is found

@@ -255,7 +255,7 @@ test "a bug on one model is found, whichever other phones are lost on the way" {
 test "a bug on one model is found or named, whichever phones are broken" {
   set_time_limit(120s)
   var printed = ""
-  for seed in 0..400 {
+  for seed in 0..600 {
     var rng = random.new(seed)
     scenario = any_broken_scenario(edit rng)
     history = play(scenario, seed)

@@ -290,7 +290,8 @@ fn Casebook.record(edit self, fact: Fact) {
   }
 }
 
-// Each list of models on which the job lost a run and has no pass, in the order first lost.
+// Each list of models on which the job failed or lost a run and has no pass, in the order in which
+// those runs were recorded or lost.
 pub fn Casebook.models_without_result(self, lab: Lab, job: JobId) -> List<List<Text>> {
   // No lost run is hidden.
   claim every fact in @facts {
@@ -310,12 +311,22 @@ pub fn Casebook.models_without_result(self, lab: Lab, job: JobId) -> List<List<T
 
   answered = models_passed_on(lab, @runs[job])
   var lists = List<List<Text>>()
-  for loss in @losses[job] {
-    models = lab.models_of(loss.phones)
+  for phones in @phones_tried(job) {
+    models = lab.models_of(phones)
     if not answered.has(models) { lists.push_unique(models) }
   }
 
   lists
+}
+
+// The phones of each of the job's runs, whether it was recorded or lost, in the journal's order.
+fn Casebook.phones_tried(self, job: JobId) -> List<List<PhoneId>> {
+  claim every run in @runs[job] { result.has(run.phones) }
+  claim every loss in @losses[job] { result.has(loss.phones) }
+
+  var tried = @runs[job].map(run => run.phones)
+  for loss in reverse @losses[job] { tried.insert(loss.runs_before, loss.phones) }
+  tried
 }
 
 spec fn is_pass(journal: [Fact], job: JobId, at: Int) -> Bool {

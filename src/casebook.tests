@@ -74,6 +74,27 @@ test "models without a result are listed once each, by need, in the order first 
   expect book.models_without_result(lab, 0) == [["c", "b"], ["b", "a"]]
 }
 
+test "failures that a bad phone accounts for take their turn in that list" {
+  lab = lab_of("a a b c d e f", ["a|b|c|d|e|f"])
+  var book = Casebook(lab)
+  book.catch_up(0, [
+    :lost(0, [3]),
+    fails_on([0]),
+    :lost(0, [4]),
+    :lost(0, [2]),
+    bad(0),
+    fails_on([3]),
+    fails_on([5]),
+    :lost(0, [1]),
+    passes([4]),
+    :lost(0, [6]),
+    bad(3),
+    bad(5),
+  ])
+  expect book.verdict_on(lab, 0) == :passed
+  expect book.models_without_result(lab, 0) == [["c"], ["a"], ["b"], ["e"], ["f"]]
+}
+
 test "a phone's strikes leave out the jobs that have also failed without it" {
   expect strikes_against([passes([0]), :lost(0, [0]), fails_on([1])], 0) == 0
   struck: List<Fact> = [

@@ -14,20 +14,28 @@ pub fn next_slots(
   losses: [Loss],
   withdrawn: Set<PhoneId>,
 ) -> List<Slot>? {
-  usual = lab.jobs[job].needs.map(models => Slot { models })
-  failures = runs.filter(run => run.is_unexplained(lab, runs, withdrawn))
-  if failures.is_empty() {
-    if runs.any(run => run.outcome is :passed) { return none }
-    return back_on_lost_models(lab, planner, runs, losses) else usual
-  }
+  unexplained = runs.filter(run => run.is_unexplained(lab, runs, withdrawn))
 
   // Two failures are enough, unless one is in doubt, or a known good test excuses it or can't be
   // given.
-  confirmable = failures.count(
+  confirmable = unexplained.count(
     run => not run.is_in_doubt(lab, withdrawn) and can_be_checked(run, planner.states)
   )
   if confirmable >= 2 { return none }
 
+  usual = lab.jobs[job].needs.map(models => Slot { models })
+  slots = if runs.is_empty() { usual } else { try retry_slots(lab, planner, usual, runs) }
+  if unexplained.is_empty() and back_on_lost_models(lab, planner, runs, losses) is some(same) {
+    return same
+  }
+
+  slots
+}
+
+// Returns the slots for a retry of the latest failure that's still worth one. That goes for one
+// that a bad phone accounts for too, since it says nothing about the app on those models.
+fn retry_slots(lab: Lab, planner: Planner, usual: [Slot], runs: [Run]) -> List<Slot>? {
+  failures = runs.filter(run => run.outcome is :failed)
   suspects = failures.flat_map(run => run.phones)
   passes = models_passed_on(lab, runs)
   for failure in reverse failures {

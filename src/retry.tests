@@ -94,10 +94,15 @@ test "after a lost run, each need keeps its model, unless one of those can't be 
 
 test "a lost run decides only the next run, and only if no failure is unexplained" {
   excused = [failure([0], :failed)]
-  expect next_phones("a a b", "a|b", excused, away: [0], losses: [loss([0])]) == [[1, 2]]
+  expect next_phones("a a b", "a|b", excused, away: [0], losses: [loss([each(0, 2)])]) == [[1]]
   expect next_phones("a a b", "a|b", excused, away: [0], losses: [loss([2], 1)]) == [[2]]
   expect next_phones("a a b", "a|b", [failure([0])], losses: [loss([2], 1)]) == [[1]]
-  expect next_phones("a a b", "a|b", excused + [pass([2])], losses: [loss([1], 2)]) is none
+  expect next_phones("a a b", "a|b", excused + [pass([2])], away: [0], losses: [loss([1], 2)])
+    == [[1]]
+
+  // A retry that had to do without one of the models is repeated as it was, though that's back.
+  tried = [failure([0, 1], :failed), pass([2, 3])]
+  expect next_phones("a b c d", "a|c b|d", tried, losses: [loss([0, 3], 2)]) == [[0], [3]]
 }
 
 // Every way to give each need a phone of its own.
@@ -126,7 +131,7 @@ test "a retry takes as few of the phones that failed as any set could" {
   lab = lab_of(models, [needs])
   sets = all_sets(lab, lab.jobs[0].needs)
   failed = rng.choice(sets) else return
-  var runs: List<Run> = [failure(failed, :passed)]
+  var runs: List<Run> = [failure(failed, each(Outcome.passed, Outcome.failed))]
   if rng.below(3) == 0 { runs.push(pass(sets[rng.below(sets.size)])) }
   away = List<PhoneId>.filled_by(rng.below(3), _ => rng.below(6))
 

@@ -232,8 +232,11 @@ fn World.is_settled(self, lab: Lab, faults: Faults) -> Bool {
 
   planner = Planner(lab, states, Board.new())
   for job, runs in @casebook.runs {
-    if @casebook.verdict_on(lab, job) is :passed | :app_failure { continue }
-    if is_worth_waiting { return false }
+    if is_worth_waiting and @casebook.verdict_on(lab, job) is :untested | :inconclusive {
+      return false
+    }
+
+    // Even a job that has passed may be due a retry, if a bad phone accounts for its failure.
     losses = @casebook.losses[job]
     slots = retry.next_slots(lab, planner, job, runs, losses, @casebook.withdrawn) else continue
     if planner.can_fill(lab, slots) { return false }

@@ -84,6 +84,16 @@ test "the model that failed is tried again, though its partner is gone" {
     and history.phones_used() == [[0, 1], [2, 3], [0, 3]]
 }
 
+test "a job that has passed waits for no unplugged twin, but tries one that's back in time" {
+  is_rack_busy = each(false, true)
+  var lab = lab_of("fold fold pixel moto", ["fold|pixel", "moto"])
+  if is_rack_busy { lab.jobs[1].ticks = 200 }
+  faults = Faults { broken: [Broken { phone: 0 }], unplugged: [(1, Spell { until: 190 })] }
+  history = play(Scenario { lab, faults, deadline: 500 }, 1)
+  expect history.verdicts(lab) == [:passed, :passed] and not history.is_out_of_time
+  expect history.phones_used() == if is_rack_busy { [[0], [2], [1]] } else { [[0], [2]] }
+}
+
 test "a job waits for a phone that comes back" {
   faults = Faults { unplugged: [(0, Spell { from: 10, until: 300 })] }
   lab = lab_of("fold pixel", ["fold pixel"])
