@@ -310,11 +310,7 @@ test "a pair's bug is found, though single tests would last past the deadline" w
     }
     `
 
-  with_tool(() => {
-    scenarios.write_file("s.json", scenario.replace("SINGLES", singles.join(", ")))
-    ran = run_command("s.json")
-    expect ran.exit_code == 1 and ran.stdout.contains("App failures (1)\n  pay [Pixel + Pixel]:\n")
-  })
+  expect_bug_found_in("pay [Pixel + Pixel]", scenario.replace("SINGLES", singles.join(", ")))
 }
 
 test "a dead host isn't reported as a short deadline" with scenarios {
@@ -932,4 +928,62 @@ test "a pass names the model whose retry the deadline cut short" with scenarios 
     PASSED: 1 of 1 combinations passed.
 
     """)
+}
+
+// That many copies of an entry of `tests`.
+fn queue_of(count: Size, entry: Str) -> Text { List<Text>.filled(count, entry).join(", ") }
+
+fn expect_bug_found_in(heading: Str, scenario: Str) {
+  with_tool(() => {
+    scenarios.write_file("s.json", scenario)
+    ran = run_command("s.json")
+    expect ran.exit_code == 1 and ran.stdout.contains("App failures (1)\n  {heading}:\n")
+  })
+}
+
+test "later tests don't starve a pair while pairs queue for other phones" with scenarios {
+  scenario = `
+    {
+      "hosts": ["ada"],
+      "phones": [
+        {"name": "fold", "model": "Fold"},
+        {"name": "ip", "model": "iPhone"},
+        {"name": "px1", "model": "Pixel"},
+        {"name": "px2", "model": "Pixel"}
+      ],
+      "tests": [
+        {"name": "approve", "needs": [["Pixel"], ["Pixel"]], "submitted_at": 5},
+        {"name": "warm up", "needs": [["Pixel"]], "ticks": 10},
+        PAYMENTS,
+        LOGINS
+      ],
+      "faults": [{"kind": "bug", "test": "approve"}],
+      "deadline": 300
+    }
+    `
+
+  payments = queue_of(20, `{"name": "pay", "needs": [["Fold"], ["iPhone"]]}`)
+  logins = queue_of(40, `{"name": "login", "needs": [["Pixel"]]}`)
+  filled = scenario.replace("PAYMENTS", payments).replace("LOGINS", logins)
+  expect_bug_found_in("approve [Pixel + Pixel]", filled)
+}
+
+test "a queue of pairs for the only Fold doesn't idle every Pixel" with scenarios {
+  scenario = `
+    {
+      "hosts": ["ada"],
+      "phones": [
+        {"name": "fold", "model": "Fold"},
+        {"name": "px1", "model": "Pixel"},
+        {"name": "px2", "model": "Pixel"},
+        {"name": "px3", "model": "Pixel"}
+      ],
+      "tests": [PAYMENTS, {"name": "login", "needs": [["Pixel"]], "submitted_at": 5}],
+      "faults": [{"kind": "bug", "test": "login"}],
+      "deadline": 150
+    }
+    `
+
+  payments = queue_of(20, `{"name": "pay", "needs": [["Fold"], ["Pixel"]]}`)
+  expect_bug_found_in("login [Pixel]", scenario.replace("PAYMENTS", payments))
 }
