@@ -116,6 +116,27 @@ test "a job that needs several phones isn't put off by a steady stream of later 
   expect_a_verdict_in_time(lab, edit rng)
 }
 
+// Adds a long queue of jobs that come before job 0 in the order, for phones that it can't use. The
+// last of them may want one of job 0's phones too, but has to wait for the others.
+fn add_queue_elsewhere(edit lab: Lab, edit rng: random.Rng) {
+  own = List<Text>.filled_by(4, at => "other {lab.phones.size + at}")
+  lab.phones.extend(own.map(model => Phone { name: model, model }))
+  var job = Job { name: "elsewhere", needs: own.map(model => [model]), ticks: rng.between(15, 25) }
+  for _ in 0..30 { lab.jobs.push(job) }
+  if rng.below(2) == 0 {
+    job.needs[0] = lab.jobs[0].needs[0]
+    lab.jobs.push(job)
+  }
+}
+
+test "later jobs don't put it off while earlier ones queue for other phones" {
+  set_time_limit(120s)
+  var rng = random.new(each(0..200))
+  var lab = if rng.below(3) == 0 { any_steady_stream(edit rng) } else { any_long_queue(edit rng) }
+  for _ in 0..rng.between(1, 3) { add_queue_elsewhere(edit lab, edit rng) }
+  expect_a_verdict_in_time(lab, edit rng)
+}
+
 // The most needs that could each have one of these places, by trying every way.
 fn most_seated(needs: [List<Text>], places: [Text]) -> Int {
   need = needs.first() else return 0
@@ -182,4 +203,27 @@ test "a host leaves a job as many empty places as it can use, and fills the othe
 
   withheld = left.filter(model => wanted.has(model))
   expect most_seated(needs, withheld) == withheld.size
+}
+
+test "places are left for each pair that shares no phone with one that has them, and no other" {
+  var rng = random.new(each(0..500))
+  stock: List<Text> = ["a", "a", "b", "b", "c", "c", "d", "d", "e", "e"]
+  var lab = Lab { hosts: ["h0", "h1"], phones: [], jobs: [] }, expected = List<Text>()
+
+  // Host 0 has the pairs, which come first in the order. Host 1 has a single job for each phone.
+  for model in stock {
+    pair = List<Text>.filled_by(2, _ => stock[rng.below(stock.size)])
+    submitted_at = rng.below(3)
+    lab.phones.push(Phone { name: model, model })
+    lab.jobs.push(Job { name: "pair", needs: pair.map(need => [need]), submitted_at })
+    lab.jobs.push(Job { name: "single", needs: [[model]] })
+    if submitted_at <= 1 and not pair.any(need => expected.has(need)) { expected.extend(pair) }
+  }
+
+  states = lab.phones.map(_ => State.ready)
+  var host = Host(lab, 1, 0), board = Board.new()
+  snapshot = Frozen.of(Snapshot { taken_at: 1, live_hosts: [0, 1], states, board, leases: Map() })
+  _ = host.receive(Update { host: 1, booted_at: 0, snapshot, first_fact: 0, facts: [] })
+  for plan in host.request(lab, 1).plans { expect board.apply(lab, states, plan) }
+  expect empty_places(lab, board) == expected.sorted()
 }
