@@ -29,10 +29,13 @@ None.
 - The planning order is fewest phones to choose from, then most phones needed, then as listed.
   Between hosts, the first plan to arrive wins. A test gets an idle phone if it can, and otherwise a
   common model.
-- Places are left empty for one test at a time: the first submitted one in the order that needs
-  several phones, is due a run or a retry, has no place, and could run on the phones in service. Tests
-  after it, from any host, leave it as many as it can use, and no more, until it can be booked whole.
-  Plans made before a host knew of it may still land.
+- Going down the order, places are left empty for every submitted test that needs several phones, is
+  due a run or a retry, has no place, and could run on the phones in service. Tests after it, from any
+  host, leave it as many as it can use, and no more, until it can be booked whole. Plans made before a
+  host knew of it may still land.
+- The exception is a test that could use a phone that a test already chosen could use, going by the
+  phones in service that their next runs would accept. It waits its turn, though it's booked if there's
+  room. That counts as waiting for the earlier test, and not as a breach of rule 9.
 - An empty place isn't held. The test is booked for all of its phones at once, and takes no waiting
   test's place. A test before it in the order may fill one.
 - A test after it doesn't take a place that it lacks by shifting whoever waits there, and moves into

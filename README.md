@@ -28,6 +28,13 @@ models on which the test had such a run and has no recorded pass:
       passed on px (Pixel)
       no result on Fold
 
+## Tests that need several phones
+Phones come free one at a time, so tests that come later in the planning order leave places empty for one
+that needs several. There's a limit: no places are left for a test that could use a phone that an earlier
+one, which has places left for it, could use too. So a queue of [Fold + Pixel] tests for your only Fold
+doesn't idle every Pixel. But a [Pixel + Pixel] test behind that queue waits its turn, and later tests may
+take the Pixels until the queue is gone.
+
 ## Catching a flaky phone
 A phone that fails now and then usually passes its one known good test, so the build takes the blame.
 In scenarios/flaky.json, px1 fails every other time, which would leave both tests inconclusive. But
@@ -107,9 +114,9 @@ fails it, and P leaves it to the other faults.
 ## How it works
 - **A host** (src/host.stet) plans its share of the tests on its latest copy of the rack's board,
   which says who is next in line for each phone. If a test's phones are all booked, it finds a chain of
-  waiting tests that can shift to substitutes (src/planner.stet). It leaves places empty for the first
-  test that needs several phones, whichever host's that is. It runs the tests that it's given phones
-  for, retries failures elsewhere, and repeats lost runs on the same models (src/retry.stet).
+  waiting tests that can shift to substitutes (src/planner.stet). It leaves places empty for tests
+  that need several phones, whichever host's they are. It runs the tests that it's given phones for,
+  retries failures elsewhere, and repeats lost runs on the same models (src/retry.stet).
 - **The rack** (src/rack.stet) takes each plan whole or not at all (src/board.stet), and lends a test
   its phones when all of them are ready (src/pool.stet). It resets phones, gives suspects the known
   good test and takes phones back from silent hosts. Its journal of results is the evidence for the
@@ -173,7 +180,7 @@ The proofs don't rule out that the program crashes or never ends. These are only
 - that a sound plan is accepted, that a test starts once its phones are ready, that a chain is found
   whenever one is allowed (against brute force), and that the work gets finished
 - that places are left empty for a test that needs several phones. Later tests should never put it off
-  without end, but in two known cases they do (REVIEWS.md, bugs 2 and 3).
+  without end, but in one known case they do (REVIEWS.md, bug 2).
 
 That a planner's plan fits its own board is checked at run time.
 

@@ -290,6 +290,10 @@ fn Casebook.record(edit self, fact: Fact) {
   }
 }
 
+pub fn Casebook.has_no_run_of(self, job: JobId) -> Bool {
+  @runs[job].is_empty() and @losses[job].is_empty()
+}
+
 // Each list of models on which the job failed or lost a run and has no pass, in the order in which
 // those runs were recorded or lost.
 pub fn Casebook.models_without_result(self, lab: Lab, job: JobId) -> List<List<Text>> {

@@ -159,6 +159,22 @@ fn empty_places(lab: Lab, board: Board) -> List<Text> {
   places
 }
 
+// The needs of all the jobs that are owed empty places, if every job is due its first run.
+fn needs_owed_places(lab: Lab, board: Board) -> List<List<Text>> {
+  var owed = List<List<Text>>(), claimed = Set<Text>()
+  ids = List<Size>.filled_by(lab.jobs.size, id => id)
+  for id in ids.sorted_by(id => precedence(lab.phones, lab.jobs[id])) {
+    needs = lab.jobs[id].needs
+    if needs.size < 2 or board.bookings.has(id) { continue }
+    usable = lab.phones.filter(phone => needs.any(need => need.has(phone.model)))
+    if usable.any(phone => claimed.has(phone.model)) { continue }
+    claimed.extend(usable.map(phone => phone.model))
+    owed.extend(needs)
+  }
+
+  owed
+}
+
 test "a host leaves a job as many empty places as it can use, and fills the others" {
   set_time_limit(120s)
   var rng = random.new(each(0..1000))
@@ -202,7 +218,7 @@ test "a host leaves a job as many empty places as it can use, and fills the othe
   }
 
   withheld = left.filter(model => wanted.has(model))
-  expect most_seated(needs, withheld) == withheld.size
+  expect most_seated(needs_owed_places(lab, board), withheld) == withheld.size
 }
 
 test "places are left for each pair that shares no phone with one that has them, and no other" {

@@ -2,23 +2,21 @@
 // so it can crash at any time, and the others take over its share of the jobs.
 import ./board { Plan, Slot }
 import ./casebook { Casebook }
-import ./lab { HostId, JobId, Lab, Outcome, Tick }
+import ./lab { HostId, Job, JobId, Lab, Outcome, PhoneId, Tick }
 import ./messages { Request, RunResult, Snapshot, Update }
-import ./planner { Planner }
+import ./planner { Planner, Unplaced }
 import ./pool { Lease }
 import ./retry
 
 // A run that this host has started, and that the rack still lists.
 data Started { lease: Lease, outcome: Outcome? = none }
 
-// A job that needs several phones and has no place, with the slots for its next run.
-data Unplaced { job: JobId, slots: List<Slot> }
-
 pub type Host {
   id: HostId,
   booted_at: Tick,
   jobs_in_order: List<JobId>,  // A job that passes at its first try is dropped, to save time.
   ranks: List<Size>,           // Each job's position in the whole order.
+  kinds: List<JobId>,          // For each job, the first that's listed with the same needs.
   casebook: Casebook,
   snapshot: Frozen<Snapshot>? = none,
   started: Map<JobId, Started> = Map(),
@@ -28,7 +26,9 @@ pub fn Host.new(lab: Lab, id: HostId, now: Tick) -> Host {
   jobs_in_order = hardest_first(lab)
   var ranks = List<Size>.filled(lab.jobs.size, 0)
   for rank, job in jobs_in_order { ranks[job] = rank }
-  Host { id, booted_at: now, jobs_in_order, ranks, casebook: Casebook(lab) }
+  var firsts = Map<List<List<Text>>, JobId>(), kinds = List<JobId>()
+  for job, Job { needs, .. } in lab.jobs { kinds.push(firsts.get_or_insert(needs, job)) }
+  Host { id, booted_at: now, jobs_in_order, ranks, kinds, casebook: Casebook(lab) }
 }
 
 // The jobs with the fewest phones to choose from come first, and of those the ones that need most.
@@ -83,26 +83,21 @@ pub fn Host.request(self, lab: Lab, now: Tick) -> Request {
 }
 
 // Each plan builds on those before it. Jobs that are waiting get the first pick of idle phones.
-// Places come free one at a time, so the jobs after the first unplaced one leave it those it needs.
+// Places come free one at a time, so the jobs after an unplaced one leave it those it needs.
 fn Host.plans(self, lab: Lab, snapshot: Snapshot, now: Tick) -> List<Plan> {
   var planner = Planner(lab, snapshot.states, snapshot.board), plans = List<Plan>()
   var room = planner.room()
   if room == 0 { return [] }
 
-  var unplaced = @first_unplaced(lab, snapshot, planner, @jobs_in_order, now)
+  var unplaced = @unplaced(lab, snapshot, planner, now)
   for job, booking in snapshot.board.bookings {
     if booking.host != @id { continue }
-    ahead: [Slot] = if unplaced is some(first) and @ranks[first.job] < @ranks[job] {
-      first.slots
-    } else {
-      []
-    }
-
+    ahead = unplaced[..unplaced.partition_point(other => @ranks[other.job] < @ranks[job])]
     if planner.hurry(lab, job, ahead) is some(plan) { plans.push(plan) }
   }
 
   var unbookable = Set<List<Slot>>()
-  for at, job in @jobs_in_order {
+  for job in @jobs_in_order {
     if room == 0 { break }
     if @is_dealt(snapshot, job)
         and @slots_due(lab, snapshot, planner, job, now) is some(slots)
@@ -115,19 +110,18 @@ fn Host.plans(self, lab: Lab, snapshot: Snapshot, now: Tick) -> List<Plan> {
       }
     }
 
+    if lab.jobs[job].needs.size < 2 { continue }
+
     // If later jobs could keep shifting it, its phones might never all be ready at once.
-    if lab.jobs[job].needs.size > 1
-        and planner.board.bookings.get(job) is some(booking)
-        and booking.was_shifted {
+    if planner.board.bookings.get(job) is some(booking) and booking.was_shifted {
       planner.pin(booking)
     }
 
-    first = unplaced else continue
-    if first.job != job { continue }
+    at = unplaced.find_where(other => other.job == job) else continue
     if planner.board.bookings.has(job) {
-      unplaced = @first_unplaced(lab, snapshot, planner, @jobs_in_order[at + 1..], now)
+      unplaced = @unplaced(lab, snapshot, planner, now)
     } else {
-      planner.leave_room_for(lab, first.slots)
+      planner.leave_room_for(lab, unplaced[at].slots)
       room = planner.room()
     }
   }
@@ -135,28 +129,36 @@ fn Host.plans(self, lab: Lab, snapshot: Snapshot, now: Tick) -> List<Plan> {
   plans
 }
 
-// The first of these jobs, whichever host's it is, that needs several phones, is due a run and
-// could have it on the phones in service.
-fn Host.first_unplaced(
+// The jobs that places are left empty for, whichever host's they are. Each needs several phones,
+// is due a run and could have it on the phones in service. No two could use the same phone, or a
+// queue for one rare phone would idle all of its partners.
+fn Host.unplaced(
   self,
   lab: Lab,
   snapshot: Snapshot,
   planner: Planner,
-  jobs: [JobId],
   now: Tick,
-) -> Unplaced? {
-  var unmet = Set<List<List<Text>>>()
-  for job in jobs {
-    needs = lab.jobs[job].needs
-    if needs.size < 2 or unmet.has(needs) { continue }
-    slots = @slots_due(lab, snapshot, planner, job, now) else continue
-    if planner.can_fill(lab, slots) { return Unplaced { job, slots } }
+) -> List<Unplaced> {
+  var chosen = List<Unplaced>(), wanted = List<PhoneId>(), kinds_seen = Set<JobId>()
+  for job in @jobs_in_order {
+    if lab.jobs[job].needs.size < 2 { continue }
 
-    // Slots are never narrowed to what can't be filled, so the needs are to blame.
-    unmet.add(needs)
+    // Jobs of one kind have the same slots until they've run, so only the first could be chosen.
+    is_new = @casebook.has_no_run_of(job)
+    if is_new and kinds_seen.has(@kinds[job]) { continue }
+    slots = @slots_due(lab, snapshot, planner, job, now) else continue
+    if is_new { kinds_seen.add(@kinds[job]) }
+
+    if wanted.any(phone => planner.could_use(lab, slots, phone)) { continue }
+    if not planner.can_fill(lab, slots) { continue }
+    for phone in 0..lab.phones.size {
+      if planner.could_use(lab, slots, phone) { wanted.push(phone) }
+    }
+
+    chosen.push(Unplaced { job, slots })
   }
 
-  none
+  chosen
 }
 
 // Jobs are dealt out among the hosts that the rack can hear. If two hosts disagree about who those
@@ -175,7 +177,7 @@ fn Host.slots_due(
   now: Tick,
 ) -> List<Slot>? {
   if now < lab.jobs[job].submitted_at { return none }
-  if snapshot.board.bookings.has(job) or snapshot.leases.has(job) { return none }
+  if planner.board.bookings.has(job) or snapshot.leases.has(job) { return none }
   retry.next_slots(
     lab,
     planner,

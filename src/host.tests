@@ -80,11 +80,21 @@ fn odd_bookings(needs: [Str]) -> Text {
   host.asks_for(lab, 1)
 }
 
-test "places are left for one pair of another host's, and only by the jobs after it" {
+test "places are left for a pair of another host's, and only by the jobs after it" {
   expect odd_bookings(["pixel pixel", "pixel"]) == ""
   expect odd_bookings(["fold pixel", "pixel", "fold pixel"]) == "1 on [2]"
   expect odd_bookings(["fold fold", "fold|pixel", "pixel pixel"]) == "1 on [0]"
   expect odd_bookings(["fold|pixel fold|pixel fold|pixel", "fold"]) == "1 on [0]"
+}
+
+test "what a pair could use goes by its next run, and not by all that it needs" {
+  lab = lab_of("a a b b", ["a a", "a|b", "a|b a|b", "a|b", "a|b a|b"])
+  states = lab.phones.map(_ => State.ready)
+  snapshot = Snapshot { taken_at: 1, live_hosts: [1, 0], states, board: Board.new(), leases: Map() }
+  facts: List<Fact> = each([], [:lost(4, [2, 3])])
+  var host = Host(lab, 0, 0)
+  _ = host.receive(Update { ..news(1, facts: facts), snapshot: Frozen.of(snapshot) })
+  expect host.asks_for(lab, 1) == if facts.is_empty() { "1 on [2], 3 on [3]" } else { "" }
 }
 
 test "once a host has booked the first pair, it leaves places for the next" {

@@ -16,6 +16,9 @@ data Handover { phone: PhoneId, to_link: Size }
 // `lacking` accepts it.
 data Share { phones: List<PhoneId>, lacking: List<Slot> }
 
+// A job that needs several phones and has no place, with the slots for its next run.
+pub data Unplaced { job: JobId, slots: List<Slot> }
+
 // A copy of the board, which includes the plans that were made on it so far.
 pub type Planner {
   pub readonly states: List<State>,
@@ -25,7 +28,7 @@ pub type Planner {
   // Those of them that a chain may still pass through. If a search finds no free phone, then none
   // lies beyond any phone that it reached, and no later plan can change that.
   promising: List<PhoneId>,
-  left_empty: Size = 0,  // How many places are left for a job that has yet to be booked.
+  left_empty: Size = 0,  // How many places are left for jobs that have yet to be booked.
 }
 
 pub fn Planner.new(lab: Lab, take states: List<State>, take board: Board) -> Planner {
@@ -50,6 +53,10 @@ pub fn Planner.room(self) -> Int {
 // Whether the phones in service could fill these slots if nobody else wanted them.
 pub fn Planner.can_fill(self, lab: Lab, slots: [Slot]) -> Bool {
   @fill_from(lab, @preferred, slots) is not none
+}
+
+pub fn Planner.could_use(self, lab: Lab, slots: [Slot], phone: PhoneId) -> Bool {
+  slots.any(slot => slot.accepts(lab, @states, phone))
 }
 
 // Books a job that isn't on the board, if any arrangement of the waiting jobs has room for it.
@@ -84,9 +91,7 @@ pub fn Planner.leave_room_for(edit self, lab: Lab, slots: [Slot]) {
   share = @share_of(lab, @vacancies(), slots)
   var closed = Set.of(share.phones)
   for _, booking in @board.bookings {
-    is_in_the_way =
-      booking.phones.any(phone => { share.lacking.any(slot => slot.accepts(lab, @states, phone)) })
-
+    is_in_the_way = booking.phones.any(phone => @could_use(lab, share.lacking, phone))
     if is_in_the_way { closed.extend(booking.phones) }
   }
 
@@ -95,8 +100,8 @@ pub fn Planner.leave_room_for(edit self, lab: Lab, slots: [Slot]) {
 }
 
 // Moves a waiting job to idle phones that nobody else has booked, if that lets it start at once.
-// The move leaves no fewer empty places for the slots of a job that's `ahead` of it.
-pub fn Planner.hurry(edit self, lab: Lab, job: JobId, ahead: [Slot] = []) -> Plan? {
+// The move leaves no fewer empty places for any of the jobs that are `ahead` of it.
+pub fn Planner.hurry(edit self, lab: Lab, job: JobId, ahead: [Unplaced] = []) -> Plan? {
   booking = @board.bookings[job]
   if booking.phones.all(phone => @states[phone] is :ready) { return none }
   seats = @seats()
@@ -104,8 +109,9 @@ pub fn Planner.hurry(edit self, lab: Lab, job: JobId, ahead: [Slot] = []) -> Pla
     @states[phone] is :ready and (seats[phone] is none or booking.phones.has(phone))
   })
 
-  if not idle.is_empty() and not ahead.is_empty() {
-    spared = @places_to_spare(lab, booking, ahead)
+  for other in ahead {
+    if idle.is_empty() { break }
+    spared = @places_to_spare(lab, booking, other.slots)
     idle.retain(phone => not spared.has(phone))
   }
 

@@ -66,7 +66,19 @@ test "a job hurries into a pair's empty place only if it leaves one that's as go
   expect earlier.book_job(lab, 0)?.newcomer?.phones == [0]
 
   var planner = Planner(lab, [:checking(none), :ready, :ready], earlier.board)
-  expect (planner.hurry(lab, 0, ahead: slots_of(lab, 1)) is not none) == (model == "pixel")
+  ahead = [Unplaced { job: 1, slots: slots_of(lab, 1) }]
+  expect (planner.hurry(lab, 0, ahead) is not none) == (model == "pixel")
+}
+
+test "a job doesn't hurry into one pair's empty place by leaving one for another pair" {
+  lab = lab_of("moto pixel fold se", ["pixel|moto", "fold pixel", "se moto"])
+  var earlier = Planner(lab, [:ready, :checking(none), :ready, :ready], Board.new())
+  expect earlier.book_job(lab, 0)?.newcomer?.phones == [0]
+
+  var planner = Planner(lab, [:checking(none), :ready, :ready, :ready], earlier.board)
+  pairs: List<JobId> = each([1, 2], [2, 1], [2])
+  ahead = pairs.map(job => Unplaced { job, slots: slots_of(lab, job) })
+  expect (planner.hurry(lab, 0, ahead) is none) == pairs.has(1)
 }
 
 table Need | text: Str {
