@@ -987,3 +987,24 @@ test "a queue of pairs for the only Fold doesn't idle every Pixel" with scenario
   payments = queue_of(20, `{"name": "pay", "needs": [["Fold"], ["Pixel"]]}`)
   expect_bug_found_in("login [Pixel]", scenario.replace("PAYMENTS", payments))
 }
+
+test "a steady stream of later tests doesn't keep a booked test from starting" with scenarios {
+  scenario = `
+    {
+      "hosts": ["ada"],
+      "phones": [
+        {"name": "fold", "model": "Fold"},
+        {"name": "px1", "model": "Pixel"},
+        {"name": "px2", "model": "Pixel"}
+      ],
+      "tests": [{"name": "pay", "needs": NEEDS, "submitted_at": 35}, LOGINS],
+      "faults": [{"kind": "bug", "test": "pay"}],
+      "deadline": 300
+    }
+    `
+
+  (needs, heading) = each((`[["Fold"], ["Pixel"]]`, "Fold + Pixel"), (`[["Pixel"]]`, "Pixel"))
+  login = `{"name": "login", "needs": [["Pixel"]], "ticks": 17, "submitted_at": TICK}`
+  logins = List<Text>.filled_by(40, at => login.replace("TICK", "{10 * (at + 1)}")).join(", ")
+  expect_bug_found_in("pay [{heading}]", scenario.replace("NEEDS", needs).replace("LOGINS", logins))
+}
