@@ -74,6 +74,14 @@ pub fn Board.apply(edit self, lab: Lab, states: [State], plan: Plan) -> Bool {
   // Nobody loses their place to a plan.
   claim every _, booking in old @bookings { @has_place_for(booking) }
 
+  // Unless it makes room for a newcomer, a waiting job moves only to where it can start at once.
+  claim if plan.newcomer is none {
+    every job, booking in @bookings {
+      (old @bookings).get(job) == booking
+        or every phone in booking.phones { states.get(phone) == State.ready }
+    }
+  }
+
   changed = @bookings_changed_by(plan) else return false
   if changed.any((_, booking) => not booking.is_valid(lab, states)) { return false }
   if changed.any((job, booking) => @clashes(job, booking, changed)) { return false }

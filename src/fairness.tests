@@ -8,6 +8,7 @@ import ./messages { Snapshot, Update }
 import ./network { Weather }
 import ./phone { State }
 import ./planner { Planner }
+import ./samples { lab_of }
 import ./simulation { Scenario, play }
 
 const models: List<Text> = ["pixel", "moto", "fold"]
@@ -114,6 +115,22 @@ test "a job that needs several phones isn't put off by a steady stream of later 
   var rng = random.new(each(0..200))
   lab = any_steady_stream(edit rng)
   expect_a_verdict_in_time(lab, edit rng)
+}
+
+test "a booked job starts in time, whatever the rhythm of the stream behind it" {
+  set_time_limit(120s)
+  needs = each("fold pixel", "pixel", "pixel pixel")
+  var lab = lab_of(each("fold pixel pixel", "fold pixel pixel pixel"), [needs])
+  lab.hosts.truncate(each(1, 2))
+  lab.jobs[0].submitted_at = 35
+  gap = each(3..=12)
+  ticks = each(5..=30)
+  deadline = 35 + patience
+  for at in 1..deadline / gap {
+    lab.jobs.push(Job { name: "later", needs: [["pixel"]], ticks, submitted_at: gap * at })
+  }
+
+  expect play(Scenario { lab, deadline }, 1).casebook.verdict_on(lab, 0) == :passed
 }
 
 // Adds a long queue of jobs that come before job 0 in the order, for phones that it can't use. The
