@@ -42,7 +42,8 @@ None.
   one of its empty places only if it leaves another that will do.
 - Once a waiting test that needs several phones has been shifted, tests after it in the order don't
   shift it again, or they could keep it from ever starting.
-- A waiting test moves to idle phones that nobody has booked, if that lets it start.
+- A waiting test moves to idle phones that nobody has booked, if that lets it start. The rack refuses
+  the move if one of them is no longer idle.
 - A waiting test may be shifted to a suspect, which is still in service. If that phone is then
   withdrawn, the test loses its place. That counts as losing a phone, and not as a breach of rule 7.
 - A waiting test that loses one phone loses its place on the others, and is planned anew.

@@ -137,7 +137,7 @@ Proved of the rack's records, whatever it hears from hosts and phones:
 - A suspect goes on probation exactly when its reset ends with enough strikes in the journal.
 - A waiting test keeps a place, whatever plans arrive, until it starts, one of its phones is
   unplugged or withdrawn, or its host reboots or goes silent. Its place may move to other phones, and
-  it isn't proved ever to start.
+  it isn't proved ever to start. But a plan that books nobody moves it only to phones that are all ready.
 - The journal only grows. It gains the result of each known good test or whole probation, the first
   result of each run that still has its phones, the loss of each lost run, and nothing else. Results
   may be ignored in a message that a newer one has overtaken, or that shows that its host rebooted.
@@ -179,8 +179,8 @@ The proofs don't rule out that the program crashes or never ends. These are only
   that overlap or touch make one absence
 - that a sound plan is accepted, that a test starts once its phones are ready, that a chain is found
   whenever one is allowed (against brute force), and that the work gets finished
-- that places are left empty for a test that needs several phones. Later tests should never put it off
-  without end, but in one known case they do (REVIEWS.md, bug 2).
+- that places are left empty for a test that needs several phones, and that later tests never put it off
+  without end, within the limit above
 
 That a planner's plan fits its own board is checked at run time.
 

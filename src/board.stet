@@ -36,6 +36,10 @@ pub fn Slot.accepts(self, lab: Lab, states: [State], phone: PhoneId) -> Bool {
 
 fn Booking.overlaps(self, other: Booking) -> Bool { @phones.any(phone => other.phones.has(phone)) }
 
+pub fn Booking.can_start(self, states: [State]) -> Bool {
+  @phones.all(phone => states[phone] is :ready)
+}
+
 fn Booking.is_valid(self, lab: Lab, states: [State]) -> Bool {
   lab.is_full_set(@job, @phones)
     and @slots.size == @phones.size
@@ -85,6 +89,11 @@ pub fn Board.apply(edit self, lab: Lab, states: [State], plan: Plan) -> Bool {
   changed = @bookings_changed_by(plan) else return false
   if changed.any((_, booking) => not booking.is_valid(lab, states)) { return false }
   if changed.any((job, booking) => @clashes(job, booking, changed)) { return false }
+
+  // A phone that was idle when the move was planned may have been lent since.
+  if plan.newcomer is none and changed.any((_, booking) => not booking.can_start(states)) {
+    return false
+  }
 
   for job, booking in changed {
     invariant every id: JobId {

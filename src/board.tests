@@ -24,6 +24,15 @@ test "a shift and the booking that it makes room for happen together" {
   expect not board.apply(rack, all_ready, plan)
 }
 
+test "a job moves to a busy phone only to make room" {
+  states = [State.in_use(3), :in_use(4), :ready]
+  var board = board_with_fold_taken()
+  shifts = [Shift { job: 0, from: [0], to: [1] }]
+  expect not board.apply(rack, states, Plan { shifts })
+  expect board.apply(rack, states, Plan { newcomer: booking_of(1, [0]), shifts })
+  expect board.apply(rack, states, Plan { shifts: [Shift { job: 0, from: [1], to: [2] }] })
+}
+
 test "a bad plan changes nothing" {
   var board = board_with_fold_taken()
   plan = each(

@@ -103,7 +103,7 @@ pub fn Planner.leave_room_for(edit self, lab: Lab, slots: [Slot]) {
 // The move leaves no fewer empty places for any of the jobs that are `ahead` of it.
 pub fn Planner.hurry(edit self, lab: Lab, job: JobId, ahead: [Unplaced] = []) -> Plan? {
   booking = @board.bookings[job]
-  if booking.phones.all(phone => @states[phone] is :ready) { return none }
+  if booking.can_start(@states) { return none }
   seats = @seats()
   var idle = @preferred.filter(phone => {
     @states[phone] is :ready and (seats[phone] is none or booking.phones.has(phone))
