@@ -28,8 +28,15 @@ scenario() {
     }
     printf "], \"faults\": ["
     if (faults == "broken_fold") printf "{\"kind\": \"broken\", \"phone\": \"p0\"}"
-    for (i = 0; faults == "bugs" && i < 5000; i++) {
-      printf "%s{\"kind\": \"bug\", \"test\": \"t%d\"}\n", comma(i), i
+    for (i = 0; faults ~ /bugs/ && i < 5000; i++) {
+      chance = faults == "bugs" ? 100 : 50
+      printf "%s{\"kind\": \"bug\", \"test\": \"t%d\", \"chance\": %d}\n", comma(i), i, chance
+    }
+
+    # Half of the models lose all of their phones, when their tests have already begun.
+    for (i = 0; faults == "lost_models" && i < 100; i++) {
+      phone = 10 * int(i / 5) + 1 + i % 5
+      printf "%s{\"kind\": \"unplugged\", \"phone\": \"p%d\", \"from\": 10}\n", comma(i), phone
     }
     printf "]}\n"
   }'
@@ -54,8 +61,12 @@ code=0
 
 usual=$(seconds_for steady none 'Passed (5000)')
 expect_no_slowdown steady broken_fold 'Untested (500)'
+expect_no_slowdown steady flaky_bugs 'Inconclusive'
+expect_no_slowdown steady lost_models 'Untested'
 
 usual=$(seconds_for quiet none 'Passed (5000)')
 expect_no_slowdown quiet bugs 'App failures (5000)'
+expect_no_slowdown quiet flaky_bugs 'Inconclusive'
+expect_no_slowdown quiet lost_models 'Untested (2500)'
 
 exit "$code"
