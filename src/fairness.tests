@@ -215,7 +215,7 @@ test "a host leaves a job as many empty places as it can use, and fills the othe
   }
 
   var host = Host(lab, id, 0), board = copy earlier.board
-  _ = host.receive(Update {
+  _ = host.receive(lab, Update {
     host: id,
     booted_at: 0,
     snapshot: Frozen.of(snapshot),
@@ -256,7 +256,7 @@ test "places are left for each pair that shares no phone with one that has them,
   states = lab.phones.map(_ => State.ready)
   var host = Host(lab, 1, 0), board = Board.new()
   snapshot = Frozen.of(Snapshot { taken_at: 1, live_hosts: [0, 1], states, board, leases: Map() })
-  _ = host.receive(Update { host: 1, booted_at: 0, snapshot, first_fact: 0, facts: [] })
+  _ = host.receive(lab, Update { host: 1, booted_at: 0, snapshot, first_fact: 0, facts: [] })
   for plan in host.request(lab, 1).plans { expect board.apply(lab, states, plan) }
   expect empty_places(lab, board) == expected.sorted()
 }

@@ -1,8 +1,9 @@
 // The rules that each host follows. A host keeps nothing that it can't learn again from the rack,
 // so it can crash at any time, and the others take over its share of the jobs.
+import ./agenda { Agenda }
 import ./board { Plan, Slot }
 import ./casebook { Casebook }
-import ./lab { HostId, Job, JobId, Lab, Outcome, PhoneId, Tick }
+import ./lab { HostId, JobId, Lab, Outcome, PhoneId, Tick }
 import ./messages { Request, RunResult, Snapshot, Update }
 import ./planner { Planner, Unplaced }
 import ./pool { Lease }
@@ -14,44 +15,26 @@ data Started { lease: Lease, outcome: Outcome? = none }
 pub type Host {
   id: HostId,
   booted_at: Tick,
-  jobs_in_order: List<JobId>,  // A job that passes at its first try is dropped, to save time.
-  ranks: List<Size>,           // Each job's position in the whole order.
-  kinds: List<JobId>,          // For each job, the first that's listed with the same needs.
+  agenda: Agenda,
   casebook: Casebook,
   snapshot: Frozen<Snapshot>? = none,
   started: Map<JobId, Started> = Map(),
 }
 
 pub fn Host.new(lab: Lab, id: HostId, now: Tick) -> Host {
-  jobs_in_order = hardest_first(lab)
-  var ranks = List<Size>.filled(lab.jobs.size, 0)
-  for rank, job in jobs_in_order { ranks[job] = rank }
-  var firsts = Map<List<List<Text>>, JobId>(), kinds = List<JobId>()
-  for job, Job { needs, .. } in lab.jobs { kinds.push(firsts.get_or_insert(needs, job)) }
-  Host { id, booted_at: now, jobs_in_order, ranks, kinds, casebook: Casebook(lab) }
-}
-
-// The jobs with the fewest phones to choose from come first, and of those the ones that need most.
-fn hardest_first(lab: Lab) -> List<JobId> {
-  difficulty = lab.jobs.map(job => {
-    choices = job.needs.map(models => lab.phones.count(phone => models.has(phone.model)))
-    (choices.min() else panic("a job needs a phone"), -job.needs.size)
-  })
-
-  List<JobId>.filled_by(lab.jobs.size, job => job).sorted_by(job => difficulty[job])
+  Host { id, booted_at: now, agenda: Agenda(lab), casebook: Casebook(lab) }
 }
 
 // Returns the leases that are new, each of which the host now starts to run.
-pub fn Host.receive(edit self, update: Update) -> List<Lease> {
+pub fn Host.receive(edit self, lab: Lab, update: Update) -> List<Lease> {
   // Old news could list a lease that's over, or one from before a reboot that was half run.
   if update.booted_at != @booted_at { return [] }
   if @snapshot is some(known) and update.snapshot.taken_at <= known.taken_at { return [] }
 
   @snapshot = update.snapshot
+  read_before = @casebook.fact_count - update.first_fact
   @casebook.catch_up(update.first_fact, update.facts)
-  if not update.facts.is_empty() {
-    @jobs_in_order.retain(job => @casebook.runs[job].first()?.outcome != :passed)
-  }
+  @agenda.review(lab, @casebook, update.snapshot, update.facts[read_before..])
 
   leases = update.snapshot.leases
   @started.retain((job, run) => leases.get(job) == run.lease)
@@ -92,12 +75,13 @@ fn Host.plans(self, lab: Lab, snapshot: Snapshot, now: Tick) -> List<Plan> {
   var unplaced = @unplaced(lab, snapshot, planner, now)
   for job, booking in snapshot.board.bookings {
     if booking.host != @id { continue }
-    ahead = unplaced[..unplaced.partition_point(other => @ranks[other.job] < @ranks[job])]
+    ahead =
+      unplaced[..unplaced.partition_point(other => @agenda.ranks[other.job] < @agenda.ranks[job])]
     if planner.hurry(lab, job, ahead) is some(plan) { plans.push(plan) }
   }
 
   var unbookable = Set<List<Slot>>()
-  for job in @jobs_in_order {
+  for job in @agenda.open_jobs {
     if room == 0 { break }
     if @is_dealt(snapshot, job)
         and @slots_due(lab, snapshot, planner, job, now) is some(slots)
@@ -140,14 +124,14 @@ fn Host.unplaced(
   now: Tick,
 ) -> List<Unplaced> {
   var chosen = List<Unplaced>(), wanted = List<PhoneId>(), kinds_seen = Set<JobId>()
-  for job in @jobs_in_order {
+  for job in @agenda.open_jobs {
     if lab.jobs[job].needs.size < 2 { continue }
 
     // Jobs of one kind have the same slots until they've run, so only the first could be chosen.
     is_new = @casebook.has_no_run_of(job)
-    if is_new and kinds_seen.has(@kinds[job]) { continue }
+    if is_new and kinds_seen.has(@agenda.kinds[job]) { continue }
     slots = @slots_due(lab, snapshot, planner, job, now) else continue
-    if is_new { kinds_seen.add(@kinds[job]) }
+    if is_new { kinds_seen.add(@agenda.kinds[job]) }
 
     if wanted.any(phone => planner.could_use(lab, slots, phone)) { continue }
     if not planner.can_fill(lab, slots) { continue }

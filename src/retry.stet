@@ -14,22 +14,20 @@ pub fn next_slots(
   losses: [Loss],
   withdrawn: Set<PhoneId>,
 ) -> List<Slot>? {
-  unexplained = runs.filter(run => run.is_unexplained(lab, runs, withdrawn))
-
   // Two failures are enough, unless one is in doubt, or a known good test excuses it or can't be
   // given.
-  confirmable = unexplained.count(
-    run => not run.is_in_doubt(lab, withdrawn) and can_be_checked(run, planner.states)
-  )
+  confirmable = runs.count(run => {
+    run.is_unexplained(lab, runs, withdrawn)
+      and not run.is_in_doubt(lab, withdrawn)
+      and can_be_checked(run, planner.states)
+  })
+
   if confirmable >= 2 { return none }
 
   usual = lab.jobs[job].needs.map(models => Slot { models })
   slots = if runs.is_empty() { usual } else { try retry_slots(lab, planner, usual, runs) }
-  if unexplained.is_empty() and back_on_lost_models(lab, planner, runs, losses) is some(same) {
-    return same
-  }
-
-  slots
+  if runs.any(run => run.is_unexplained(lab, runs, withdrawn)) { return slots }
+  back_on_lost_models(lab, planner, runs, losses) else slots
 }
 
 // Returns the slots for a retry of the latest failure that's still worth one. That goes for one

@@ -5,7 +5,7 @@ import ./casebook { Casebook, Fact, is_orderly }
 import ./faults { Faults }
 import ./hardware { Happening, Hardware }
 import ./host { Host }
-import ./lab { HostId, Lab, PhoneId, Tick }
+import ./lab { HostId, JobId, Lab, PhoneId, Tick }
 import ./messages { Request, Update }
 import ./network { Network, Weather }
 import ./phone { State }
@@ -104,19 +104,20 @@ pub fn play(scenario: Scenario, seed: Int) -> History {
     casebook: Casebook(lab),
   }
 
+  var open_job: JobId = 0
   loop {
     invariant world.casebook.facts == world.rack.pool.journal
     invariant world.casebook.runs.size == lab.jobs.size
     invariant identical(world.rack.pool.lab, lab) and world.is_wired_as_recorded()
 
     world.step(lab, faults)
-    if world.now == deadline or world.is_settled(lab, faults) { break }
+    if world.now == deadline or world.is_settled(lab, faults, edit open_job) { break }
     world.now += 1
   }
 
   History {
     ended_at: world.now,
-    is_out_of_time: not world.is_settled(lab, faults),
+    is_out_of_time: not world.is_settled(lab, faults, edit open_job),
     are_hosts_silent: world.rack.hears_no_host(world.now),
     states: world.rack.pool.states,
     journal: proof_only(world.rack.pool.journal),
@@ -207,7 +208,7 @@ fn World.carry_out(edit self, output: Output) {
 fn World.step_hosts(edit self, lab: Lab, faults: Faults) {
   for update in @to_hosts.arrivals(@now) {
     edit host = @hosts[update.host] else continue
-    for lease in host.receive(update) {
+    for lease in host.receive(lab, update) {
       if @hardware.start(lease, @now) is some(happening) { @record(:happening(happening)) }
     }
   }
@@ -220,8 +221,9 @@ fn World.step_hosts(edit self, lab: Lab, faults: Faults) {
 
 fn World.record(edit self, take event: Event) { @timeline.push((@now, event)) }
 
-// Whether nothing is under way, and waiting could bring nothing more.
-fn World.is_settled(self, lab: Lab, faults: Faults) -> Bool {
+// Whether nothing is under way, and waiting could bring nothing more. It goes round the jobs from
+// `job`, and leaves that at one that's unfinished, since it's likely to be so at the next tick too.
+fn World.is_settled(self, lab: Lab, faults: Faults, edit job: JobId) -> Bool {
   states = @rack.pool.states
   if not @rack.board.bookings.is_empty() { return false }
   if states.any(state => state is :in_use(_) | :resetting(_) | :checking(_)) { return false }
@@ -231,15 +233,16 @@ fn World.is_settled(self, lab: Lab, faults: Faults) -> Bool {
   }
 
   planner = Planner(lab, states, Board.new())
-  for job, runs in @casebook.runs {
+  for _ in 0..lab.jobs.size {
     if is_worth_waiting and @casebook.verdict_on(lab, job) is :untested | :inconclusive {
       return false
     }
 
     // Even a job that has passed may be due a retry, if a bad phone accounts for its failure.
-    losses = @casebook.losses[job]
-    slots = retry.next_slots(lab, planner, job, runs, losses, @casebook.withdrawn) else continue
-    if planner.can_fill(lab, slots) { return false }
+    runs = @casebook.runs[job]
+    next = retry.next_slots(lab, planner, job, runs, @casebook.losses[job], @casebook.withdrawn)
+    if next is some(slots) and planner.can_fill(lab, slots) { return false }
+    job = (job + 1) % lab.jobs.size
   }
 
   true

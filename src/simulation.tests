@@ -1,6 +1,9 @@
+import ./agenda { Agenda }
 import ./casebook { Verdict }
 import ./faults { Broken, Bug, Spell }
 import ./lab { Job, PhoneId, Probation }
+import ./messages { Snapshot }
+import ./random_scenarios { any_broken_scenario, any_flaky_scenario, any_loose_scenario }
 import ./samples { lab_of }
 
 const storm = Weather { loss: 40, repeats: 30, max_delay: 6 }
@@ -228,4 +231,48 @@ test "a blip lets no suspect off, and brings no withdrawn phone back" {
   lab.jobs[1].submitted_at = 60
   faults = Faults { broken: [Broken { phone: 0 }], unplugged: [(0, Spell { from: 50, until: 52 })] }
   expect play(Scenario { lab, faults, deadline: 500 }, 1).states == [:withdrawn, :ready]
+}
+
+fn World.has_work_for(self, lab: Lab, job: JobId) -> Bool {
+  if @rack.board.bookings.has(job) { return true }
+  planner = Planner(lab, @rack.pool.states, Board.new())
+  runs = @casebook.runs[job]
+  next = retry.next_slots(lab, planner, job, runs, @casebook.losses[job], @casebook.withdrawn)
+  next is some(slots) and planner.can_fill(lab, slots)
+}
+
+test "an agenda sets aside no job that has work to do, however much news it misses" {
+  set_time_limit(120s)
+  seed = each(0..600)
+  var rng = random.new(seed)
+  Scenario { lab, faults, weather, .. } = match seed % 3 {
+    0 => any_broken_scenario(edit rng)
+    1 => any_flaky_scenario(edit rng)
+    else => any_loose_scenario(edit rng)
+  }
+
+  var world = World {
+    rack: Rack(lab),
+    hosts: List<Host?>.filled_by(lab.hosts.size, _ => none),
+    hardware: Hardware(lab, faults, random.stream(seed, 0)),
+    to_rack: Network<Request>.new(weather, random.stream(seed, 1)),
+    to_hosts: Network<Update>.new(weather, random.stream(seed, 2)),
+    casebook: Casebook(lab),
+  }
+
+  var agenda = Agenda(lab), facts_read = 0
+  gap = 1 + rng.below(1 + rng.below(30))
+  for now in 0..250 {
+    world.now = now
+    world.step(lab, faults)
+    if now % gap != 0 { continue }
+    states = world.rack.pool.states
+    board = world.rack.board
+    snapshot = Snapshot { taken_at: now, live_hosts: [], states, board, leases: Map() }
+    agenda.review(lab, world.casebook, snapshot, world.rack.pool.journal[facts_read..])
+    facts_read = world.casebook.fact_count
+    for job in 0..lab.jobs.size {
+      expect agenda.open_jobs.has(job) or not world.has_work_for(lab, job)
+    }
+  }
 }

@@ -1,0 +1,82 @@
+// The planning order, and which of its jobs are worth a look. A host plans at every tick, so a job
+// that's finished or can't run is set aside until there's news that could change that.
+import ./board { Board, Slot }
+import ./casebook { Casebook, Fact }
+import ./lab { Job, JobId, Lab }
+import ./messages { Snapshot }
+import ./planner { Planner }
+import ./retry
+
+pub type Agenda {
+  pub readonly ranks: List<Size>,   // Each job's position in the order.
+  pub readonly kinds: List<JobId>,  // For each job, the first that's listed with the same needs.
+
+  // In order, every job that has a place, or is due a run that the phones in service could give it.
+  pub readonly open_jobs: List<JobId> = [],
+  order: List<JobId>,
+  is_open: List<Bool>,
+  in_service: List<Bool>? = none,  // For each phone, as of the last review.
+}
+
+pub fn Agenda.new(lab: Lab) -> Agenda {
+  order = hardest_first(lab)
+  var ranks = List<Size>.filled(lab.jobs.size, 0)
+  for rank, job in order { ranks[job] = rank }
+  var firsts = Map<List<List<Text>>, JobId>(), kinds = List<JobId>()
+  for job, Job { needs, .. } in lab.jobs { kinds.push(firsts.get_or_insert(needs, job)) }
+  Agenda { ranks, kinds, order, is_open: List.filled(lab.jobs.size, false) }
+}
+
+// The jobs with the fewest phones to choose from come first, and of those the ones that need most.
+fn hardest_first(lab: Lab) -> List<JobId> {
+  difficulty = lab.jobs.map(job => {
+    choices = job.needs.map(models => lab.phones.count(phone => models.has(phone.model)))
+    (choices.min() else panic("a job needs a phone"), -job.needs.size)
+  })
+
+  List<JobId>.filled_by(lab.jobs.size, job => job).sorted_by(job => difficulty[job])
+}
+
+// `news` is what the casebook has read since the last review.
+pub fn Agenda.review(edit self, lab: Lab, book: Casebook, snapshot: Snapshot, news: [Fact]) {
+  in_service = snapshot.states.map(state => state.is_in_service())
+  jobs = if @in_service == in_service { @affected_by(news, snapshot.board) } else { copy @order }
+  @in_service = in_service
+  if jobs.is_empty() { return }
+
+  planner = Planner(lab, snapshot.states, Board.new())
+  var can_fill_kind = Map<JobId, Bool>()
+  for job in jobs {
+    can_fill = can_fill_kind.get_or_insert_by(@kinds[job], () => {
+      planner.can_fill(lab, lab.jobs[job].needs.map(models => Slot { models }))
+    })
+
+    @is_open[job] = can_fill and is_due_a_run(lab, book, planner, job)
+  }
+
+  for job, _ in snapshot.board.bookings { @is_open[job] = true }
+  @open_jobs = @order.filter(job => @is_open[job])
+}
+
+// The jobs that may have to be opened or set aside, if the same phones are in service as before.
+fn Agenda.affected_by(self, news: [Fact], board: Board) -> List<JobId> {
+  var jobs = board.bookings.keys().filter(job => not @is_open[job])
+  for fact in news {
+    match fact {
+      :ran(job, _, _) | :lost(job, _) => jobs.push(job)
+
+      // A phone that was away can come back and be withdrawn between two reviews.
+      :checked(_, check) => if check.outcome is :failed { return @order }
+    }
+  }
+
+  jobs
+}
+
+fn is_due_a_run(lab: Lab, book: Casebook, planner: Planner, job: JobId) -> Bool {
+  // Most jobs have yet to run or passed at once, and this settles those quickly.
+  first = book.runs[job].first() else return true
+  first.outcome is :failed
+    and retry.next_slots(lab, planner, job, book.runs[job], book.losses[job], book.withdrawn)
+      is not none
+}
