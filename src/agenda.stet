@@ -2,14 +2,18 @@
 // that's finished or can't run is set aside until there's news that could change that.
 import ./board { Board, Slot }
 import ./casebook { Casebook, Fact }
-import ./lab { Job, JobId, Lab }
+import ./lab { JobId, Lab }
 import ./messages { Snapshot }
 import ./planner { Planner }
 import ./retry
 
+// Jobs with the same needs are of one kind. The kinds are numbered from 0.
+type Kind = Size
+
 pub type Agenda {
-  pub readonly ranks: List<Size>,   // Each job's position in the order.
-  pub readonly kinds: List<JobId>,  // For each job, the first that's listed with the same needs.
+  pub readonly ranks: List<Size>,  // Each job's position in the order.
+  pub readonly kinds: List<Kind>,  // Each job's kind.
+  pub readonly kind_count: Size,
 
   // In order, every job that has a place, or is due a run that the phones in service could give it.
   pub readonly open_jobs: List<JobId> = [],
@@ -22,9 +26,15 @@ pub fn Agenda.new(lab: Lab) -> Agenda {
   order = hardest_first(lab)
   var ranks = List<Size>.filled(lab.jobs.size, 0)
   for rank, job in order { ranks[job] = rank }
-  var firsts = Map<List<List<Text>>, JobId>(), kinds = List<JobId>()
-  for job, Job { needs, .. } in lab.jobs { kinds.push(firsts.get_or_insert(needs, job)) }
-  Agenda { ranks, kinds, order, is_open: List.filled(lab.jobs.size, false) }
+
+  var numbers = Map<List<List<Text>>, Kind>(), kinds = List<Kind>()
+  for job in lab.jobs {
+    next = numbers.size
+    kinds.push(numbers.get_or_insert(job.needs, next))
+  }
+
+  is_open = List.filled(lab.jobs.size, false)
+  Agenda { ranks, kinds, kind_count: numbers.size, order, is_open }
 }
 
 // The jobs with the fewest phones to choose from come first, and of those the ones that need most.
@@ -45,7 +55,7 @@ pub fn Agenda.review(edit self, lab: Lab, book: Casebook, snapshot: Snapshot, ne
   if jobs.is_empty() { return }
 
   planner = Planner(lab, snapshot.states, Board.new())
-  var can_fill_kind = Map<JobId, Bool>()
+  var can_fill_kind = Map<Kind, Bool>()
   for job in jobs {
     can_fill = can_fill_kind.get_or_insert_by(@kinds[job], () => {
       planner.can_fill(lab, lab.jobs[job].needs.map(models => Slot { models }))

@@ -80,10 +80,11 @@ fn Host.plans(self, lab: Lab, snapshot: Snapshot, now: Tick) -> List<Plan> {
     if planner.hurry(lab, job, ahead) is some(plan) { plans.push(plan) }
   }
 
-  var unbookable = Set<List<Slot>>()
+  var unbookable = Set<List<Slot>>(), unbookable_kinds = @no_kinds()
   for job in @agenda.open_jobs {
     if room == 0 { break }
     if @is_dealt(snapshot, job)
+        and not @is_like(job, unbookable_kinds)
         and @slots_due(lab, snapshot, planner, job, now) is some(slots)
         and not unbookable.has(slots) {
       if planner.book(lab, job, @id, slots) is some(plan) {
@@ -91,6 +92,7 @@ fn Host.plans(self, lab: Lab, snapshot: Snapshot, now: Tick) -> List<Plan> {
         room = planner.room()
       } else {
         unbookable.add(slots)
+        @add_kind_of(job, edit unbookable_kinds)
       }
     }
 
@@ -123,16 +125,11 @@ fn Host.unplaced(
   planner: Planner,
   now: Tick,
 ) -> List<Unplaced> {
-  var chosen = List<Unplaced>(), wanted = List<PhoneId>(), kinds_seen = Set<JobId>()
+  var chosen = List<Unplaced>(), wanted = List<PhoneId>(), seen = @no_kinds()
   for job in @agenda.open_jobs {
-    if lab.jobs[job].needs.size < 2 { continue }
-
-    // Jobs of one kind have the same slots until they've run, so only the first could be chosen.
-    is_new = @casebook.has_no_run_of(job)
-    if is_new and kinds_seen.has(@agenda.kinds[job]) { continue }
+    if lab.jobs[job].needs.size < 2 or @is_like(job, seen) { continue }
     slots = @slots_due(lab, snapshot, planner, job, now) else continue
-    if is_new { kinds_seen.add(@agenda.kinds[job]) }
-
+    @add_kind_of(job, edit seen)
     if wanted.any(phone => planner.could_use(lab, slots, phone)) { continue }
     if not planner.can_fill(lab, slots) { continue }
     for phone in 0..lab.phones.size {
@@ -143,6 +140,18 @@ fn Host.unplaced(
   }
 
   chosen
+}
+
+// Jobs of one kind have the same slots until they've run, so where one of them is turned down, a
+// long queue of the others can be skipped. A set of kinds has a flag for each.
+fn Host.no_kinds(self) -> List<Bool> { List.filled(@agenda.kind_count, false) }
+
+fn Host.add_kind_of(self, job: JobId, edit kinds: [Bool]) {
+  if @casebook.has_no_run_of(job) { kinds[@agenda.kinds[job]] = true }
+}
+
+fn Host.is_like(self, job: JobId, kinds: [Bool]) -> Bool {
+  kinds[@agenda.kinds[job]] and @casebook.has_no_run_of(job)
 }
 
 // Jobs are dealt out among the hosts that the rack can hear. If two hosts disagree about who those
