@@ -157,17 +157,23 @@ fn audit_verdict(scenario: Scenario, history: History, id: JobId, verdict: Findi
 
   // Giving up is safe, so also expect an answer wherever sound phones could give one.
   if history.is_out_of_time { return }
-  var sound = List<Text>()
+  var sound = List<Text>(), sound_for_retries = List<Text>()
   for phone, Phone { model, .. } in lab.phones {
     is_faulty = faults.broken.any(fault => fault.phone == phone) or faults.is_unplugged(phone, 1000)
-    if not is_faulty { sound.push(model) }
+    if is_faulty { continue }
+    sound.push(model)
+
+    // A job that counts as passed doesn't wait for a phone that's due back.
+    if verdict is not :passed or not faults.is_unplugged(phone, history.ended_at) {
+      sound_for_retries.push(model)
+    }
   }
 
   if not can_seat(lab.jobs[id].needs, sound) { return }
   expect verdict is not :untested
   for bug in bugs.filter(bug => bug.chance == 100) {
     is_provable = if bug.model is some(model) {
-      can_repeat_a_failure(lab, history, id, model, sound)
+      can_repeat_a_failure(lab, history, id, model, sound_for_retries)
     } else {
       true
     }
