@@ -116,7 +116,8 @@ fails it, and P leaves it to the other faults.
   which says who is next in line for each phone. If a test's phones are all booked, it finds a chain of
   waiting tests that can shift to substitutes (src/planner.stet). It leaves places empty for tests
   that need several phones, whichever host's they are. It runs the tests that it's given phones for,
-  retries failures elsewhere, and repeats lost runs on the same models (src/retry.stet).
+  retries failures elsewhere, and repeats lost runs on the same models (src/retry.stet). It sets aside
+  the tests that are finished or can't run, until there's news that bears on them (src/agenda.stet).
 - **The rack** (src/rack.stet) takes each plan whole or not at all (src/board.stet), and lends a test
   its phones when all of them are ready (src/pool.stet). It resets phones, gives suspects the known
   good test and takes phones back from silent hosts. Its journal of results is the evidence for the
@@ -181,17 +182,20 @@ The proofs don't rule out that the program crashes or never ends. These are only
   whenever one is allowed (against brute force), and that the work gets finished
 - that places are left empty for a test that needs several phones, and that later tests never put it off
   without end, within the limit above
+- that a host sets aside no test that has work to do
 
 That a planner's plan fits its own board is checked at run time.
 
-src/audit.tests plays random scenarios, some crowded, some flaky, some with loose cables and some cut
-short, and checks the rules in NOTES.md against what happened on the hardware and against the hidden
-faults. It follows who holds each place and where a test goes after a lost run, and works out its own
-strikes, rounds and verdicts from the timeline to compare with the printed report. src/main.tests
-holds the real command's report and exit code to those verdicts too. src/fairness.tests puts long
-queues and steady streams of later tests behind one that needs several phones, which has to get its
-verdict in the time of a few runs.
+src/audit.tests plays random scenarios, some crowded, some with broken or flaky phones, some with loose
+cables and some cut short, and checks the rules in NOTES.md against what happened on the hardware and
+against the hidden faults. It follows who holds each place and where a test goes after a failure or a lost
+run, and works out its own strikes, rounds and verdicts from the timeline to compare with the printed
+report. src/main.tests holds the real command's report and exit code to those verdicts too.
+src/fairness.tests puts long queues and steady streams of later tests behind one that needs several
+phones, and queues for other phones ahead of it. It has to get its verdict in the time of a few runs.
 
 200 phones and 5,000 tests take about 4 seconds, and 500 phones and 10,000 tests about 30. The time
 grows with the ticks as well as the tests, so 4,000 tests that ten hosts queue for one phone take
-about 1.
+about 1. A whole day of 86,400 ticks for those 200 phones and 5,000 tests takes 10 to 20 seconds, even if
+the only Fold is broken or every test has a bug (test/day.sh). An outage that cuts off every host is still
+slow to simulate (REVIEWS.md, bug 4).

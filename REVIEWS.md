@@ -1,4 +1,5 @@
 # Reviews
+Of the bugs below, only bug 4 is still open.
 
 ## 2027-01-08, of 02b5889
 Tried, all through the built command:

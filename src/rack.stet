@@ -4,6 +4,7 @@ import ./board { Board, Booking, Plan, Shift }
 import ./casebook { Check, Fact }
 import ./lab { HostId, JobId, Lab, PhoneId, Tick }
 import ./messages { Request, RunResult, Snapshot, Update }
+import ./phone { State }
 import ./pool { Lease, Order, Pool, Signal }
 
 // A change to the board or to the hosts, for the record.
@@ -150,6 +151,14 @@ pub fn Rack.receive(edit self, request: Request, now: Tick, edit output: Output)
 fn Rack.consider(edit self, plan: Plan, facts_known: Size, edit output: Output) {
   claim @pool.stays_wired(output.orders, old @pool, old output.orders)
   claim every _, booking in old @board.bookings { @board.has_place_for(booking) }
+
+  // A plan that books nobody is held to the phones as they are now, and not as its host saw them.
+  claim if plan.newcomer is none {
+    every job, booking in @board.bookings {
+      (old @board.bookings).get(job) == booking
+        or every phone in booking.phones { @pool.states.get(phone) == State.ready }
+    }
+  }
 
   // A job may have started, or even finished or been lost, since the host planned its run.
   if plan.newcomer is some(Booking { job, .. }) {
