@@ -196,6 +196,6 @@ phones, and queues for other phones ahead of it. It has to get its verdict in th
 
 200 phones and 5,000 tests take about 4 seconds, and 500 phones and 10,000 tests about 30. The time
 grows with the ticks as well as the tests, so 4,000 tests that ten hosts queue for one phone take
-about 1. A whole day of 86,400 ticks for those 200 phones and 5,000 tests takes 10 to 20 seconds, even if
+about 1. A whole day of 86,400 ticks for those 200 phones and 5,000 tests takes 5 to 15 seconds, even if
 the only Fold is broken or every test has a bug (test/day.sh). An outage that cuts off every host is still
 slow to simulate (REVIEWS.md, bug 4).

@@ -207,8 +207,12 @@ fn World.carry_out(edit self, output: Output) {
 
 fn World.step_hosts(edit self, lab: Lab, faults: Faults) {
   for update in @to_hosts.arrivals(@now) {
+    invariant identical(@rack, old @rack) and @has_ordered([], old @timeline)
+
     edit host = @hosts[update.host] else continue
     for lease in host.receive(lab, update) {
+      invariant identical(@rack, old @rack) and @has_ordered([], old @timeline)
+
       if @hardware.start(lease, @now) is some(happening) { @record(:happening(happening)) }
     }
   }
