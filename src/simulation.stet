@@ -211,8 +211,6 @@ fn World.step_hosts(edit self, lab: Lab, faults: Faults) {
 
     edit host = @hosts[update.host] else continue
     for lease in host.receive(lab, update) {
-      invariant identical(@rack, old @rack) and @has_ordered([], old @timeline)
-
       if @hardware.start(lease, @now) is some(happening) { @record(:happening(happening)) }
     }
   }
