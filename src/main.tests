@@ -139,3 +139,16 @@ test "a negative blip is refused" with scenarios {
 
   expect_refusal(scenario, `"timing.blip": must be at least 0`)
 }
+
+test "a fault on an unknown phone is refused" with scenarios {
+  scenario = `
+    {
+      "hosts": ["ada"],
+      "phones": [{"name": "px1", "model": "Pixel"}, {"name": "px2", "model": "Pixel"}],
+      "tests": [{"name": "login", "needs": [["Pixel"]]}],
+      "faults": [{"kind": "broken", "phone": "px3"}]
+    }
+    `
+
+  expect_refusal(scenario, "faults[0]: there is no phone px3")
+}

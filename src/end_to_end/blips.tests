@@ -189,3 +189,40 @@ test "a waiting test loses its place in a blip" with scenarios {
 
     """)
 }
+
+test "a lent phone is reset after a blip, but not until it's back" with scenarios {
+  scenario = `
+    {
+      "hosts": ["ada"],
+      "phones": [{"name": "fold", "model": "Fold"}],
+      "tests": [{"name": "split", "needs": [["Fold"]]}],
+      "faults": [{"kind": "unplugged", "phone": "fold", "from": 10, "until": 12}],
+      "timing": {"blip": 3}
+    }
+    `
+
+  expect run_on(scenario, "--trace") == exits_with(0, """
+        0  ada boots
+        3  ada books fold for split [Fold]
+        3  rack lends fold to ada
+        4  ada starts split on fold
+       10  split on fold is interrupted
+       10  fold is unplugged
+       10  rack takes fold back from ada
+       12  fold is plugged in
+       12  rack resets fold
+       14  ada books fold for split [Fold]
+       17  fold has been reset
+       17  rack lends fold to ada
+       18  ada starts split on fold
+       38  split on fold has passed
+       39  rack records split on fold
+
+    Passed (1)
+      split [Fold]: passed on fold (Fold)
+
+    Finished at tick 39. The network lost 0 of 79 messages.
+    PASSED: 1 of 1 combinations passed.
+
+    """)
+}

@@ -174,3 +174,40 @@ test "a dead host isn't reported as a short deadline" with scenarios {
 
     """)
 }
+
+test "a host that reboots loses its run, and the phone is reset" with scenarios {
+  scenario = `
+    {
+      "hosts": ["ada"],
+      "phones": [{"name": "fold", "model": "Fold"}],
+      "tests": [{"name": "split", "needs": [["Fold"]]}],
+      "faults": [{"kind": "crashed", "host": "ada", "from": 10, "until": 12}]
+    }
+    `
+
+  expect run_on(scenario, "--trace") == exits_with(0, """
+        0  ada boots
+        3  ada books fold for split [Fold]
+        3  rack lends fold to ada
+        4  ada starts split on fold
+       10  ada crashes
+       10  split on fold is interrupted
+       12  ada boots
+       13  rack gives up on ada
+       13  rack takes fold back from ada
+       13  rack resets fold
+       15  ada books fold for split [Fold]
+       18  fold has been reset
+       18  rack lends fold to ada
+       19  ada starts split on fold
+       39  split on fold has passed
+       40  rack records split on fold
+
+    Passed (1)
+      split [Fold]: passed on fold (Fold)
+
+    Finished at tick 40. The network lost 0 of 79 messages.
+    PASSED: 1 of 1 combinations passed.
+
+    """)
+}

@@ -175,3 +175,90 @@ test "a pass names the model whose retry the deadline cut short" with scenarios 
 
     """)
 }
+
+test "a failure that the known good test doesn't explain leaves a pass inconclusive"
+    with scenarios {
+  scenario = `
+    {
+      "hosts": ["ada"],
+      "phones": [{"name": "px1", "model": "Pixel"}, {"name": "px2", "model": "Pixel"}],
+      "tests": [{"name": "login", "needs": [["Pixel"]]}],
+      "faults": [{"kind": "broken", "phone": "px1", "pattern": "FP"}]
+    }
+    `
+
+  expect run_on(scenario) == exits_with(3, """
+    Inconclusive (1)
+      login [Pixel]:
+        failed on px1 (Pixel); known good test: px1 passed
+        passed on px2 (Pixel)
+
+    Finished at tick 49. The network lost 0 of 99 messages.
+    INCOMPLETE: 0 of 1 combinations passed.
+
+    """)
+}
+
+test "a suspect that vanishes before its known good test leaves a pass inconclusive"
+    with scenarios {
+  scenario = `
+    {
+      "hosts": ["ada"],
+      "phones": [{"name": "px1", "model": "Pixel"}, {"name": "px2", "model": "Pixel"}],
+      "tests": [{"name": "login", "needs": [["Pixel"]]}],
+      "faults": [
+        {"kind": "broken", "phone": "px1"},
+        {"kind": "unplugged", "phone": "px1", "from": 28}
+      ]
+    }
+    `
+
+  expect run_on(scenario) == exits_with(3, """
+    Device faults (1)
+      px1 (Pixel): unplugged, with its known good test still to run
+
+    Inconclusive (1)
+      login [Pixel]:
+        failed on px1 (Pixel); known good test: px1 not run
+        passed on px2 (Pixel)
+
+    Finished at tick 49. The network lost 0 of 99 messages.
+    INCOMPLETE: 0 of 1 combinations passed.
+
+    """)
+}
+
+test "a pass names the models of both a failure and its lost retry" with scenarios {
+  scenario = `
+    {
+      "hosts": ["ada"],
+      "phones": [
+        {"name": "fold", "model": "Fold"},
+        {"name": "flip", "model": "Flip"},
+        {"name": "px", "model": "Pixel"}
+      ],
+      "tests": [{"name": "login", "needs": [["Fold", "Flip", "Pixel"]]}],
+      "faults": [
+        {"kind": "broken", "phone": "fold"},
+        {"kind": "unplugged", "phone": "flip", "from": 40, "until": 500}
+      ]
+    }
+    `
+
+  expect run_on(scenario) == exits_with(0, """
+    Passed (1)
+      login [Fold or Flip or Pixel]:
+        failed on fold (Fold); known good test: fold failed
+        passed on px (Pixel)
+        no result on Fold
+        no result on Flip
+
+    Device faults (2)
+      fold (Fold): withdrawn, after it failed the known good test
+      flip (Flip): unplugged
+
+    Finished at tick 64. The network lost 0 of 129 messages.
+    PASSED: 1 of 1 combinations passed.
+
+    """)
+}
