@@ -1,10 +1,9 @@
 // The planning order, and which of its jobs are worth a look. A host plans at every tick, so a job
 // that's finished or can't run is set aside until there's news that could change that.
-import ./board { Board, Slot }
+import ./board { Board }
 import ./casebook { Casebook, Fact }
 import ./lab { JobId, Lab }
 import ./messages { Snapshot }
-import ./planner { Planner }
 import ./retry
 
 // Jobs with the same needs are of one kind. The kinds are numbered from 0.
@@ -54,14 +53,16 @@ pub fn Agenda.review(edit self, lab: Lab, book: Casebook, snapshot: Snapshot, ne
   @in_service = in_service
   if jobs.is_empty() { return }
 
-  planner = Planner(lab, snapshot.states, Board.new())
-  var can_fill_kind = Map<Kind, Bool>()
+  // Jobs of one kind have the same slots until they've run, so one answer does for all of those.
+  var answers = Map<Kind, Bool>()
   for job in jobs {
-    can_fill = can_fill_kind.get_or_insert_by(@kinds[job], () => {
-      planner.can_fill(lab, lab.jobs[job].needs.map(models => Slot { models }))
-    })
-
-    @is_open[job] = can_fill and is_due_a_run(lab, book, planner, job)
+    @is_open[job] = if book.has_no_run_of(job) {
+      answers.get_or_insert_by(@kinds[job], () => {
+        retry.runnable_slots(lab, snapshot.states, book, job) is not none
+      })
+    } else {
+      retry.runnable_slots(lab, snapshot.states, book, job) is not none
+    }
   }
 
   for job, _ in snapshot.board.bookings { @is_open[job] = true }
@@ -81,12 +82,4 @@ fn Agenda.affected_by(self, news: [Fact], board: Board) -> List<JobId> {
   }
 
   jobs
-}
-
-fn is_due_a_run(lab: Lab, book: Casebook, planner: Planner, job: JobId) -> Bool {
-  // Most jobs have yet to run or passed at once, and this settles those quickly.
-  first = book.runs[job].first() else return true
-  first.outcome is :failed
-    and retry.next_slots(lab, planner, job, book.runs[job], book.losses[job], book.withdrawn)
-      is not none
 }

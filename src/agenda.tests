@@ -1,4 +1,4 @@
-import ./board { Booking, Plan }
+import ./board { Booking, Plan, Slot }
 import ./casebook { Check }
 import ./lab { Outcome, PhoneId, Probation }
 import ./phone { State }

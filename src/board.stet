@@ -30,6 +30,11 @@ pub type Board { pub readonly bookings: Map<JobId, Booking> = Map() }
     }
   }
 
+// The slots for a job's first run, which take any phone that fits its needs.
+pub fn usual_slots(lab: Lab, job: JobId) -> List<Slot> {
+  lab.jobs[job].needs.map(models => Slot { models })
+}
+
 pub fn Slot.accepts(self, lab: Lab, states: [State], phone: PhoneId) -> Bool {
   states[phone].is_in_service() and @models.has(lab.phones[phone].model) and not @avoid.has(phone)
 }

@@ -1,6 +1,6 @@
 // A job that needs several phones gets them in good time, however long the queue behind it is.
 import random
-import ./board { Board, Slot }
+import ./board { Board, usual_slots }
 import ./faults { Bug, Faults }
 import ./host { Host }
 import ./lab { Job, Lab, Phone }
@@ -200,7 +200,7 @@ test "a host leaves a job as many empty places as it can use, and fills the othe
   states = lab.phones.map(_ => if rng.below(2) == 0 { State.ready } else { State.checking(none) })
   var earlier = Planner(lab, states, Board.new())
   for job in 1..min(lab.jobs.size, rng.between(1, lab.phones.size)) {
-    _ = earlier.book(lab, job, id, lab.jobs[job].needs.map(need => Slot { models: need }))
+    _ = earlier.book(lab, job, id, usual_slots(lab, job))
   }
 
   // Those jobs were booked when other phones were idle, so some can now hurry.

@@ -131,7 +131,6 @@ fn Host.unplaced(
     slots = @slots_due(lab, snapshot, planner, job, now) else continue
     @add_kind_of(job, edit seen)
     if wanted.any(phone => planner.could_use(lab, slots, phone)) { continue }
-    if not planner.can_fill(lab, slots) { continue }
     for phone in 0..lab.phones.size {
       if planner.could_use(lab, slots, phone) { wanted.push(phone) }
     }
@@ -171,12 +170,5 @@ fn Host.slots_due(
 ) -> List<Slot>? {
   if now < lab.jobs[job].submitted_at { return none }
   if planner.board.bookings.has(job) or snapshot.leases.has(job) { return none }
-  retry.next_slots(
-    lab,
-    planner,
-    job,
-    @casebook.runs[job],
-    @casebook.losses[job],
-    @casebook.withdrawn,
-  )
+  retry.runnable_slots(lab, snapshot.states, @casebook, job)
 }

@@ -1,4 +1,4 @@
-import ./board { Board, Booking }
+import ./board { Board, Booking, usual_slots }
 import ./casebook { Fact }
 import ./phone { State }
 import ./samples { lab_of }
@@ -105,7 +105,7 @@ test "a waiting pair that has been shifted can be shifted again only by a job be
   (partner, is_pair_first) = each(("moto", true), ("moto|pixel", false))
   was_shifted = each(false, true)
   lab = lab_of("fold pixel moto", ["fold|pixel {partner}", "fold"])
-  slots = lab.jobs[0].needs.map(models => Slot { models })
+  slots = usual_slots(lab, 0)
   booking = Booking { job: 0, host: 1, slots, phones: [0, 2], was_shifted }
   var board = Board.new(), host = Host(lab, 0, 0)
   expect board.apply(lab, lab.phones.map(_ => State.ready), Plan { newcomer: booking })

@@ -50,11 +50,6 @@ pub fn Planner.room(self) -> Int {
   @preferred.size - taken - @left_empty
 }
 
-// Whether the phones in service could fill these slots if nobody else wanted them.
-pub fn Planner.can_fill(self, lab: Lab, slots: [Slot]) -> Bool {
-  @fill_from(lab, @preferred, slots) is not none
-}
-
 pub fn Planner.could_use(self, lab: Lab, slots: [Slot], phone: PhoneId) -> Bool {
   slots.any(slot => slot.accepts(lab, @states, phone))
 }
@@ -115,7 +110,7 @@ pub fn Planner.hurry(edit self, lab: Lab, job: JobId, ahead: [Unplaced] = []) ->
     idle.retain(phone => not spared.has(phone))
   }
 
-  to = try @fill_from(lab, idle, booking.slots)
+  to = try fill_from(lab, @states, idle, booking.slots)
   @adopt(lab, Plan { shifts: [Shift { job, from: booking.phones, to }] })
 }
 
@@ -166,20 +161,6 @@ fn Planner.share_of(self, lab: Lab, phones: [PhoneId], slots: [Slot]) -> Share {
   Share { phones: phones.filter(phone => seats[phone] is not none), lacking }
 }
 
-// Fills the slots from just these phones, with no regard for the board.
-fn Planner.fill_from(self, lab: Lab, take phones: List<PhoneId>, slots: [Slot]) -> List<PhoneId>? {
-  var seats = List<Seat?>.filled(@states.size, none)
-  for slot in 0..slots.size {
-    is_seated = make_room(edit seats, edit phones, Seat { job: 0, slot }, (seat, phone) => {
-      slots[seat.slot].accepts(lab, @states, phone)
-    })
-
-    if not is_seated { return none }
-  }
-
-  phones_of(seats, 0, slots.size)
-}
-
 fn Planner.shifts_to(self, seats: [Seat?], newcomer: JobId) -> List<Shift> {
   var shifts = List<Shift>()
   for job, booking in @board.bookings {
@@ -188,6 +169,30 @@ fn Planner.shifts_to(self, seats: [Seat?], newcomer: JobId) -> List<Shift> {
   }
 
   shifts
+}
+
+// Whether the phones in service could fill these slots if nobody else wanted them.
+pub fn can_fill(lab: Lab, states: [State], slots: [Slot]) -> Bool {
+  fill_from(lab, states, List<PhoneId>.filled_by(states.size, phone => phone), slots) is not none
+}
+
+// Fills the slots from just these phones, with no regard for the board.
+fn fill_from(
+  lab: Lab,
+  states: [State],
+  take phones: List<PhoneId>,
+  slots: [Slot],
+) -> List<PhoneId>? {
+  var seats = List<Seat?>.filled(states.size, none)
+  for slot in 0..slots.size {
+    is_seated = make_room(edit seats, edit phones, Seat { job: 0, slot }, (seat, phone) => {
+      slots[seat.slot].accepts(lab, states, phone)
+    })
+
+    if not is_seated { return none }
+  }
+
+  phones_of(seats, 0, slots.size)
 }
 
 fn phones_of(seats: [Seat?], job: JobId, count: Size) -> List<PhoneId> {

@@ -1,13 +1,10 @@
+import ./board { usual_slots }
 import ./samples { lab_of }
 
 fn idle_planner(lab: Lab) -> Planner { Planner(lab, lab.phones.map(_ => State.ready), Board.new()) }
 
-fn slots_of(lab: Lab, job: JobId) -> List<Slot> {
-  lab.jobs[job].needs.map(models => Slot { models })
-}
-
 fn Planner.book_job(edit self, lab: Lab, job: JobId) -> Plan? {
-  @book(lab, job, 0, slots_of(lab, job))
+  @book(lab, job, 0, usual_slots(lab, job))
 }
 
 test "a job that could use either leaves the rare model alone, unless only that is idle" {
@@ -54,7 +51,7 @@ test "a place that a pair lacks isn't handed on by a shift" {
   lab = lab_of("fold pixel moto", ["fold|moto", "fold pixel", "fold", "moto"])
   var planner = idle_planner(lab)
   expect planner.book_job(lab, 0)?.newcomer?.phones == [0]
-  planner.leave_room_for(lab, slots_of(lab, 1))
+  planner.leave_room_for(lab, usual_slots(lab, 1))
   expect planner.room() == 1 and planner.book_job(lab, 2) is none
   expect planner.book_job(lab, 3)?.newcomer?.phones == [2]
 }
@@ -66,7 +63,7 @@ test "a job hurries into a pair's empty place only if it leaves one that's as go
   expect earlier.book_job(lab, 0)?.newcomer?.phones == [0]
 
   var planner = Planner(lab, [:checking(none), :ready, :ready], earlier.board)
-  ahead = [Unplaced { job: 1, slots: slots_of(lab, 1) }]
+  ahead = [Unplaced { job: 1, slots: usual_slots(lab, 1) }]
   expect (planner.hurry(lab, 0, ahead) is not none) == (model == "pixel")
 }
 
@@ -77,7 +74,7 @@ test "a job doesn't hurry into one pair's empty place by leaving one for another
 
   var planner = Planner(lab, [:checking(none), :ready, :ready, :ready], earlier.board)
   pairs: List<JobId> = each([1, 2], [2, 1], [2])
-  ahead = pairs.map(job => Unplaced { job, slots: slots_of(lab, job) })
+  ahead = pairs.map(job => Unplaced { job, slots: usual_slots(lab, job) })
   expect (planner.hurry(lab, 0, ahead) is none) == pairs.has(1)
 }
 
@@ -110,8 +107,8 @@ test "a job is booked exactly when some arrangement has room" (models: Models, n
   free = lab.phones.map(phone => phone.model)
   var planner = idle_planner(lab), seated = List<List<Text>>()
   for id, job in lab.jobs {
-    slots = job.needs.map(need => Slot { models: need })
-    expect planner.can_fill(lab, slots) == can_seat_all(job.needs, free)
+    slots = usual_slots(lab, id)
+    expect can_fill(lab, planner.states, slots) == can_seat_all(job.needs, free)
 
     fits = can_seat_all(seated + job.needs, free)
     expect (planner.book(lab, id, 0, slots) is not none) == fits

@@ -1,9 +1,9 @@
 // Words the end of a simulation. It goes by the rack's evidence, and never sees the hidden faults.
-import ./board { Board, Slot }
+import ./board { usual_slots }
 import ./casebook { Casebook, Check, Run, Verdict }
 import ./lab { JobId, Lab, Phone, PhoneId }
 import ./phone { State }
-import ./planner { Planner }
+import ./planner { can_fill }
 import ./simulation { History }
 
 pub table Conclusion | exit_code: u8 | words: Str {
@@ -118,12 +118,12 @@ fn describe_check(lab: Lab, check: Check?) -> Text {
 }
 
 fn why_untested(lab: Lab, history: History, job: JobId) -> Text {
-  slots = lab.jobs[job].needs.map(models => Slot { models })
-  if could_fill(lab, history.states, slots) {
+  slots = usual_slots(lab, job)
+  if can_fill(lab, history.states, slots) {
     return if history.are_hosts_silent { "no host is answering" } else { "time ran out" }
   }
 
-  if not could_fill(lab, lab.phones.map(_ => State.ready), slots) {
+  if not can_fill(lab, lab.phones.map(_ => State.ready), slots) {
     return "the rack doesn't have the phones for it"
   }
 
@@ -135,10 +135,6 @@ fn why_untested(lab: Lab, history: History, job: JobId) -> Text {
   }
 
   lost.join(", ")
-}
-
-fn could_fill(lab: Lab, states: [State], slots: [Slot]) -> Bool {
-  Planner(lab, states, Board.new()).can_fill(lab, slots)
 }
 
 fn device_faults_in(lab: Lab, history: History) -> List<Text> {

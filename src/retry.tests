@@ -1,8 +1,30 @@
 import random
-import ./board { Board }
-import ./casebook { Check }
+import ./casebook { Check, Fact }
 import ./lab { Outcome, PhoneId, Probation }
 import ./samples { lab_of }
+
+// A casebook in which job 0 has these runs and losses, and job 1 got these phones withdrawn.
+fn casebook_with(lab: Lab, runs: [Run], losses: [Loss], withdrawn: [PhoneId]) -> Casebook {
+  var facts = List<Fact>()
+  for at in 0..=runs.size {
+    for Loss { phones, runs_before } in losses {
+      if runs_before == at { facts.push(:lost(0, phones)) }
+    }
+
+    run = runs.get(at) else break
+    facts.push(:ran(0, run.phones, run.outcome))
+    for phone, check in run.checks { facts.push(:checked(phone, check)) }
+  }
+
+  for phone in withdrawn {
+    facts.extend([:ran(1, [phone], :failed), :checked(phone, Check { outcome: :failed })])
+  }
+
+  var book = Casebook(lab)
+  book.catch_up(0, facts)
+  expect book.runs[0] == runs and book.losses[0] == losses
+  book
+}
 
 // The phones that each slot of the next run accepts, or none if there's to be no next run.
 fn next_phones(
@@ -14,12 +36,12 @@ fn next_phones(
   withdrawn: [PhoneId] = [],
   probation: Probation? = none,
 ) -> List<List<PhoneId>>? {
-  lab = Lab { ..lab_of(models, [needs]), probation }
+  lab = Lab { ..lab_of(models, [needs, needs]), probation }
   ids = List<PhoneId>.filled_by(lab.phones.size, id => id)
   var states =
     ids.map(id => if away.has(id) { State.away(:interrupted(:suspect)) } else { State.ready })
   for id in withdrawn { states[id] = :withdrawn }
-  slots = try next_slots(lab, Planner(lab, states, Board.new()), 0, runs, losses, Set.of(withdrawn))
+  slots = try next_slots(lab, states, casebook_with(lab, runs, losses, withdrawn), 0)
   slots.map(slot => ids.filter(id => slot.accepts(lab, states, id)))
 }
 

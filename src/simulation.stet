@@ -1,6 +1,5 @@
 // Runs the rack and the hosts a tick at a time, on the simulated network and hardware.
 import random
-import ./board { Board }
 import ./casebook { Casebook, Fact, is_orderly }
 import ./faults { Faults }
 import ./hardware { Happening, Hardware }
@@ -9,7 +8,6 @@ import ./lab { HostId, JobId, Lab, PhoneId, Tick }
 import ./messages { Request, Update }
 import ./network { Network, Weather }
 import ./phone { State }
-import ./planner { Planner }
 import ./pool { Order }
 import ./rack { Note, Output, Rack }
 import ./retry
@@ -234,16 +232,13 @@ fn World.is_settled(self, lab: Lab, faults: Faults, edit job: JobId) -> Bool {
     states[phone] is :away(_) and faults.is_due_back(phone, @now)
   }
 
-  planner = Planner(lab, states, Board.new())
   for _ in 0..lab.jobs.size {
     if is_worth_waiting and @casebook.verdict_on(lab, job) is :untested | :inconclusive {
       return false
     }
 
     // Even a job that has passed may be due a retry, if a bad phone accounts for its failure.
-    runs = @casebook.runs[job]
-    next = retry.next_slots(lab, planner, job, runs, @casebook.losses[job], @casebook.withdrawn)
-    if next is some(slots) and planner.can_fill(lab, slots) { return false }
+    if retry.runnable_slots(lab, states, @casebook, job) is not none { return false }
     job = (job + 1) % lab.jobs.size
   }
 

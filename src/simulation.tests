@@ -234,11 +234,8 @@ test "a blip lets no suspect off, and brings no withdrawn phone back" {
 }
 
 fn World.has_work_for(self, lab: Lab, job: JobId) -> Bool {
-  if @rack.board.bookings.has(job) { return true }
-  planner = Planner(lab, @rack.pool.states, Board.new())
-  runs = @casebook.runs[job]
-  next = retry.next_slots(lab, planner, job, runs, @casebook.losses[job], @casebook.withdrawn)
-  next is some(slots) and planner.can_fill(lab, slots)
+  @rack.board.bookings.has(job)
+    or retry.runnable_slots(lab, @rack.pool.states, @casebook, job) is not none
 }
 
 test "an agenda sets aside no job that has work to do, however much news it misses" {
