@@ -102,20 +102,27 @@ pub fn play(scenario: Scenario, seed: Int) -> History {
     casebook: Casebook(lab),
   }
 
-  var open_job: JobId = 0
+  var unfinished: JobId = 0, is_out_of_time = false
   loop {
     invariant world.casebook.facts == world.rack.pool.journal
     invariant world.casebook.runs.size == lab.jobs.size
     invariant identical(world.rack.pool.lab, lab) and world.is_wired_as_recorded()
 
     world.step(lab, faults)
-    if world.now == deadline or world.is_settled(lab, faults, edit open_job) { break }
+
+    // The search begins at the job that it found last, which is likely to be unfinished still.
+    if world.is_idle() {
+      unfinished = world.unfinished_job(lab, faults, unfinished) else break
+    }
+
+    is_out_of_time = world.now == deadline
+    if is_out_of_time { break }
     world.now += 1
   }
 
   History {
     ended_at: world.now,
-    is_out_of_time: not world.is_settled(lab, faults, edit open_job),
+    is_out_of_time,
     are_hosts_silent: world.rack.hears_no_host(world.now),
     states: world.rack.pool.states,
     journal: proof_only(world.rack.pool.journal),
@@ -221,26 +228,28 @@ fn World.step_hosts(edit self, lab: Lab, faults: Faults) {
 
 fn World.record(edit self, take event: Event) { @timeline.push((@now, event)) }
 
-// Whether nothing is under way, and waiting could bring nothing more. It goes round the jobs from
-// `job`, and leaves that at one that's unfinished, since it's likely to be so at the next tick too.
-fn World.is_settled(self, lab: Lab, faults: Faults, edit job: JobId) -> Bool {
-  states = @rack.pool.states
-  if not @rack.board.bookings.is_empty() { return false }
-  if states.any(state => state is :in_use(_) | :resetting(_) | :checking(_)) { return false }
+// Whether no job is waiting or running, and no phone is being reset or checked.
+fn World.is_idle(self) -> Bool {
+  @rack.board.bookings.is_empty()
+    and not @rack.pool.states.any(state => state is :in_use(_) | :resetting(_) | :checking(_))
+}
 
+// Goes round the jobs from `first`, and returns one that more time could tell something about.
+fn World.unfinished_job(self, lab: Lab, faults: Faults, first: JobId) -> JobId? {
+  states = @rack.pool.states
   is_worth_waiting = any phone in 0..states.size {
     states[phone] is :away(_) and faults.is_due_back(phone, @now)
   }
 
-  for _ in 0..lab.jobs.size {
+  for offset in 0..lab.jobs.size {
+    job = (first + offset) % lab.jobs.size
     if is_worth_waiting and @casebook.verdict_on(lab, job) is :untested | :inconclusive {
-      return false
+      return job
     }
 
     // Even a job that has passed may be due a retry, if a bad phone accounts for its failure.
-    if retry.runnable_slots(lab, states, @casebook, job) is not none { return false }
-    job = (job + 1) % lab.jobs.size
+    if retry.runnable_slots(lab, states, @casebook, job) is not none { return job }
   }
 
-  true
+  none
 }
