@@ -69,8 +69,7 @@ pub fn Host.request(self, lab: Lab, now: Tick) -> Request {
 // Places come free one at a time, so the jobs after an unplaced one leave it those it needs.
 fn Host.plans(self, lab: Lab, snapshot: Snapshot, now: Tick) -> List<Plan> {
   var planner = Planner(lab, snapshot.states, snapshot.board), plans = List<Plan>()
-  var room = planner.room()
-  if room == 0 { return [] }
+  if planner.room == 0 { return [] }
 
   var unplaced = @unplaced(lab, snapshot, planner, now)
   for job, booking in snapshot.board.bookings {
@@ -82,14 +81,13 @@ fn Host.plans(self, lab: Lab, snapshot: Snapshot, now: Tick) -> List<Plan> {
 
   var unbookable = Set<List<Slot>>(), unbookable_kinds = @no_kinds()
   for job in @agenda.open_jobs {
-    if room == 0 { break }
+    if planner.room == 0 { break }
     if @is_dealt(snapshot, job)
         and not @is_like(job, unbookable_kinds)
         and @slots_due(lab, snapshot, planner, job, now) is some(slots)
         and not unbookable.has(slots) {
       if planner.book(lab, job, @id, slots) is some(plan) {
         plans.push(plan)
-        room = planner.room()
       } else {
         unbookable.add(slots)
         @add_kind_of(job, edit unbookable_kinds)
@@ -108,7 +106,6 @@ fn Host.plans(self, lab: Lab, snapshot: Snapshot, now: Tick) -> List<Plan> {
       unplaced = @unplaced(lab, snapshot, planner, now)
     } else {
       planner.leave_room_for(lab, unplaced[at].slots)
-      room = planner.room()
     }
   }
 

@@ -23,12 +23,12 @@ pub data Unplaced { job: JobId, slots: List<Slot> }
 pub type Planner {
   pub readonly states: List<State>,
   pub readonly board: Board,
+  pub readonly room: Int,  // How many places may still be filled. Every chain needs one at its end.
   preferred: List<PhoneId>,  // The phones in service: idle ones first, and then common models.
 
   // Those of them that a chain may still pass through. If a search finds no free phone, then none
   // lies beyond any phone that it reached, and no later plan can change that.
   promising: List<PhoneId>,
-  left_empty: Size = 0,  // How many places are left for jobs that have yet to be booked.
 }
 
 pub fn Planner.new(lab: Lab, take states: List<State>, take board: Board) -> Planner {
@@ -40,14 +40,9 @@ pub fn Planner.new(lab: Lab, take states: List<State>, take board: Board) -> Pla
   }
 
   preferred.sort_by(phone => (states[phone] is not :ready, -model_counts[lab.phones[phone].model]))
-  Planner { states, board, promising: preferred, preferred }
-}
-
-// How many places may still be filled. Every chain needs one at its end.
-pub fn Planner.room(self) -> Int {
-  var taken = 0
-  for _, booking in @board.bookings { taken += booking.phones.size }
-  @preferred.size - taken - @left_empty
+  var room = preferred.size
+  for _, booking in board.bookings { room -= booking.phones.size }
+  Planner { states, board, room, promising: preferred, preferred }
 }
 
 pub fn Planner.could_use(self, lab: Lab, slots: [Slot], phone: PhoneId) -> Bool {
@@ -56,7 +51,7 @@ pub fn Planner.could_use(self, lab: Lab, slots: [Slot], phone: PhoneId) -> Bool 
 
 // Books a job that isn't on the board, if any arrangement of the waiting jobs has room for it.
 pub fn Planner.book(edit self, lab: Lab, job: JobId, host: HostId, slots: [Slot]) -> Plan? {
-  if slots.size > @room() { return none }
+  if slots.size > @room { return none }
   var seats = @seats(), phones = copy @promising
   for slot in 0..slots.size {
     is_seated = make_room(edit seats, edit phones, Seat { job, slot }, (seat, phone) => {
@@ -71,6 +66,7 @@ pub fn Planner.book(edit self, lab: Lab, job: JobId, host: HostId, slots: [Slot]
     return none
   }
 
+  @room -= slots.size
   newcomer = Booking { job, host, slots, phones: phones_of(seats, job, slots.size) }
   @adopt(lab, Plan { newcomer, shifts: @shifts_to(seats, job) })
 }
@@ -91,7 +87,7 @@ pub fn Planner.leave_room_for(edit self, lab: Lab, slots: [Slot]) {
   }
 
   @promising.retain(phone => not closed.has(phone))
-  @left_empty += share.phones.size
+  @room -= share.phones.size
 }
 
 // Moves a waiting job to idle phones that nobody else has booked, if that lets it start at once.

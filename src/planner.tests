@@ -20,10 +20,10 @@ test "two waiting jobs shift along a chain to free the rare phone" {
   lab = lab_of("fold pixel moto", ["fold|pixel", "pixel|moto", "fold"])
   var planner = idle_planner(lab)
   expect planner.book_job(lab, 0) is not none and planner.book_job(lab, 1) is not none
-  expect planner.room() == 1
+  expect planner.room == 1
   expect planner.book_job(lab, 2)?.shifts
     == [Shift { job: 0, from: [0], to: [1] }, Shift { job: 1, from: [1], to: [2] }]
-  expect planner.room() == 0
+  expect planner.room == 0
 }
 
 test "a pair that can get only one phone gets none, and shifts nobody" {
@@ -52,7 +52,7 @@ test "a place that a pair lacks isn't handed on by a shift" {
   var planner = idle_planner(lab)
   expect planner.book_job(lab, 0)?.newcomer?.phones == [0]
   planner.leave_room_for(lab, usual_slots(lab, 1))
-  expect planner.room() == 1 and planner.book_job(lab, 2) is none
+  expect planner.room == 1 and planner.book_job(lab, 2) is none
   expect planner.book_job(lab, 3)?.newcomer?.phones == [2]
 }
 
