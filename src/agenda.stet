@@ -1,23 +1,28 @@
-// The planning order, and which of its jobs are worth a look. A host plans at every tick, so a job
-// that's finished or can't run is set aside until there's news that could change that.
-import ./board { Board }
+// The planning order, and the run that each job could have now. A host plans at every tick, so that
+// is worked out again only when there's news that could change it.
+import ./board { Slot, usual_slots }
 import ./casebook { Casebook, Fact }
 import ./lab { JobId, Lab }
 import ./messages { Snapshot }
+import ./phone { State }
 import ./retry
 
-// Jobs with the same needs are of one kind. The kinds are numbered from 0.
-type Kind = Size
+// Runs with the same slots are of one kind. So where one is turned down, a long queue of the others
+// can be skipped.
+pub type Kind = Size
 
 pub type Agenda {
   pub readonly ranks: List<Size>,  // Each job's position in the order.
-  pub readonly kinds: List<Kind>,  // Each job's kind.
-  pub readonly kind_count: Size,
 
-  // In order, every job that has a place, or is due a run that the phones in service could give it.
+  // The kind of run that each job could have now. It's none if the job is finished or can't run.
+  pub readonly next_kinds: List<Kind?>,
+
+  // In order, every job that has a place or could run. The others are set aside.
   pub readonly open_jobs: List<JobId> = [],
   order: List<JobId>,
   is_open: List<Bool>,
+  kinds: Set<List<Slot>> = Set(),  // A kind is a position in this set, which only grows.
+  first_kinds: List<Kind> = [],    // The kind of each job's first run.
   in_service: List<Bool>? = none,  // For each phone, as of the last review.
 }
 
@@ -26,14 +31,14 @@ pub fn Agenda.new(lab: Lab) -> Agenda {
   var ranks = List<Size>.filled(lab.jobs.size, 0)
   for rank, job in order { ranks[job] = rank }
 
-  var numbers = Map<List<List<Text>>, Kind>(), kinds = List<Kind>()
-  for job in lab.jobs {
-    next = numbers.size
-    kinds.push(numbers.get_or_insert(job.needs, next))
+  next_kinds = List<Kind?>.filled(lab.jobs.size, none)
+  var agenda = Agenda { ranks, next_kinds, order, is_open: List.filled(lab.jobs.size, false) }
+  for job in 0..lab.jobs.size {
+    kind = agenda.kind_for(usual_slots(lab, job))
+    agenda.first_kinds.push(kind)
   }
 
-  is_open = List.filled(lab.jobs.size, false)
-  Agenda { ranks, kinds, kind_count: numbers.size, order, is_open }
+  agenda
 }
 
 // The jobs with the fewest phones to choose from come first, and of those the ones that need most.
@@ -46,40 +51,68 @@ fn hardest_first(lab: Lab) -> List<JobId> {
   List<JobId>.filled_by(lab.jobs.size, job => job).sorted_by(job => difficulty[job])
 }
 
+pub fn Agenda.slots_of(self, kind: Kind) -> [Slot] { @kinds.key_at(kind) }
+
+// Adds a kind for these slots, if they're new.
+fn Agenda.kind_for(edit self, take slots: List<Slot>) -> Kind {
+  if @kinds.position(slots) is some(kind) { return kind }
+  @kinds.put(slots)
+  @kinds.size - 1
+}
+
 // `news` is what the casebook has read since the last review.
 pub fn Agenda.review(edit self, lab: Lab, book: Casebook, snapshot: Snapshot, news: [Fact]) {
   in_service = snapshot.states.map(state => state.is_in_service())
-  jobs = if @in_service == in_service { @affected_by(news, snapshot.board) } else { copy @order }
+  jobs = if @in_service == in_service { @affected_by(news, snapshot) } else { copy @order }
   @in_service = in_service
   if jobs.is_empty() { return }
 
-  // Jobs of one kind have the same slots until they've run, so one answer does for all of those.
-  var answers = Map<Kind, Bool>()
-  for job in jobs {
-    @is_open[job] = if book.has_no_run_of(job) {
-      answers.get_or_insert_by(@kinds[job], () => {
-        retry.runnable_slots(lab, snapshot.states, book, job) is not none
-      })
-    } else {
-      retry.runnable_slots(lab, snapshot.states, book, job) is not none
-    }
-  }
-
+  @update_next_kinds(lab, snapshot.states, book, jobs)
+  for job in jobs { @is_open[job] = @next_kinds[job] is not none }
   for job, _ in snapshot.board.bookings { @is_open[job] = true }
   @open_jobs = @order.filter(job => @is_open[job])
 }
 
-// The jobs that may have to be opened or set aside, if the same phones are in service as before.
-fn Agenda.affected_by(self, news: [Fact], board: Board) -> List<JobId> {
-  var jobs = board.bookings.keys().filter(job => not @is_open[job])
+// The jobs that need another look, if the same phones are in service as before.
+fn Agenda.affected_by(self, news: [Fact], snapshot: Snapshot) -> List<JobId> {
+  var jobs = snapshot.board.bookings.keys().filter(job => not @is_open[job])
   for fact in news {
     match fact {
       :ran(job, _, _) | :lost(job, _) => jobs.push(job)
 
-      // A phone that was away can come back and be withdrawn between two reviews.
-      :checked(_, check) => if check.outcome is :failed { return @order }
+      // Between two reviews, a phone that was away can come back, be checked and be gone again.
+      :checked(phone, _) => if not snapshot.states[phone].is_in_service() { return @order }
     }
   }
 
   jobs
 }
+
+fn Agenda.update_next_kinds(edit self, lab: Lab, states: [State], book: Casebook, jobs: [JobId]) {
+  // Until they've run, jobs of one kind get the same answer.
+  var can_run = Map<Kind, Bool>()
+  for job in jobs {
+    @next_kinds[job] = none
+    if book.has_no_run_of(job) {
+      kind = @first_kinds[job]
+      is_runnable = can_run.get_or_insert_by(kind, () => {
+        retry.runnable_slots(lab, states, book, job) is not none
+      })
+
+      if is_runnable { @next_kinds[job] = kind }
+    } else if retry.runnable_slots(lab, states, book, job) is some(slots) {
+      @next_kinds[job] = @kind_for(slots)
+    }
+  }
+}
+
+// A set of the kinds that an agenda has so far. It has a flag for each, since hosts look up every
+// open job at every tick, and a Set would be too slow.
+pub type KindSet { flags: List<Bool> }
+
+pub fn KindSet.new(agenda: Agenda) -> KindSet {
+  KindSet { flags: List.filled(agenda.kinds.size, false) }
+}
+
+pub fn KindSet.add(edit self, kind: Kind) { @flags[kind] = true }
+pub fn KindSet.has(self, kind: Kind) -> Bool { @flags[kind] }

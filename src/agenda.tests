@@ -1,4 +1,4 @@
-import ./board { Booking, Plan, Slot }
+import ./board { Board, Booking, Plan }
 import ./casebook { Check }
 import ./lab { Outcome, PhoneId, Probation }
 import ./phone { State }
@@ -48,6 +48,12 @@ test "an app failure is opened again if its phone is withdrawn, even while it se
   var reader = Reader {}
   expect reader.hear([:ready, away, :ready], two_failures + [:ran(2, [0, 1], :failed)]) == [1]
   expect reader.hear([:ready, :withdrawn, :ready], [checked(1, :failed)]) == [1, 0]
+}
+
+test "a job is set aside if its suspect passes the known good test while it seemed to be away" {
+  var reader = Reader {}
+  expect reader.hear([:ready, away, :ready], two_failures[..3]) == [1, 0]
+  expect reader.hear([:ready, :away(:idle(9)), :ready], two_failures[3..]) == [1]
 }
 
 test "a job that has a place is open, though it's no longer due a run" {

@@ -1,13 +1,12 @@
 // The rules that each host follows. A host keeps nothing that it can't learn again from the rack,
 // so it can crash at any time, and the others take over its share of the jobs.
-import ./agenda { Agenda }
-import ./board { Plan, Slot }
+import ./agenda { Agenda, KindSet }
+import ./board { Plan }
 import ./casebook { Casebook }
 import ./lab { HostId, JobId, Lab, Outcome, PhoneId, Tick }
 import ./messages { Request, RunResult, Snapshot, Update }
 import ./planner { Planner, Unplaced }
 import ./pool { Lease }
-import ./retry
 
 // A run that this host has started, and that the rack still lists.
 data Started { lease: Lease, outcome: Outcome? = none }
@@ -79,18 +78,17 @@ fn Host.plans(self, lab: Lab, snapshot: Snapshot, now: Tick) -> List<Plan> {
     if planner.hurry(lab, job, ahead) is some(plan) { plans.push(plan) }
   }
 
-  var unbookable = Set<List<Slot>>(), unbookable_kinds = @no_kinds()
+  var unbookable = KindSet(@agenda)
   for job in @agenda.open_jobs {
     if planner.room == 0 { break }
-    if @is_dealt(snapshot, job)
-        and not @is_like(job, unbookable_kinds)
-        and @slots_due(lab, snapshot, planner, job, now) is some(slots)
-        and not unbookable.has(slots) {
-      if planner.book(lab, job, @id, slots) is some(plan) {
+    if @agenda.next_kinds[job] is some(kind)
+        and not unbookable.has(kind)
+        and @is_dealt(snapshot, job)
+        and wants_a_place(lab, snapshot, planner, job, now) {
+      if planner.book(lab, job, @id, @agenda.slots_of(kind)) is some(plan) {
         plans.push(plan)
       } else {
-        unbookable.add(slots)
-        @add_kind_of(job, edit unbookable_kinds)
+        unbookable.add(kind)
       }
     }
 
@@ -122,11 +120,13 @@ fn Host.unplaced(
   planner: Planner,
   now: Tick,
 ) -> List<Unplaced> {
-  var chosen = List<Unplaced>(), wanted = List<PhoneId>(), seen = @no_kinds()
+  var chosen = List<Unplaced>(), wanted = List<PhoneId>(), seen = KindSet(@agenda)
   for job in @agenda.open_jobs {
-    if lab.jobs[job].needs.size < 2 or @is_like(job, seen) { continue }
-    slots = @slots_due(lab, snapshot, planner, job, now) else continue
-    @add_kind_of(job, edit seen)
+    kind = @agenda.next_kinds[job] else continue
+    if lab.jobs[job].needs.size < 2 or seen.has(kind) { continue }
+    if not wants_a_place(lab, snapshot, planner, job, now) { continue }
+    seen.add(kind)
+    slots = @agenda.slots_of(kind)
     if wanted.any(phone => planner.could_use(lab, slots, phone)) { continue }
     for phone in 0..lab.phones.size {
       if planner.could_use(lab, slots, phone) { wanted.push(phone) }
@@ -138,34 +138,15 @@ fn Host.unplaced(
   chosen
 }
 
-// Jobs of one kind have the same slots until they've run, so where one of them is turned down, a
-// long queue of the others can be skipped. A set of kinds has a flag for each.
-fn Host.no_kinds(self) -> List<Bool> { List.filled(@agenda.kind_count, false) }
-
-fn Host.add_kind_of(self, job: JobId, edit kinds: [Bool]) {
-  if @casebook.has_no_run_of(job) { kinds[@agenda.kinds[job]] = true }
-}
-
-fn Host.is_like(self, job: JobId, kinds: [Bool]) -> Bool {
-  kinds[@agenda.kinds[job]] and @casebook.has_no_run_of(job)
-}
-
 // Jobs are dealt out among the hosts that the rack can hear. If two hosts disagree about who those
 // are, both may plan a job, and the rack takes the first.
 fn Host.is_dealt(self, snapshot: Snapshot, job: JobId) -> Bool {
   snapshot.live_hosts[job % snapshot.live_hosts.size] == @id
 }
 
-// The slots for the job's next run, if it's due one and has neither a place nor a lease.
-fn Host.slots_due(
-  self,
-  lab: Lab,
-  snapshot: Snapshot,
-  planner: Planner,
-  job: JobId,
-  now: Tick,
-) -> List<Slot>? {
-  if now < lab.jobs[job].submitted_at { return none }
-  if planner.board.bookings.has(job) or snapshot.leases.has(job) { return none }
-  retry.runnable_slots(lab, snapshot.states, @casebook, job)
+// Whether the job has been submitted, and has neither a place nor a lease.
+fn wants_a_place(lab: Lab, snapshot: Snapshot, planner: Planner, job: JobId, now: Tick) -> Bool {
+  lab.jobs[job].submitted_at <= now
+    and not planner.board.bookings.has(job)
+    and not snapshot.leases.has(job)
 }

@@ -233,12 +233,7 @@ test "a blip lets no suspect off, and brings no withdrawn phone back" {
   expect play(Scenario { lab, faults, deadline: 500 }, 1).states == [:withdrawn, :ready]
 }
 
-fn World.has_work_for(self, lab: Lab, job: JobId) -> Bool {
-  @rack.board.bookings.has(job)
-    or retry.runnable_slots(lab, @rack.pool.states, @casebook, job) is not none
-}
-
-test "an agenda sets aside no job that has work to do, however much news it misses" {
+test "an agenda has every job's next run and sets no work aside, however much news it misses" {
   set_time_limit(120s)
   seed = each(0..600)
   var rng = random.new(seed)
@@ -269,7 +264,9 @@ test "an agenda sets aside no job that has work to do, however much news it miss
     agenda.review(lab, world.casebook, snapshot, world.rack.pool.journal[facts_read..])
     facts_read = world.casebook.fact_count
     for job in 0..lab.jobs.size {
-      expect agenda.open_jobs.has(job) or not world.has_work_for(lab, job)
+      slots = retry.runnable_slots(lab, states, world.casebook, job)
+      expect agenda.next_kinds[job].map(kind => copy agenda.slots_of(kind)) == slots
+      if slots is not none or board.bookings.has(job) { expect agenda.open_jobs.has(job) }
     }
   }
 }
