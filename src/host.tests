@@ -1,4 +1,4 @@
-import ./board { Board, Booking, usual_slots }
+import ./board { Board, Booking, Plan, usual_slots }
 import ./casebook { Fact }
 import ./phone { State }
 import ./samples { lab_of }

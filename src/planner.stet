@@ -94,6 +94,16 @@ pub fn Planner.leave_room_for(edit self, lab: Lab, slots: [Slot]) {
 // The move leaves no fewer empty places for any of the jobs that are `ahead` of it.
 pub fn Planner.hurry(edit self, lab: Lab, job: JobId, ahead: [Unplaced] = []) -> Plan? {
   booking = @board.bookings[job]
+  to = try @idle_phones_for(lab, booking, ahead)
+  @adopt(lab, Plan { shifts: [Shift { job, from: booking.phones, to }] })
+}
+
+// Whether the job could hurry if no job were ahead of it.
+pub fn Planner.could_hurry(self, lab: Lab, job: JobId) -> Bool {
+  @idle_phones_for(lab, @board.bookings[job], []) is not none
+}
+
+fn Planner.idle_phones_for(self, lab: Lab, booking: Booking, ahead: [Unplaced]) -> List<PhoneId>? {
   if booking.can_start(@states) { return none }
   seats = @seats()
   var idle = @preferred.filter(phone => {
@@ -106,8 +116,7 @@ pub fn Planner.hurry(edit self, lab: Lab, job: JobId, ahead: [Unplaced] = []) ->
     idle.retain(phone => not spared.has(phone))
   }
 
-  to = try fill_from(lab, @states, idle, booking.slots)
-  @adopt(lab, Plan { shifts: [Shift { job, from: booking.phones, to }] })
+  fill_from(lab, @states, idle, booking.slots)
 }
 
 // As many places for the slots as are empty now. Those that the job would leave count first.
