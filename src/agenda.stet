@@ -5,6 +5,7 @@ import ./casebook { Casebook, Fact }
 import ./lab { JobId, Lab }
 import ./messages { Snapshot }
 import ./phone { State }
+import ./planner { can_fill }
 import ./retry
 
 // Runs with the same slots are of one kind. So where one is turned down, a long queue of the others
@@ -33,8 +34,9 @@ pub fn Agenda.new(lab: Lab) -> Agenda {
 
   next_kinds = List<Kind?>.filled(lab.jobs.size, none)
   var agenda = Agenda { ranks, next_kinds, order, is_open: List.filled(lab.jobs.size, false) }
-  for job in 0..lab.jobs.size {
-    kind = agenda.kind_for(usual_slots(lab, job))
+  var kinds_by_needs = Map<List<List<Text>>, Kind>()
+  for id, job in lab.jobs {
+    kind = kinds_by_needs.get_or_insert_by(job.needs, () => agenda.kind_for(usual_slots(lab, id)))
     agenda.first_kinds.push(kind)
   }
 
@@ -88,20 +90,20 @@ fn Agenda.affected_by(self, news: [Fact], snapshot: Snapshot) -> List<JobId> {
   jobs
 }
 
+// A retry only narrows a job's first slots. So one look at the phones for each kind settles every
+// job that lacks them, and every job that has yet to run.
 fn Agenda.update_next_kinds(edit self, lab: Lab, states: [State], book: Casebook, jobs: [JobId]) {
-  // Until they've run, jobs of one kind get the same answer.
-  var can_run = Map<Kind, Bool>()
+  var answers = List<Bool?>.filled(@kinds.size, none)
   for job in jobs {
-    @next_kinds[job] = none
-    if book.has_no_run_of(job) {
-      kind = @first_kinds[job]
-      is_runnable = can_run.get_or_insert_by(kind, () => {
-        retry.runnable_slots(lab, states, book, job) is not none
-      })
-
-      if is_runnable { @next_kinds[job] = kind }
-    } else if retry.runnable_slots(lab, states, book, job) is some(slots) {
-      @next_kinds[job] = @kind_for(slots)
+    first = @first_kinds[job]
+    has_phones = answers[first] else can_fill(lab, states, @slots_of(first))
+    answers[first] = has_phones
+    @next_kinds[job] = if not has_phones {
+      none
+    } else if book.has_no_run_of(job) {
+      first
+    } else {
+      retry.runnable_slots(lab, states, book, job).map(slots => @kind_for(slots))
     }
   }
 }

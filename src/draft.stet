@@ -1,5 +1,5 @@
 // The plans that one host makes at one tick. Each builds on those before it.
-import ./agenda { Agenda, KindSet }
+import ./agenda { Agenda, Kind, KindSet }
 import ./board { Plan }
 import ./lab { HostId, JobId, Lab, PhoneId, Tick }
 import ./messages { Snapshot }
@@ -63,8 +63,8 @@ fn Draft.fill_empty_places(edit self) {
 }
 
 fn Draft.book(edit self, job: JobId, edit unbookable: KindSet) {
-  kind = @agenda.next_kinds[job] else return
-  if unbookable.has(kind) or not @is_dealt(job) or not @wants_a_place(job) { return }
+  kind = @kind_due(job) else return
+  if unbookable.has(kind) or not @is_dealt(job) or @is_under_way(job) { return }
   match @planner.book(@lab, job, @host, @agenda.slots_of(kind)) {
     some(plan) => @plans.push(plan)
     none => unbookable.add(kind)
@@ -84,9 +84,9 @@ fn Draft.protect(edit self, job: JobId, edit shortlist: Shortlist) {
 // Returns the job if places are to be left for it, given those that were chosen before it. No two
 // could use the same phone, or a queue for one rare phone would idle all of its partners.
 fn Draft.choose(self, job: JobId, edit shortlist: Shortlist) -> Unplaced? {
-  kind = try @agenda.next_kinds[job]
+  kind = try @kind_due(job)
   if @lab.jobs[job].needs.size < 2 or shortlist.judged.has(kind) { return none }
-  if not @wants_a_place(job) { return none }
+  if @is_under_way(job) { return none }
   shortlist.judged.add(kind)
 
   slots = @agenda.slots_of(kind)
@@ -98,15 +98,18 @@ fn Draft.choose(self, job: JobId, edit shortlist: Shortlist) -> Unplaced? {
   Unplaced { job, slots }
 }
 
+// The kind of run that the job could have, once it has been submitted.
+fn Draft.kind_due(self, job: JobId) -> Kind? {
+  if @lab.jobs[job].submitted_at <= @now { @agenda.next_kinds[job] } else { none }
+}
+
 // Jobs are dealt out among the hosts that the rack can hear. If two hosts disagree about who those
 // are, both may plan a job, and the rack takes the first.
 fn Draft.is_dealt(self, job: JobId) -> Bool {
   @snapshot.live_hosts[job % @snapshot.live_hosts.size] == @host
 }
 
-// Whether the job has been submitted, and has neither a place nor a lease.
-fn Draft.wants_a_place(self, job: JobId) -> Bool {
-  @lab.jobs[job].submitted_at <= @now
-    and not @planner.board.bookings.has(job)
-    and not @snapshot.leases.has(job)
+// Whether the job has a place or a lease.
+fn Draft.is_under_way(self, job: JobId) -> Bool {
+  @planner.board.bookings.has(job) or @snapshot.leases.has(job)
 }

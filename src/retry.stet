@@ -8,6 +8,9 @@ import ./planner { can_fill }
 // Returns the slots for the job's next run, if it's due one that the phones in service could give
 // it. It takes no account of who else wants them, or of when the job is submitted.
 pub fn runnable_slots(lab: Lab, states: [State], book: Casebook, job: JobId) -> List<Slot>? {
+  // Most jobs pass at once, and this settles those quickly.
+  if book.runs[job] is [only] and only.outcome is :passed { return none }
+
   slots = try next_slots(lab, states, book, job)
   if can_fill(lab, states, slots) { slots } else { none }
 }
@@ -16,9 +19,6 @@ pub fn runnable_slots(lab: Lab, states: [State], book: Casebook, job: JobId) -> 
 fn next_slots(lab: Lab, states: [State], book: Casebook, job: JobId) -> List<Slot>? {
   runs = book.runs[job]
   withdrawn = book.withdrawn
-
-  // Most jobs pass at once, and this settles those quickly.
-  if runs is [only] and only.outcome is :passed { return none }
 
   // Two failures are enough, unless one is in doubt, or a known good test excuses it or can't be
   // given.
@@ -125,5 +125,5 @@ fn try_narrowing(
 }
 
 fn can_be_checked(failure: Run, states: [State]) -> Bool {
-  failure.phones.all(phone => failure.checks.has(phone) or states[phone].is_in_service())
+  failure.phones.all(phone => states[phone].is_in_service() or failure.checks.has(phone))
 }
