@@ -21,11 +21,13 @@ pub type Change =
   | leased(JobId)
   | finished(Outcome)
   | interrupted
-  | reset_done(has_struck_out: Bool)
+  | reset_done
+  | reset_done_for_probation  // The phone is a suspect, and has enough strikes against it.
   | passed_round  // Any but the last of a probation, which ends as a single known good test does.
   | checked(Outcome)
   | unplugged(at: Tick)
-  | plugged_in(is_after_blip: Bool)
+  | plugged_in
+  | plugged_in_after_blip  // The phone left idle, and is back within `blip` ticks.
 
 // A change that makes no sense in a state leaves it as it is.
 pub fn State.after(self, change: Change) -> State {
@@ -36,9 +38,10 @@ pub fn State.after(self, change: Change) -> State {
     // The reset comes first, so that what a bad build left behind can't fail the known good test.
     (:in_use(_), :finished(:failed)) => :resetting(:suspect)
     (:in_use(_), :interrupted) => :resetting(:trusted)
-    (:resetting(:trusted), :reset_done(_)) => :ready
-    (:resetting(:suspect), :reset_done(false)) => :checking(round: none)
-    (:resetting(:suspect | :on_probation), :reset_done(_)) => :checking(round: 1)
+    (:resetting(:trusted), :reset_done | :reset_done_for_probation) => :ready
+    (:resetting(:suspect), :reset_done) => :checking(round: none)
+    (:resetting(:suspect), :reset_done_for_probation) => :checking(round: 1)
+    (:resetting(:on_probation), :reset_done | :reset_done_for_probation) => :checking(round: 1)
     (:checking(some(round)), :passed_round) => :checking(round: round + 1)
     (:checking(_), :checked(:passed)) => :ready
     (:checking(_), :checked(:failed)) => :withdrawn
@@ -47,9 +50,9 @@ pub fn State.after(self, change: Change) -> State {
     (:resetting(standing), :unplugged(_)) => :away(:interrupted(standing))
     (:checking(none), :unplugged(_)) => :away(:interrupted(:suspect))
     (:checking(some(_)), :unplugged(_)) => :away(:interrupted(:on_probation))
-    (:away(:idle(_)), :plugged_in(true)) => :ready
-    (:away(:idle(_)), :plugged_in(false)) => :resetting(:trusted)
-    (:away(:interrupted(standing)), :plugged_in(_)) => :resetting(standing)
+    (:away(:idle(_)), :plugged_in_after_blip) => :ready
+    (:away(:idle(_)), :plugged_in) => :resetting(:trusted)
+    (:away(:interrupted(standing)), :plugged_in | :plugged_in_after_blip) => :resetting(standing)
     else => self
   }
 }
@@ -73,10 +76,11 @@ spec fn is_dirty(history: [Change]) -> Bool {
   last = history.last() else return false
   earlier = history[..history.size - 1]
   match last {
-    :reset_done(_) => is_dirty(earlier) and state_after(earlier) is not :resetting(_)
+    :reset_done | :reset_done_for_probation =>
+      is_dirty(earlier) and state_after(earlier) is not :resetting(_)
     :interrupted => is_dirty(earlier) or state_after(earlier) is :in_use(_)
     :unplugged(_) => is_dirty(earlier) or state_after(earlier) is not :ready | :away(_)
-    :plugged_in(false) => is_dirty(earlier) or state_after(earlier) is :away(_)
+    :plugged_in => is_dirty(earlier) or state_after(earlier) is :away(_)
     else => is_dirty(earlier)
   }
 }

@@ -289,19 +289,25 @@ pub fn Pool.sense(edit self, phone: PhoneId, signal: Signal, now: Tick, edit ord
   }
 
   state = @states[phone]
-  change: Change = match signal {
-    :unplugged => :unplugged(at: now)
-    :plugged_in => :plugged_in(state is :away(:idle(since)) and now - since <= @lab.timing.blip)
-    :reset_done => :reset_done(state is :resetting(:suspect) and @has_struck_out(phone))
-    :checked(:passed) if state is :checking(round) and @lab.has_round_after(round) => :passed_round
-    :checked(outcome) => :checked(outcome)
-  }
-
+  change = @change_for(phone, signal, now)
   if change is :checked(outcome) and state is :checking(round) {
     @journal.push(:checked(phone, Check { outcome, round }))
   }
 
   change_one(edit @states, phone, change, edit orders)
+}
+
+// What a signal means for the phone, given its record.
+fn Pool.change_for(self, phone: PhoneId, signal: Signal, now: Tick) -> Change {
+  match (signal, @states[phone]) {
+    (:unplugged, _) => :unplugged(at: now)
+    (:plugged_in, :away(:idle(since))) if now - since <= @lab.timing.blip => :plugged_in_after_blip
+    (:plugged_in, _) => :plugged_in
+    (:reset_done, :resetting(:suspect)) if @has_struck_out(phone) => :reset_done_for_probation
+    (:reset_done, _) => :reset_done
+    (:checked(:passed), :checking(round)) if @lab.has_round_after(round) => :passed_round
+    (:checked(outcome), _) => :checked(outcome)
+  }
 }
 
 fn Pool.has_struck_out(self, phone: PhoneId) -> Bool {
