@@ -195,19 +195,7 @@ pub fn Pool.end(edit self, lease: Lease, ending: Ending, edit orders: List<Order
   claim @stays_wired(orders, old self, old orders)
 
   if @leases.get(lease.job) != lease { return false }
-  orders.push(:disconnect(lease, ending))
-  change: Change = match ending {
-    :finished(outcome) => :finished(outcome)
-    :interrupted => :interrupted
-  }
-
-  change_all(edit @states, lease.phones, change, edit orders)
-  _ = @leases.swap_remove(lease.job)
-  @journal.push(match ending {
-    :finished(outcome) => :ran(lease.job, lease.phones, outcome)
-    :interrupted => :lost(lease.job, lease.phones)
-  })
-
+  close_lease(lease, ending, edit @states, edit @leases, edit @journal, edit orders)
   true
 }
 
@@ -278,23 +266,24 @@ pub fn Pool.sense(edit self, phone: PhoneId, signal: Signal, now: Tick, edit ord
 
   claim if (old orders).is_empty() { @answers(orders, old self, phone, signal, now) }
 
-  if signal is :unplugged and @states[phone] is :in_use(job) {
-    // The phone is marked as away first, so that only the job's other phones are reset.
-    lease = @leases.swap_remove(job) else panic("a phone that's in use has a lease")
-    @states[phone] = @states[phone].after(:unplugged(at: now))
-    orders.push(:disconnect(lease, :interrupted))
-    change_all(edit @states, lease.phones, :interrupted, edit orders)
-    @journal.push(:lost(job, lease.phones))
-    return
-  }
-
   state = @states[phone]
   change = @change_for(phone, signal, now)
-  if change is :checked(outcome) and state is :checking(round) {
-    @journal.push(:checked(phone, Check { outcome, round }))
-  }
-
   change_one(edit @states, phone, change, edit orders)
+  match (state, change) {
+    (:in_use(job), :unplugged(_)) => {
+      close_lease(
+        @leases[job],
+        :interrupted,
+        edit @states,
+        edit @leases,
+        edit @journal,
+        edit orders,
+      )
+    }
+    (:checking(round), :checked(outcome)) =>
+      @journal.push(:checked(phone, Check { outcome, round }))
+    else => {}
+  }
 }
 
 // What a signal means for the phone, given its record.
@@ -312,6 +301,30 @@ fn Pool.change_for(self, phone: PhoneId, signal: Signal, now: Tick) -> Change {
 
 fn Pool.has_struck_out(self, phone: PhoneId) -> Bool {
   @lab.probation is some(probation) and strikes_against(@journal, phone) >= probation.strikes
+}
+
+// Ends a lease, and records how. A phone that's away already gets no reset until it's back. This
+// takes the pool's fields, since the pool's claims don't hold while such a phone has a lease.
+fn close_lease(
+  lease: Lease,
+  ending: Ending,
+  edit states: [State],
+  edit leases: Map<JobId, Lease>,
+  edit journal: List<Fact>,
+  edit orders: List<Order>,
+) {
+  orders.push(:disconnect(lease, ending))
+  change: Change = match ending {
+    :finished(outcome) => :finished(outcome)
+    :interrupted => :interrupted
+  }
+
+  change_all(edit states, lease.phones, change, edit orders)
+  _ = leases.swap_remove(lease.job)
+  journal.push(match ending {
+    :finished(outcome) => :ran(lease.job, lease.phones, outcome)
+    :interrupted => :lost(lease.job, lease.phones)
+  })
 }
 
 fn change_all(edit states: [State], phones: [PhoneId], change: Change, edit orders: List<Order>) {
