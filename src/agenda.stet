@@ -1,7 +1,8 @@
 // The planning order, and the run that each job could have now. A host plans at every tick, so that
 // is worked out again only when there's news that could change it.
 import ./board { Slot, usual_slots }
-import ./casebook { Casebook, Fact }
+import ./casebook { Casebook }
+import ./journal { Fact }
 import ./lab { JobId, Lab }
 import ./messages { Snapshot }
 import ./phone { State }

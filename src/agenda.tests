@@ -1,5 +1,5 @@
 import ./board { Board, Booking, Plan }
-import ./casebook { Check }
+import ./journal { Check }
 import ./lab { Outcome, PhoneId, Probation }
 import ./phone { State }
 import ./samples { lab_of }

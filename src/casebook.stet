@@ -1,16 +1,10 @@
 // Weighs the evidence about each job, to tell a bad phone from a bad build.
-import ./lab { JobId, Lab, Outcome, PhoneId, Round }
+import ./journal {
+  Check, Fact, has_failed_a_check, is_orderly, is_owed_a_check, next_check, positions_of,
+}
+import ./lab { JobId, Lab, Outcome, PhoneId }
 
 part proofs/casebook
-
-// The result of a known good test. A whole probation counts as one, with the round that ended it.
-pub data Check { outcome: Outcome, round: Round? = none }
-
-// An entry in the rack's journal. A run is lost if the rack takes its phones back with no result.
-pub type Fact =
-  | ran(job: JobId, phones: List<PhoneId>, outcome: Outcome)
-  | lost(job: JobId, phones: List<PhoneId>)
-  | checked(phone: PhoneId, check: Check)
 
 // After a failure, `checks` gains the result of each phone's next known good test.
 pub data Run { phones: List<PhoneId>, outcome: Outcome, checks: Map<PhoneId, Check> = Map() }
@@ -19,38 +13,6 @@ pub data Run { phones: List<PhoneId>, outcome: Outcome, checks: Map<PhoneId, Che
 pub data Loss { phones: List<PhoneId>, runs_before: Size }
 
 pub type Verdict = passed | app_failure | inconclusive | untested
-
-pub fn Fact.is_run_of(self, job: JobId) -> Bool {
-  self is :ran(ran, _, _) | :lost(ran, _) and ran == job
-}
-
-// The failures that used the phone, less those of any job that has also failed without it.
-pub fn strikes_against(journal: [Fact], phone: PhoneId) -> Size {
-  claim result == journal.count(fact => {
-    fact is :ran(job, phones, :failed)
-      and phones.has(phone)
-      and not has_failed_without(journal, job, phone)
-  })
-
-  var failed_elsewhere = Set<JobId>()
-  for at, fact in journal {
-    invariant every job: JobId {
-      failed_elsewhere.has(job) == has_failed_without(journal[..at], job, phone)
-    }
-
-    if fact is :ran(job, phones, :failed) and not phones.has(phone) { failed_elsewhere.add(job) }
-  }
-
-  journal.count(fact => {
-    fact is :ran(job, phones, :failed) and phones.has(phone) and not failed_elsewhere.has(job)
-  })
-}
-
-spec fn has_failed_without(journal: [Fact], job: JobId, phone: PhoneId) -> Bool {
-  any fact in journal {
-    fact is :ran(ran, phones, :failed) and ran == job and not phones.has(phone)
-  }
-}
 
 // A failure that a bad phone accounts for.
 pub fn Run.is_excused(self) -> Bool {
@@ -122,53 +84,6 @@ pub fn Casebook.verdict_on(self, lab: Lab, job: JobId) -> Verdict {
   if runs.count(run => run.is_confirmed(lab, @withdrawn)) >= 2 { return :app_failure }
   if runs.any(run => run.is_unexplained(lab, runs, @withdrawn)) { return :inconclusive }
   if runs.any(run => run.outcome is :passed) { :passed } else { :untested }
-}
-
-// Where the job's runs are in the journal.
-pub spec fn positions_of(journal: [Fact], job: Int) -> [Int] {
-  claim every at in result { 0 <= at < journal.size }
-
-  last = journal.last() else return []
-  earlier = positions_of(journal[..journal.size - 1], job)
-  if last is :ran(ran, _, _) and ran == job { earlier + [journal.size - 1] } else { earlier }
-}
-
-// The result of the phone's first known good test after position `at`, if it has had one.
-pub spec fn next_check(journal: [Fact], at: Int, phone: PhoneId) -> Check? {
-  last = try journal.last()
-  if journal.size - 1 <= at { return none }
-  if next_check(journal[..journal.size - 1], at, phone) is some(first) { return first }
-  if last is :checked(checked, check) and checked == phone { check } else { none }
-}
-
-pub spec fn has_failed_a_check(journal: [Fact], phone: PhoneId) -> Bool {
-  any fact in journal {
-    fact is :checked(checked, check) and checked == phone and check.outcome is :failed
-  }
-}
-
-// Whether a run has failed on the phone since its last known good test.
-pub spec fn is_owed_a_check(journal: [Fact], phone: Int) -> Bool {
-  last = journal.last() else return false
-  was_owed = is_owed_a_check(journal[..journal.size - 1], phone)
-  match last {
-    :ran(_, phones, outcome) =>
-      was_owed or (outcome is :failed and any used in phones { used == phone })
-    :lost(_, _) => was_owed
-    :checked(checked, _) => was_owed and checked != phone
-  }
-}
-
-// Whether each known good test answers exactly one failure, which takes that nothing runs on a
-// phone while it's owed one. The pool claims this of its journal.
-pub spec fn is_orderly(journal: [Fact]) -> Bool {
-  last = journal.last() else return true
-  earlier = journal[..journal.size - 1]
-  is_orderly(earlier) and match last {
-    :ran(_, phones, _) => every phone in phones { not is_owed_a_check(earlier, phone) }
-    :lost(_, _) => true
-    :checked(phone, _) => is_owed_a_check(earlier, phone)
-  }
 }
 
 // Whether this is the run at that position, with the right marks and no others.

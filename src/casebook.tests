@@ -1,5 +1,5 @@
 import ./lab { Probation }
-import ./samples { lab_of }
+import ./samples { bad, fails_on, good, lab_of, passes }
 
 const plain_lab = lab_of("a a a a b b", ["a"])
 const strict_lab = Lab { ..plain_lab, probation: Probation { strikes: 9, rounds: 2 } }
@@ -9,11 +9,6 @@ fn verdict_after(facts: [Fact], lab: Lab = plain_lab) -> Verdict {
   book.catch_up(0, facts)
   book.verdict_on(lab, 0)
 }
-
-fn passes(phones: [PhoneId]) -> Fact { :ran(job: 0, phones: phones, outcome: :passed) }
-fn fails_on(phones: [PhoneId]) -> Fact { :ran(job: 0, phones: phones, outcome: :failed) }
-fn good(phone: PhoneId) -> Fact { :checked(phone, Check { outcome: :passed }) }
-fn bad(phone: PhoneId) -> Fact { :checked(phone, Check { outcome: :failed }) }
 
 test "a job that never ran on good phones is untested" {
   expect verdict_after([]) == :untested
@@ -93,21 +88,6 @@ test "failures that a bad phone accounts for take their turn in that list" {
   ])
   expect book.verdict_on(lab, 0) == :passed
   expect book.models_without_result(lab, 0) == [["c"], ["a"], ["b"], ["e"], ["f"]]
-}
-
-test "a phone's strikes leave out the jobs that have also failed without it" {
-  expect strikes_against([passes([0]), :lost(0, [0]), fails_on([1])], 0) == 0
-  struck: List<Fact> = [
-    fails_on([0, 1]),
-    good(0),
-    bad(1),
-    fails_on([2, 0]),
-    good(0),
-    :ran(1, [0], :failed),
-  ]
-  expect strikes_against(struck, 0) == 3 and strikes_against(struck, 2) == 0
-  expect strikes_against(struck + [passes([3, 4]), :lost(1, [3]), :ran(2, [3], :failed)], 0) == 3
-  expect strikes_against(struck + [fails_on([3, 4])], 0) == 1
 }
 
 // Phone 0 passes the known good test after a failure on these phones, and fails it after the next.

@@ -1,5 +1,5 @@
 import ./board { Board, Booking, Plan, usual_slots }
-import ./casebook { Fact }
+import ./journal { Fact }
 import ./phone { State }
 import ./samples { lab_of }
 

@@ -2,7 +2,7 @@
 // is sent afresh every tick. So a lost one is made good by the next, and a late or repeated one can
 // be ignored.
 import ./board { Board, Plan }
-import ./casebook { Fact }
+import ./journal { Fact }
 import ./lab { HostId, JobId, Outcome, Tick }
 import ./phone { State }
 import ./pool { Lease }

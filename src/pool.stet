@@ -1,7 +1,8 @@
 // The rack's record of its phones: who is using each, and what has come of it.
-import ./casebook { Check, Fact, is_orderly, is_owed_a_check, strikes_against }
+import ./journal { Check, Fact, is_orderly, is_owed_a_check }
 import ./lab { HostId, JobId, Lab, Outcome, PhoneId, Round, Tick }
 import ./phone { Change, State }
+import ./strikes { strikes_against }
 import ./wiring { Cable }
 
 // A host's right to run a job once. No job is granted twice in one tick, so a lease is unique.

@@ -1,7 +1,7 @@
 // The rules that the rack's node follows. It makes no plans of its own. It settles races between
 // the hosts' plans, starts each job whose phones are ready, and clears up after lost hosts.
 import ./board { Board, Booking, Plan, Shift }
-import ./casebook { Check, Fact }
+import ./journal { Check, Fact }
 import ./lab { HostId, JobId, Lab, PhoneId, Tick }
 import ./messages { Request, RunResult, Snapshot, Update }
 import ./phone { State }

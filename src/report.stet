@@ -1,6 +1,7 @@
 // Words the end of a simulation. It goes by the rack's evidence, and never sees the hidden faults.
 import ./board { usual_slots }
-import ./casebook { Casebook, Check, Run, Verdict }
+import ./casebook { Casebook, Run, Verdict }
+import ./journal { Check }
 import ./lab { JobId, Lab, Phone, PhoneId }
 import ./phone { State }
 import ./planner { can_fill }

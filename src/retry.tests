@@ -1,5 +1,5 @@
 import random
-import ./casebook { Check, Fact }
+import ./journal { Check, Fact }
 import ./lab { Outcome, PhoneId, Probation }
 import ./samples { lab_of }
 

@@ -1,5 +1,6 @@
 // Helpers that several modules' tests share.
-import ./lab { Job, Lab, Phone }
+import ./journal { Check, Fact }
+import ./lab { Job, Lab, Phone, PhoneId }
 
 // Reads needs such as "fold|pixel pixel", which is a fold or a pixel, and another pixel.
 pub fn needs_of(text: Str) -> List<List<Text>> {
@@ -16,3 +17,9 @@ pub fn lab_of(models: Str, needs: [Str]) -> Lab {
 
   Lab { hosts: ["ada", "bo"], phones, jobs }
 }
+
+// Facts for a journal: the runs of job 0, and the results of known good tests.
+pub fn passes(phones: [PhoneId]) -> Fact { :ran(job: 0, phones: phones, outcome: :passed) }
+pub fn fails_on(phones: [PhoneId]) -> Fact { :ran(job: 0, phones: phones, outcome: :failed) }
+pub fn good(phone: PhoneId) -> Fact { :checked(phone, Check { outcome: :passed }) }
+pub fn bad(phone: PhoneId) -> Fact { :checked(phone, Check { outcome: :failed }) }

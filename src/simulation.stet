@@ -1,9 +1,10 @@
 // Runs the rack and the hosts a tick at a time, on the simulated network and hardware.
 import random
-import ./casebook { Casebook, Fact, is_orderly }
+import ./casebook { Casebook }
 import ./faults { Faults }
 import ./hardware { Happening, Hardware }
 import ./host { Host }
+import ./journal { Fact, is_orderly }
 import ./lab { HostId, JobId, Lab, PhoneId, Tick }
 import ./messages { Request, Update }
 import ./network { Network, Weather }
