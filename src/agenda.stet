@@ -101,7 +101,7 @@ fn Agenda.update_next_kinds(edit self, lab: Lab, states: [State], book: Casebook
     answers[first] = has_phones
     @next_kinds[job] = if not has_phones {
       none
-    } else if book.has_no_run_of(job) {
+    } else if book.has_no_run_or_loss_of(job) {
       first
     } else {
       retry.runnable_slots(lab, states, book, job).map(slots => @kind_for(slots))

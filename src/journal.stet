@@ -10,7 +10,7 @@ pub type Fact =
   | lost(job: JobId, phones: List<PhoneId>)
   | checked(phone: PhoneId, check: Check)
 
-pub fn Fact.is_run_of(self, job: JobId) -> Bool {
+pub fn Fact.is_run_or_loss_of(self, job: JobId) -> Bool {
   self is :ran(ran, _, _) | :lost(ran, _) and ran == job
 }
 

@@ -163,7 +163,7 @@ fn Rack.consider(edit self, plan: Plan, facts_known: Size, edit output: Output) 
   // A job may have started, or even finished or been lost, since the host planned its run.
   if plan.newcomer is some(Booking { job, .. }) {
     if @pool.leases.has(job) { return }
-    if @pool.journal[facts_known..].any(fact => fact.is_run_of(job)) { return }
+    if @pool.journal[facts_known..].any(fact => fact.is_run_or_loss_of(job)) { return }
   }
 
   if not @board.apply(@pool.lab, @pool.states, plan) { return }
