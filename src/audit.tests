@@ -2,10 +2,11 @@
 // on the hardware and by the hidden faults, and not by what the nodes believe.
 import random
 import ./audit_checks { audit_checks }
+import ./audit_failed_runs { audit_failed_runs }
+import ./audit_lost_runs { audit_lost_runs }
 import ./audit_places { audit_places }
 import ./audit_report { Finding, audit_report }
-import ./audit_reruns { audit_reruns }
-import ./audit_retries { audit_retries }
+import ./brute_force { can_seat }
 import ./faults { Spell }
 import ./lab { JobId, Lab, Phone, PhoneId, Tick }
 import ./pool { Lease }
@@ -107,16 +108,6 @@ fn audit_phones(scenario: Scenario, history: History) {
   }
 }
 
-// Tries every way to give each need a phone of its own.
-fn can_seat(needs: [List<Text>], free: [Text]) -> Bool {
-  need = needs.first() else return true
-  for at, model in free {
-    if need.has(model) and can_seat(needs[1..], free[..at] + free[at + 1..]) { return true }
-  }
-
-  false
-}
-
 // Whether a failure that the rack recorded, even on a bad phone, met this model in a role that the
 // sound phones can still give it.
 fn can_repeat_a_failure(lab: Lab, history: History, id: JobId, model: Str, sound: [Text]) -> Bool {
@@ -191,8 +182,8 @@ fn audit_history(scenario: Scenario, history: History) {
   expect history.ended_at == scenario.deadline or not history.is_out_of_time
   audit_phones(scenario, history)
   audit_places(history)
-  audit_reruns(scenario.lab, history)
-  audit_retries(scenario.lab, history)
+  audit_lost_runs(scenario.lab, history)
+  audit_failed_runs(scenario.lab, history)
   printed = report.write(scenario.lab, history)
   exit_code = report.conclusion_on(scenario.lab, history.casebook).exit_code
   findings = audit_report(scenario.lab, history, printed, exit_code)

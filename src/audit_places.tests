@@ -1,6 +1,7 @@
 // The part of the audit that follows who is next in line for each phone. It keeps its own list from
 // the timeline, so a place that the rack drops without a word is still held here, and shows up when
 // the job or the phone is booked again, or at the end.
+import ./gone_phones { GonePhones }
 import ./lab { HostId, JobId, PhoneId, Tick }
 import ./simulation { Event, History }
 
@@ -9,8 +10,7 @@ data Place { host: HostId, phones: List<PhoneId> }
 data Queue {
   now: Tick = 0,
   places: Map<JobId, Place> = Map(),
-  unplugged: Set<PhoneId> = Set(),
-  found_bad: Set<PhoneId> = Set(),
+  gone: GonePhones = GonePhones {},
   stranded: Set<JobId> = Set(),  // Waiting jobs that have just lost their host or a phone.
 }
 
@@ -21,7 +21,7 @@ fn Queue.strand(edit self, is_hit: fn(Place) -> Bool) {
 }
 
 fn Queue.seat(edit self, job: JobId, take place: Place) {
-  expect not place.phones.any(phone => @unplugged.has(phone) or @found_bad.has(phone))
+  expect not place.phones.any(phone => @gone.phones().has(phone))
   @places[job] = place
 }
 
@@ -33,6 +33,7 @@ fn Queue.expect_one_job_per_phone(self) {
 fn Queue.follow(edit self, at: Tick, event: Event) {
   if at != @now { expect @stranded.is_empty() }
   @now = at
+  @gone.follow(event)
 
   // The shifts of one plan happen together, so they may overlap until the last is noted.
   if event is not :note(:shifted(_)) { @expect_one_job_per_phone() }
@@ -56,15 +57,9 @@ fn Queue.follow(edit self, at: Tick, event: Event) {
       _ = @places.swap_remove(job)
     }
     :note(:lost_host(host)) => @strand(place => place.host == host)
-    :happening(:signal(phone, :unplugged)) => {
-      @unplugged.add(phone)
+    :happening(:signal(phone, :unplugged | :checked(:failed))) => {
       @strand(place => place.phones.has(phone))
     }
-    :happening(:signal(phone, :checked(:failed))) => {
-      @found_bad.add(phone)
-      @strand(place => place.phones.has(phone))
-    }
-    :happening(:signal(phone, :plugged_in)) => _ = @unplugged.swap_remove(phone)
     else => {}
   }
 }

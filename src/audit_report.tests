@@ -1,7 +1,7 @@
 // The part of the audit that reads the printed report, and holds it to what the hardware did. It
 // shares no code with the casebook or the report, since a slip there would then be made here too.
 import ./audit_checks { Ruling, audit_checks }
-import ./audit_reruns { can_supply, models_in }
+import ./brute_force { can_supply, models_in }
 import ./lab { Job, JobId, Lab, Outcome, PhoneId }
 import ./pool { Lease }
 import ./simulation { History }

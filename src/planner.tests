@@ -1,4 +1,5 @@
 import ./board { usual_slots }
+import ./brute_force { can_seat }
 import ./samples { lab_of }
 
 fn idle_planner(lab: Lab) -> Planner { Planner(lab, lab.phones.map(_ => State.ready), Board.new()) }
@@ -92,25 +93,15 @@ table Need | text: Str {
 type Model = a | b | c | d
 type Models = List<Model> where it.size <= 6
 
-// Tries every way to give each need a phone of its own.
-fn can_seat_all(needs: [List<Text>], free: [Text]) -> Bool {
-  need = needs.first() else return true
-  for at, model in free {
-    if need.has(model) and can_seat_all(needs[1..], free[..at] + free[at + 1..]) { return true }
-  }
-
-  false
-}
-
 test "a job is booked exactly when some arrangement has room" (models: Models, needs: List<Need>) {
   lab = lab_of(models.map(model => model.name).join(" "), needs.map(need => need.text))
   free = lab.phones.map(phone => phone.model)
   var planner = idle_planner(lab), seated = List<List<Text>>()
   for id, job in lab.jobs {
     slots = usual_slots(lab, id)
-    expect can_fill(lab, planner.states, slots) == can_seat_all(job.needs, free)
+    expect can_fill(lab, planner.states, slots) == can_seat(job.needs, free)
 
-    fits = can_seat_all(seated + job.needs, free)
+    fits = can_seat(seated + job.needs, free)
     expect (planner.book(lab, id, 0, slots) is not none) == fits
     if fits { seated.extend(job.needs) }
   }

@@ -1,4 +1,5 @@
 import random
+import ./brute_force { models_in }
 import ./journal { Check, Fact }
 import ./lab { Outcome, PhoneId, Probation }
 import ./samples { lab_of }
@@ -143,8 +144,6 @@ fn all_sets(lab: Lab, needs: [List<Text>]) -> List<List<PhoneId>> {
 fn any_words(edit rng: random.Rng, words: [Str], count: Size) -> Text {
   List<Text>.filled_by(count, _ => words[rng.below(words.size)]).join(" ")
 }
-
-fn models_in(lab: Lab, phones: [PhoneId]) -> List<Text> { phones.map(id => lab.phones[id].model) }
 
 test "a retry takes as few of the phones that failed as any set could" {
   var rng = random.new(each(0..1000))

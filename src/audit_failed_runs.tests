@@ -1,12 +1,12 @@
 // The part of the audit that follows where a job goes after it fails. It doesn't ask whose fault
 // the failure was, since that makes no difference.
-import ./audit_reruns { can_supply, models_in }
+import ./brute_force { can_supply, models_in }
+import ./gone_phones { GonePhones }
 import ./lab { JobId, Lab, PhoneId }
 import ./simulation { Event, History }
 
-data Retries {
-  unplugged: Set<PhoneId> = Set(),
-  withdrawn: Set<PhoneId> = Set(),
+data FailedRuns {
+  gone: GonePhones = GonePhones {},
   failed_on: Set<(JobId, PhoneId)> = Set(),
   passed_on: Set<(JobId, List<Text>)> = Set(),
 
@@ -15,8 +15,8 @@ data Retries {
   owed: Map<JobId, List<Text>> = Map(),
 }
 
-fn Retries.has_twins_for(self, lab: Lab, job: JobId, models: [Text]) -> Bool {
-  var ruled_out = @unplugged.union(@withdrawn)
+fn FailedRuns.has_twins_for(self, lab: Lab, job: JobId, models: [Text]) -> Bool {
+  var ruled_out = @gone.phones()
   for (failed, phone) in @failed_on {
     if failed == job { ruled_out.add(phone) }
   }
@@ -24,7 +24,8 @@ fn Retries.has_twins_for(self, lab: Lab, job: JobId, models: [Text]) -> Bool {
   can_supply(lab, ruled_out, models)
 }
 
-fn Retries.follow(edit self, lab: Lab, event: Event) {
+fn FailedRuns.follow(edit self, lab: Lab, event: Event) {
+  @gone.follow(event)
   match event {
     :order(:connect(lease)) => if @owed.swap_remove(lease.job) is some(models) {
       expect models_in(lab, lease.phones) == models
@@ -38,10 +39,7 @@ fn Retries.follow(edit self, lab: Lab, event: Event) {
       models = models_in(lab, lease.phones)
       if not @passed_on.has((lease.job, models)) { @owed[lease.job] = models }
     }
-    :order(:withdraw(phone)) => @withdrawn.add(phone)
-    :happening(:signal(phone, :unplugged)) => @unplugged.add(phone)
-    :happening(:signal(phone, :plugged_in)) => _ = @unplugged.swap_remove(phone)
-    else => return
+    else => {}
   }
 
   for job in @owed.keys() {
@@ -50,7 +48,7 @@ fn Retries.follow(edit self, lab: Lab, event: Event) {
 }
 
 // After a failure, a job next runs on other phones of the same models, if the rack has them.
-pub fn audit_retries(lab: Lab, history: History) {
-  var retries = Retries {}
-  for (_, event) in history.timeline { retries.follow(lab, event) }
+pub fn audit_failed_runs(lab: Lab, history: History) {
+  var failed_runs = FailedRuns {}
+  for (_, event) in history.timeline { failed_runs.follow(lab, event) }
 }

@@ -1,11 +1,12 @@
 // The part of the audit that follows where a job goes after a run of it is lost.
+import ./brute_force { can_supply, models_in }
+import ./gone_phones { GonePhones }
 import ./lab { JobId, Lab, PhoneId }
 import ./pool { Lease }
 import ./simulation { Event, History }
 
-data Reruns {
-  gone: Set<PhoneId> = Set(),
-  found_bad: Set<PhoneId> = Set(),
+data LostRuns {
+  gone: GonePhones = GonePhones {},
   last_failure_on: Map<PhoneId, Lease> = Map(),
   unexplained: Set<Lease> = Set(),
 
@@ -14,22 +15,12 @@ data Reruns {
   owed: Map<JobId, List<Text>> = Map(),
 }
 
-pub fn models_in(lab: Lab, phones: [PhoneId]) -> List<Text> {
-  phones.map(phone => lab.phones[phone].model)
-}
-
-pub fn can_supply(lab: Lab, gone: Set<PhoneId>, models: [Text]) -> Bool {
-  models.all(model => {
-    lost = gone.count(phone => lab.phones[phone].model == model)
-    models.count(other => other == model) <= lab.phones.count(phone => phone.model == model) - lost
-  })
-}
-
-fn Reruns.expect_owed_models(self, lab: Lab, job: JobId, phones: [PhoneId]) {
+fn LostRuns.expect_owed_models(self, lab: Lab, job: JobId, phones: [PhoneId]) {
   if @owed.get(job) is some(models) { expect models_in(lab, phones) == models }
 }
 
-fn Reruns.follow(edit self, lab: Lab, event: Event) {
+fn LostRuns.follow(edit self, lab: Lab, event: Event) {
+  @gone.follow(event)
   match event {
     :note(:booked(booking)) => @expect_owed_models(lab, booking.job, booking.phones)
     :note(:shifted(shift)) => @expect_owed_models(lab, shift.job, shift.to)
@@ -48,22 +39,16 @@ fn Reruns.follow(edit self, lab: Lab, event: Event) {
     }
     :happening(:signal(phone, :checked(:failed))) => {
       _ = @unexplained.swap_remove(@last_failure_on[phone])
-      @found_bad.add(phone)
-      @gone.add(phone)
     }
-    :happening(:signal(phone, :unplugged)) => @gone.add(phone)
-    :happening(:signal(phone, :plugged_in)) if not @found_bad.has(phone) => {
-      _ = @gone.swap_remove(phone)
-    }
-    else => return
+    else => {}
   }
 
-  @owed.retain((_, models) => can_supply(lab, @gone, models))
+  @owed.retain((_, models) => can_supply(lab, @gone.phones(), models))
 }
 
 // After a lost run, a job waits for the same models and runs on them, if the rack has them and no
 // failure calls for a retry.
-pub fn audit_reruns(lab: Lab, history: History) {
-  var reruns = Reruns {}
-  for (_, event) in history.timeline { reruns.follow(lab, event) }
+pub fn audit_lost_runs(lab: Lab, history: History) {
+  var lost_runs = LostRuns {}
+  for (_, event) in history.timeline { lost_runs.follow(lab, event) }
 }
