@@ -9,6 +9,8 @@ import ./random_scenarios {
 
 const bank: [u8] = embed "../scenarios/bank.json"
 const chain: [u8] = embed "../scenarios/chain.json"
+const small: [u8] = embed "../scenarios/small.json"
+const readme: [u8] = embed "../README.md"
 const no_ipad = `{"hosts": ["ada"], "phones": [], "tests": [{"name": "a", "needs": [["iPad"]]}]}`
 
 fn with_tool(scene: fn()) {
@@ -38,6 +40,13 @@ pub fn exits_with(exit_code: u8, stdout: Str) -> CommandResult {
 
 fn expect_refusal(scenario: Str, message: Str) {
   expect run_on(scenario) == CommandResult { exit_code: 2, stderr: "phone-rack: {message}\n" }
+}
+
+test "README.md's first example runs as shown" with scenarios {
+  scenario = small.utf8_lossy()
+  ran = run_on(scenario)
+  expect ran.exit_code == 1
+  expect readme.contains("```json\n{scenario}```") and readme.contains("```text\n{ran.stdout}```")
 }
 
 test "the exit code tells a pass, a bad build and missing coverage apart" with scenarios {
