@@ -23,7 +23,8 @@ fn next_slots(lab: Lab, states: [State], book: Casebook, job: JobId) -> List<Slo
   // Two failures are enough, unless one is in doubt, or a known good test excuses it or can't be
   // given.
   confirmable = runs.count(run => {
-    run.is_unexplained(lab, runs, withdrawn)
+    run.outcome is :failed
+      and not run.is_excused()
       and not run.is_in_doubt(lab, withdrawn)
       and can_be_checked(run, states)
   })
