@@ -226,8 +226,8 @@ measured with ten hosts, and with 200 phones and 5,000 tests unless the row says
 | The same, with tests of 10 to 50 ticks and a lossy network | 9 |
 | 4,000 tests queue for the rack's only phone | 1 |
 | The same, while a phone of another model is idle | 13 |
-| A whole day of 86,400 ticks, even if the only Fold is broken or every test has a bug (test/day.sh) | 19 to 22 |
-| Every test has a bug, and cables come loose 1,000 times in 10,000 ticks | 31 |
+| A whole day of 86,400 ticks, even if the only Fold is broken or every test has a bug (test/day.sh) | 18 to 22 |
+| Every test has a bug, and cables come loose 1,000 times in 10,000 ticks | 26 |
 | Every host is cut off for good | 171 |
 
 In the last, the hosts go on planning until the default deadline of 100,000 ticks. An earlier `deadline`
